@@ -1,0 +1,97 @@
+// A fossil in its true shape, and how it broke. Nothing here changes while it's being restored.
+import math { tau }
+import random { Rng }
+import ./cracks { Cracks, Roughness, Seam }
+import ./fragments { BrokenBone }
+import ./plane { Point }
+import ./quarry { Quarry }
+import ./shells { Shell, clue_radius }
+import ./skeleton
+import ./species { Species }
+
+pub type Number = Int where 1 <= it <= 99_999
+
+// The same find always gives the same fossil, so it can be saved or shared.
+pub data Find { quarry: Quarry, number: Number }
+
+// Each use of a find's random numbers has its own stream, so that they don't disturb each other.
+pub fn Find.rng(self, stream: Int) -> Rng { random.stream(@number * 10 + Int(@quarry), stream) }
+
+// A slab turns and stretches about the center of its clue.
+pub data Slab { outline: List<Point>, clue: Shell, small_shells: List<Shell> }
+
+pub fn Slab.pivot(self) -> Point { @clue.center }
+
+pub type Fossil {
+  pub readonly find: Find,
+  pub readonly species: Species,
+  pub readonly slabs: List<Slab>,
+  pub readonly seams: List<Seam>,
+  pub readonly bones: List<BrokenBone>,
+  cracks: Cracks,
+}
+  claim @slabs.size == @find.quarry.slab_count
+  // Every slab has a full-sized shell, and no crack runs through it.
+  claim every i, slab in @slabs {
+    slab.clue.radius == clue_radius and slab.clue.lies_on(i, @cracks)
+  }
+  // Every fragment is on one of these slabs.
+  claim every bone in @bones {
+    every it in bone.fragments { 0 <= it.slab < @slabs.size }
+  }
+
+pub fn Fossil.new(find: Find) -> Fossil {
+  claim result.find == find
+
+  var rng = find.rng(0)
+  species = Species.draw(edit rng)
+  bones = skeleton.bones(species)
+  landmarks = shells.landmarks(bones)
+  (cracks, clues) = break_rock(edit rng, landmarks, find.quarry.slab_count)
+
+  var slabs = List<Slab>()
+  for i, clue in clues {
+    outline = cracks.outline(i)
+    small_shells = shells.strew(edit rng, clue, outline, landmarks)
+    slabs.push(Slab { outline, clue, small_shells })
+  }
+
+  broken = bones.map(bone => BrokenBone(bone, cracks))
+  Fossil { find, species, slabs, seams: cracks.seams(), bones: broken, cracks }
+}
+
+// The clues are laid first, and the rock is cracked between them. A few tries nearly always do.
+fn break_rock(edit rng: Rng, landmarks: [Point], count: Size) -> (Cracks, List<Shell>) {
+  claim result.0.slab_count() == count and result.1.size == count
+  claim every i, clue in result.1 { clue.radius == clue_radius and clue.lies_on(i, result.0) }
+
+  loop {
+    roughness = Roughness.draw(edit rng)
+    border = cracks.border_round(edit rng, roughness, landmarks)
+    clearings = shells.clearings(edit rng, landmarks, roughness, border)
+    for _ in 0..40 {
+      pivots = shells.spread(edit rng, clearings, count)
+      if pivots.is_empty() or pivots.size != count { continue }
+
+      cracked = Cracks(roughness, border, pivots)
+      clues = pivots.map(center => Shell { center, radius: clue_radius, twist: center.x % tau })
+      if are_whole(clues, cracked) and shares_out(landmarks, cracked) { return (cracked, clues) }
+    }
+  }
+}
+
+fn are_whole(clues: [Shell], cracked: Cracks) -> Bool {
+  for i, clue in clues {
+    if not clue.lies_on(i, cracked) { return false }
+  }
+
+  true
+}
+
+// Whether every slab has enough of the skeleton to be recognized by.
+fn shares_out(landmarks: [Point], cracked: Cracks) -> Bool {
+  var counts = List.filled(cracked.slab_count(), 0)
+  for spot in landmarks { counts[cracked.slab_at(spot)] += 1 }
+
+  counts.all(count => 5 * count * counts.size >= landmarks.size)
+}
