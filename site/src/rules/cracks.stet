@@ -34,6 +34,11 @@ pub fn Roughness.smooth(self, spot: Point) -> Point {
 // The crack between two slabs, of which `first` has the lower number.
 pub data Seam { first: Int, second: Int, line: List<Point>, middle: Point, length: F64 }
 
+// The slab on the other side, or none if the seam isn't one of this slab's.
+pub fn Seam.across_from(self, slab: Int) -> Int? {
+  if slab == @first { @second } else if slab == @second { @first } else { none }
+}
+
 // The border and the pivots are in the smooth plane.
 pub type Cracks { roughness: Roughness, border: Polygon, pivots: List<Point> } where pivots.size > 0
 

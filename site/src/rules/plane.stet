@@ -38,3 +38,18 @@ pub spec fn Matrix.is_within(self, limit: F64) -> Bool {
 pub fn limited(number: F64, limit: F64) -> F64 {
   if number.abs() <= limit { number } else if number < 0.0 { -limit } else { limit }
 }
+
+pub data Bounds { low: Point, high: Point }
+
+pub fn Bounds.round(points: [Point]) -> Bounds {
+  first = points.first() else point(0.0, 0.0)
+  var bounds = Bounds { low: first, high: first }
+  for it in points {
+    bounds = Bounds { low: bounds.low.min(it), high: bounds.high.max(it) }
+  }
+
+  bounds
+}
+
+pub fn Bounds.size(self) -> Point { @high - @low }
+pub fn Bounds.center(self) -> Point { @low.mix(@high, 0.5) }

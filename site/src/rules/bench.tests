@@ -1,0 +1,36 @@
+import ./helpers { five_slabs, laid_out }
+import ./plane { distance, point }
+
+fn gap(bench: Bench, fossil: Fossil, seam: Int) -> F64 {
+  it = fossil.seams[seam]
+  distance(bench.place(fossil, it.first, it.middle), bench.place(fossil, it.second, it.middle))
+}
+
+test "a merge turns a slab to match, and closes the seam without moving its neighbor" {
+  fossil = five_slabs()
+  (moving, staying) = (fossil.seams[0].first, fossil.seams[0].second)
+  var bench = laid_out(fossil, facing: 900)
+  before = bench.pose(staying)
+  bench.slide(moving, point(30.0, -20.0))
+  bench.turn(moving, 150)
+  bench.merge(fossil, moving, staying)
+  expect bench.group_of(moving) == [moving, staying] and bench.pose(moving).heading == 900
+  expect gap(bench, fossil, 0) < 1e-6 and distance(bench.pose(staying).at, before.at) < 1e-6
+}
+
+test "joined slabs slide, turn and stretch without coming apart, and leave the others be" {
+  fossil = five_slabs()
+  (a, b) = (fossil.seams[0].first, fossil.seams[0].second)
+  var bench = laid_out(fossil)
+  bench.merge(fossil, a, b)
+  bench.slide(a, point(100.0, 0.0))
+  bench.turn(b, -900)
+  expect gap(bench, fossil, 0) < 1e-6 and bench.pose(a).heading == 2700
+  expect distance(bench.pose(b).at, fossil.slabs[b].pivot() + point(100.0, 0.0)) < 1e-6
+
+  bench.stretch(fossil, a, Strain.along(0.3, 1.25))
+  expect gap(bench, fossil, 0) < 1e-6 and bench.pose(a).strain.roundness().is_near(0.64, 1e-6)
+  for slab in 0..5 {
+    expect slab == a or slab == b or bench.pose(slab) == laid_out(fossil).pose(slab)
+  }
+}
