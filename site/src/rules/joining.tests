@@ -1,0 +1,44 @@
+import ./fossil { Find }
+import ./heading { Heading }
+import ./helpers { five_slabs, laid_out }
+import ./plane { point }
+
+// Only the two slabs of the first seam are left in place.
+fn one_pair(fossil: Fossil, facing: Heading) -> Bench {
+  var bench = laid_out(fossil, facing: facing)
+  for slab in 0..fossil.slabs.size {
+    if fossil.seams[0].across_from(slab) is none { bench.slide(slab, point(5000.0, 0.0)) }
+  }
+
+  bench
+}
+
+test "slabs in their true places all join, whichever way they face" (find: Find, facing: Heading) {
+  fossil = Fossil(find)
+  var bench = laid_out(fossil, facing: facing)
+  expect join(fossil, edit bench, 0) and bench.group_of(0).size == fossil.slabs.size
+  expect not join(fossil, edit bench, 0)
+}
+
+test "neighbors join from 69 mm, but not from 71" (facing: Heading) {
+  fossil = five_slabs()
+  slab = fossil.seams[0].first
+  var bench = one_pair(fossil, facing)
+  bench.slide(slab, point(0.0, 71.0))
+  expect not join(fossil, edit bench, slab)
+  bench.slide(slab, point(0.0, -2.0))
+  expect join(fossil, edit bench, slab) and bench.group_of(slab).size == 2
+}
+
+test "edges that touch at too great an angle meet, but don't join" (facing: Heading) {
+  fossil = five_slabs()
+  seam = fossil.seams[0]
+  for (twist, is_lined_up) in [(240, true), (-240, true), (241, false), (-241, false)] {
+    var bench = one_pair(fossil, facing)
+    bench.turn(seam.first, twist)
+    target = bench.place(fossil, seam.second, seam.middle)
+    bench.slide(seam.first, target - bench.place(fossil, seam.first, seam.middle))
+    expect meeting(fossil, bench, seam.first)?.is_lined_up == some(is_lined_up)
+    expect join(fossil, edit bench, seam.first) == is_lined_up
+  }
+}
