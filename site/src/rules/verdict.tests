@@ -1,0 +1,54 @@
+import ./fossil { Find }
+import ./heading { Heading }
+import ./helpers { five_slabs, laid_out }
+import ./joining
+import ./unpacking
+
+fn all_strained(strain: Strain) -> Shape {
+  Shape { strains: List.filled(5, strain), groups: List.filled(5, 2) }
+}
+
+test "the true shape is accepted once it's joined, whichever way it faces" (
+  find: Find,
+  facing: Heading,
+) {
+  fossil = Fossil(find)
+  var bench = laid_out(fossil, facing: facing)
+  expect not judge(fossil, bench.shape()).is_accepted()
+  _ = joining.join(fossil, edit bench, 0)
+  verdict = judge(fossil, bench.shape())
+  expect verdict.is_accepted() and verdict.accuracy() == 100
+}
+
+test "a fossil that's joined as it came isn't accepted" (find: Find) {
+  fossil = Fossil(find)
+  strains = unpacking.unpack(fossil, 1.0).shape().strains
+  verdict = judge(fossil, Shape { strains, groups: strains.map(_ => 0) })
+  expect verdict.is_whole() and verdict.round_count() == 0 and not verdict.is_accepted()
+}
+
+test "wings that match aren't enough, if the shells are oval" {
+  verdict = judge(five_slabs(), all_strained(Strain.along(0.0, 1.25)))
+  expect verdict.shells == [64, 64, 64, 64, 64]
+  expect verdict.matched_count() == 4 and not verdict.is_accepted()
+}
+
+test "round shells aren't enough, if the wings differ" {
+  // The forearms slope at 28 to 42 degrees, so this lengthens one and shortens the other.
+  verdict = judge(five_slabs(), all_strained(Strain.along(0.785, 1.025)))
+  expect verdict.shells == [95, 95, 95, 95, 95]
+  expect verdict.wings[1].left > verdict.wings[1].right and not verdict.is_accepted()
+}
+
+test "each wing bone is measured through the stretch of its slabs" {
+  fossil = five_slabs()
+  species = fossil.species
+  unstrained = judge(fossil, all_strained(Strain {})).wings
+  expect unstrained[0].left.is_near(species.arm_length, 1e-6)
+  expect unstrained[3].right.is_near(species.finger_length, 1e-6)
+
+  along_right_arm = Strain.along((16.0 + 14.0 * species.fold).to_radians(), 1.5)
+  upper_arms = judge(fossil, all_strained(along_right_arm)).wings[0]
+  expect upper_arms.right.is_near(1.5 * species.arm_length, 1e-6)
+  expect upper_arms.left < 1.35 * species.arm_length
+}
