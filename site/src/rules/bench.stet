@@ -1,7 +1,7 @@
 // The workbench, and the moves that a player can make on it.
 import ./fossil { Fossil }
 import ./heading { Heading }
-import ./plane { Point }
+import ./plane { Bounds, Point }
 import ./pose { Pose }
 import ./settling { settled_places }
 import ./strain { Strain }
@@ -123,4 +123,8 @@ fn Bench.settle(edit self, fossil: Fossil, anchor: Int) {
   @pieces = List.filled_by(@pieces.size, i => {
     Piece { ..@pieces[i], pose: Pose { ..@pieces[i].pose, at: places[i] } }
   })
+}
+
+pub fn Bench.bounds(self, fossil: Fossil) -> Bounds {
+  Bounds.round(List.filled_by(@pieces.size, i => i).flat_map(slab => @outline(fossil, slab)))
 }

@@ -13,8 +13,8 @@ pub fn bones(species: Species) -> List<Bone> {
 
   var bones = right_side + right_side.map(it => it.mirrored())
   bones.append(tail(species, pelvis))
-  bones.append(vertebrae(:backbone, nape, pelvis, 11, 5.5, 0.0))
-  bones.append(vertebrae(:neck, nape, neck_end, 6, 5.8, -0.09 * species.gaze))
+  bones.append(vertebrae(:backbone, nape, pelvis, 10, 6.2, 0.0))
+  bones.append(vertebrae(:neck, nape, neck_end, 6, 6.6, -0.09 * species.gaze))
   bones + skull.bones(species, neck_end)
 }
 
