@@ -1,21 +1,33 @@
 import test_tabs { css, open_tab, wait }
-import ./rules/camera { Camera }
-import ./rules/fossil { Find, Fossil }
-import ./rules/plane { point }
-import ./rules/unpacking
+import ./player { Player }
+import ./rules/fossil { Find }
 
 with test_tabs
 
-test "the page opens with a shell drawn on every slab" {
-  tab = open_tab("/")
-  wait(100ms)
-  fossil = Fossil(Find { quarry: :cliffs, number: 7 })
-  bench = unpacking.unpack(fossil, 1.5)
-  box = tab.bounding_box(css("#bench"))
-  lens = Camera.showing(bench.bounds(fossil), point(box.width, box.height))
-  for piece in bench.pieces {
-    at = lens.to_screen(piece.pose.at)
-    color = tab.color_at(css("#bench"), at.x, at.y)
-    expect color.a == 255 and color.r > 2 * color.b
+fn specimen(tab: test_tabs.BrowserTab) -> List<Text> { tab.texts(css("hgroup p")) }
+
+test "a link opens its fossil, with a shell drawn on every slab" {
+  me = Player(find: Find { quarry: :cliffs, number: 7 })
+  expect specimen(me.tab) == ["Shale Cliffs, find no. 7"]
+  for slab in 0..5 { expect me.sees_shell_at(me.shell(slab)) }
+}
+
+test "a first visit, or a broken link, opens the first fossil" {
+  for address in ["/", "/?quarry=moon&find=3", "/?quarry=fold&find=0"] {
+    tab = open_tab(address)
+    expect tab.address() == "/?quarry=lagoon&find=1"
+    expect specimen(tab) == ["Limestone Lagoon, find no. 1"]
+    tab.close()
   }
+}
+
+test "a new fossil is there on the next visit, and Back returns to the old one" {
+  me = Player()
+  me.tab.click("New fossil")
+  me.tab.click("Mountain Fold")
+  expect specimen(me.tab)[0].starts_with("Mountain Fold")
+  expect specimen(open_tab("/")) == specimen(me.tab)
+  me.tab.back()
+  wait(100ms)
+  expect specimen(me.tab) == ["Limestone Lagoon, find no. 1"] and me.sees_shell_at(me.shell(0))
 }

@@ -4,26 +4,24 @@ import ./game
 import ./paint/ink
 import ./paint/slab { Artwork }
 import ./paint/workbench { Scene }
-import ./rules/camera { Camera }
 import ./rules/plane { point }
+import ./viewport
 
 fn keep_painted(canvas: HTMLCanvasElement) {
-  context = canvas.get_context("2d") else return
-  artwork = Artwork(game.fossil)
+  pen = canvas.get_context("2d") else return
+  var artwork = Artwork(game.fossil)
   var painted: Scene? = none
   loop {
     _ = await Window.next_frame()
-    size = point(F64(canvas.client_width), F64(canvas.client_height))
-    scene = Scene {
-      bench: game.bench,
-      camera: Camera.showing(game.bench.bounds(game.fossil), size),
-      size,
-    }
+    size = point(F64(max(canvas.client_width, 1)), F64(max(canvas.client_height, 1)))
+    if size != viewport.size { viewport.resize(size) }
+    if artwork.find != game.fossil.find { artwork = Artwork(game.fossil) }
 
+    scene = Scene { bench: game.bench, camera: viewport.camera, size }
     if painted == scene { continue }
 
-    ink.begin(context, size)
-    workbench.paint(context, game.fossil, artwork, scene)
+    ink.begin(pen, size)
+    workbench.paint(pen, game.fossil, artwork, scene)
     painted = scene
   }
 }

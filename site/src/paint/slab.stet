@@ -1,7 +1,7 @@
 // A slab's picture. It's built once in the fossil's true shape, and drawn through the slab's pose.
 import browser
 import ../rules/bone { Bone }
-import ../rules/fossil { Fossil }
+import ../rules/fossil { Find, Fossil }
 import ../rules/fragments { Fragment }
 import ../rules/plane { Matrix, Point, point }
 import ./ink { Pen, add_line, fill, shape, stroke, through }
@@ -19,7 +19,7 @@ type SlabArt {
   shells: List<ShellArt>,
 }
 
-pub type Artwork { rock: Rock, slabs: List<SlabArt> }
+pub type Artwork { pub readonly find: Find, rock: Rock, slabs: List<SlabArt> }
 
 // Where a slab is on a canvas: a point of the true fossil is drawn at `origin + matrix * point`.
 pub data Lens { matrix: Matrix, origin: Point }
@@ -43,7 +43,7 @@ pub fn Artwork.new(fossil: Fossil) -> Artwork {
     }
   }
 
-  Artwork { rock: Rock(fossil), slabs }
+  Artwork { find: fossil.find, rock: Rock(fossil), slabs }
 }
 
 fn add_ribbon(path: Path2D, bone: Bone, fragment: Fragment, thickness: F64) {

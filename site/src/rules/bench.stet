@@ -1,4 +1,5 @@
 // The workbench, and the moves that a player can make on it.
+import json { Json }
 import ./fossil { Fossil }
 import ./heading { Heading }
 import ./plane { Bounds, Point }
@@ -14,6 +15,8 @@ pub type Bench { pub readonly pieces: List<Piece> }
   claim every a in @pieces {
     every b in @pieces { a.group != b.group or a.pose.heading == b.pose.heading }
   }
+
+pub Bench is Json
 
 // All that a restoration is judged by. It leaves out where things lie and which way they face.
 pub data Shape { strains: List<Strain>, groups: List<Int> }

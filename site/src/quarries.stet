@@ -1,0 +1,36 @@
+// The dialog for choosing where to dig next.
+import widgets/dialog
+import ./game
+import ./rules/quarry { Quarry }
+
+table blurb(quarry: Quarry) -> Str {
+  :lagoon   => "Gently squeezed. A good place to learn."
+  :cliffs   => "More cracks, and a harder squeeze."
+  :badlands => "Shattered, and flattened to half its width."
+  :fold     => "By eye alone: no paint marks, guide rings or gauges."
+}
+
+pub view QuarryDialog(on.close) {
+  <dialog.Dialog aria-label="Dig up a new fossil" on.close={on.close()}>
+    <h2>"Dig up a new fossil"</h2>
+    <p class="muted">
+      "Each one is a different animal. Your browser's Back button returns to this one."
+    </p>
+    <div class="quarries">
+      for place in Quarry.all {
+        <button
+          class="plain quarry quarry-{place.name}"
+          aria-label={place.title}
+          on.click={
+            game.dig_in(place)
+            on.close()
+          }
+        >
+          <span class="slab-count">"{place.slab_count}" <small>"slabs"</small></span>
+          <span><strong>{place.title}</strong> <small>{blurb(place)}</small></span>
+        </button>
+      }
+    </div>
+    <footer><button on.click={on.close()}>"Cancel"</button></footer>
+  </dialog.Dialog>
+}

@@ -1,0 +1,27 @@
+import ./fossil { Number }
+import ./heading
+import ./pose { Pose }
+
+fn dig(number: Number, facing: heading.Heading = 0) -> Dig {
+  Dig {
+    find: Find { quarry: :lagoon, number },
+    bench: Bench.loose(List.filled(3, Pose { heading: facing })),
+  }
+}
+
+test "the twelve fossils that were worked on last are kept, each at its latest" {
+  var notebook = Notebook {}
+  for number in 1..=12 { notebook.keep(dig(number)) }
+  notebook.keep(dig(1, facing: 50))
+  notebook.keep(dig(13))
+  expect notebook.digs.map(it => Int(it.find.number)) == [3, 4, 5, 6, 7, 8, 9, 10, 11, 12, 1, 13]
+  expect notebook.bench_for(dig(1).find) == dig(1, facing: 50).bench
+  expect notebook.bench_for(dig(2).find) is none
+}
+
+test "saved text is refused if it has the wrong number of slabs, or an impossible stretch" {
+  text = json.encode(Notebook { digs: [dig(1)] })
+  expect json.try_decode<Notebook>(text) == Notebook { digs: [dig(1)] }
+  expect json.try_decode<Notebook>(text.replace("lagoon", "cliffs")) is none
+  expect json.try_decode<Notebook>(text.replace(`"upright":0`, `"upright":9`)) is none
+}
