@@ -41,16 +41,3 @@ h1 {
 .game > main {
   display: grid;
 }
-
-.stage {
-  position: relative;
-  overflow: hidden;
-  background: radial-gradient(ellipse at 45% 35%, #27474a, #14282c 75%, #0f1f23);
-}
-
-.stage canvas {
-  position: absolute;
-  inset: 0;
-  width: 100%;
-  height: 100%;
-}

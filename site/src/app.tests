@@ -1,5 +1,5 @@
-import test_tabs { css, open_tab, wait }
-import ./player { Player }
+import test_tabs { css, open_tab }
+import ./player { Player, next_frame }
 import ./rules/fossil { Find }
 
 with test_tabs
@@ -28,6 +28,6 @@ test "a new fossil is there on the next visit, and Back returns to the old one" 
   expect specimen(me.tab)[0].starts_with("Mountain Fold")
   expect specimen(open_tab("/")) == specimen(me.tab)
   me.tab.back()
-  wait(100ms)
+  next_frame()
   expect specimen(me.tab) == ["Limestone Lagoon, find no. 1"] and me.sees_shell_at(me.shell(0))
 }

@@ -3,6 +3,9 @@
 // The address names the fossil, so a link shares it and Back returns to the one before.
 import router
 import storage
+import ./rules/drag { Drag }
+import ./rules/joining { Meeting }
+import ./rules/plane { Point }
 import ./rules/bench { Bench }
 import ./rules/fossil { Find, Fossil, Number }
 import ./rules/notebook { Dig, Notebook }
@@ -15,7 +18,21 @@ live notebook = storage.slot("notebook", Notebook {})
 live linked_find = find_in_address()
 
 pub var fossil = Fossil(@linked_find else latest_find())
-pub var bench = bench_for(@fossil)
+pub var chosen: Int? = none
+pub var drag: Drag? = none
+
+// A drag doesn't change this until it's let go. Meanwhile `bench` shows where it would lead.
+pub var resting = bench_for(@fossil)
+pub live bench = with_drag()
+pub live meeting = meeting_in_drag()
+
+fn with_drag() -> Bench {
+  var dragged = copy @resting
+  if @drag is some(drag) { drag.apply(@fossil, edit dragged) }
+  dragged
+}
+
+fn meeting_in_drag() -> Meeting? { joining.meeting(@fossil, @bench, try @drag?.slab) }
 
 fn find_in_address() -> Find? {
   quarry = try Quarry.from_name(try router.query("quarry"))
@@ -45,8 +62,9 @@ task follow_address {
 }
 
 fn open(find: Find) {
+  choose(none)
   @fossil = Fossil(find)
-  @bench = bench_for(@fossil)
+  @resting = bench_for(@fossil)
   save()
 }
 
@@ -55,6 +73,36 @@ pub fn dig_in(quarry: Quarry) {
 }
 
 fn save() {
-  dig = Dig { find: @fossil.find, bench: @bench }
+  dig = Dig { find: @fossil.find, bench: @resting }
   @notebook.change(it => it.keep(dig))
+}
+
+pub fn choose(slab: Int?) {
+  @drag = none
+  @chosen = slab
+}
+
+pub fn begin_drag(drag: Drag) {
+  choose(drag.slab)
+  @drag = drag
+}
+
+pub fn drag_to(pixel: Point) {
+  if edit @drag is some(drag) { drag.to = pixel }
+}
+
+pub fn cancel_drag() { @drag = none }
+
+pub fn finish_drag() {
+  ended = copy @drag else return
+  moved = copy @bench
+  @drag = none
+  if ended.to != ended.from { put_down(ended.slab, moved) }
+}
+
+// A slab joins whichever neighbors it's put down against.
+fn put_down(slab: Int, take moved: Bench) {
+  _ = joining.join(@fossil, edit moved, slab)
+  @resting = moved
+  save()
 }

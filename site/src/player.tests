@@ -1,6 +1,10 @@
 // Helpers for the page tests, which find things on the canvas as a player would see them.
 import json
+import math
 import test_tabs { BrowserTab, TestColor, css, open_tab, wait }
+import ./rules/cracks { Seam }
+import ./rules/drag { Handles }
+import ./rules/heading { Heading }
 import ./rules/bench { Bench }
 import ./rules/camera { Camera }
 import ./rules/fossil { Find, Fossil }
@@ -12,9 +16,13 @@ pub type Player { pub tab: BrowserTab, pub fossil: Fossil }
 
 pub fn canvas() -> Text { css("#bench") }
 
+// The tests run at four frames a second, since painting without a GPU is slow.
+pub fn next_frame() { wait(300ms) }
+
 pub fn Player.new(find: Find = Find { quarry: :lagoon, number: 1 }) -> Player {
   tab = open_tab("/?quarry={find.quarry.name}&find={find.number}")
-  wait(100ms)
+  tab.set_frame_rate(4)
+  next_frame()
   Player { tab, fossil: Fossil(find) }
 }
 
@@ -37,8 +45,88 @@ pub fn Player.color_at(self, pixel: Point) -> TestColor {
   @tab.color_at(canvas(), pixel.x, pixel.y)
 }
 
-// The middle of a shell is a deep brown.
+// A shell is brown in the middle, as a bone is, but only a shell has gold on both sides of that.
 pub fn Player.sees_shell_at(self, pixel: Point) -> Bool {
-  color = @color_at(pixel)
-  color.a == 255 and color.r > 2 * color.b
+  scale = @camera().scale
+  middle = @color_at(pixel)
+  middle.r > 2 * middle.b and [1.0, -1.0].all(side => {
+    colors = [15.0, 19.0, 23.0, 27.0, 31.0, 35.0].map(
+      mm => @color_at(pixel + point(side * mm * scale, 0.0))
+    )
+    colors.any(it => it.r > 190 and it.r - it.b > 100)
+  })
+}
+
+pub fn Player.hold(self, from: Point, to: Point) {
+  @tab.point_at(canvas(), from.x, from.y)
+  @tab.pointer_down()
+  @tab.point_at(canvas(), to.x, to.y)
+}
+
+pub fn Player.drag(self, from: Point, to: Point) {
+  @hold(from, to)
+  @tab.pointer_up()
+  @show_all()
+}
+
+pub fn Player.show_all(self) {
+  @tab.click("Show all")
+  wait(1500ms)
+}
+
+// The first click, on the mat, puts away any handles that might be over the shell.
+pub fn Player.choose(self, slab: Int) {
+  for pixel in [point(3.0, 3.0), @shell(slab)] {
+    @tab.point_at(canvas(), pixel.x, pixel.y)
+    @tab.pointer_down()
+    @tab.pointer_up()
+  }
+}
+
+pub fn Player.handles(self, slab: Int) -> Handles { Handles.round(@bench(), slab, @camera()) }
+
+// Pulls the ring out across the shell's narrowest width, as far as it takes to make it a circle.
+pub fn Player.unsquash(self, slab: Int) {
+  matrix = @bench().pose(slab).matrix()
+  radii = List.filled_by(720, i => matrix.apply(plane.direction(F64(i) / 4.0 * math.pi / 180.0)))
+  narrowest = radii.min_by(it => it.length()) else panic("there are 720")
+  outward = narrowest.normalize_or_zero()
+  pixels = 100.0 * (1.0 / narrowest.length()).ln() / F64(1.5).ln()
+
+  @choose(slab)
+  handles = @handles(slab)
+  from = handles.center + outward * handles.radius
+  @drag(from, from + outward * pixels)
+}
+
+pub fn Player.turn_to(self, slab: Int, facing: Heading) {
+  @choose(slab)
+  handles = @handles(slab)
+  angle = heading.radians(facing) - heading.radians(@bench().pose(slab).heading)
+  @drag(
+    handles.knob,
+    handles.center + (handles.knob - handles.center).rotate(plane.direction(angle)),
+  )
+}
+
+// Drags a slab until the middle of a seam is on the same point of its neighbor.
+pub fn Player.bring(self, slab: Int, seam: Seam) {
+  (bench, neighbor) = (@bench(), seam.across_from(slab) else panic("that isn't its seam"))
+  gap = bench.place(@fossil, neighbor, seam.middle) - bench.place(@fossil, slab, seam.middle)
+  @choose(slab)
+  @drag(@shell(slab), @shell(slab) + gap * @camera().scale)
+}
+
+// Joins every slab to the first, at whatever heading that has.
+pub fn Player.assemble(self) {
+  loop {
+    bench = @bench()
+    seam = @fossil.seams.first_where(
+      it => bench.are_joined(0, it.first) != bench.are_joined(0, it.second)
+    ) else return
+    slab = if bench.are_joined(0, seam.first) { seam.second } else { seam.first }
+    @turn_to(slab, bench.pose(0).heading)
+    @bring(slab, seam)
+    expect @bench().are_joined(0, slab)
+  }
 }

@@ -1,5 +1,8 @@
 // The canvas, and the loop that keeps it painted.
 import browser
+import extra/gestures
+import extra/zoomable/buttons
+import ./hands
 import ./game
 import ./paint/ink
 import ./paint/slab { Artwork }
@@ -11,13 +14,24 @@ fn keep_painted(canvas: HTMLCanvasElement) {
   pen = canvas.get_context("2d") else return
   var artwork = Artwork(game.fossil)
   var painted: Scene? = none
+  var last_frame = 0.0
   loop {
-    _ = await Window.next_frame()
+    now = await Window.next_frame()
+    viewport.glide(now - last_frame)
+    last_frame = now
     size = point(F64(max(canvas.client_width, 1)), F64(max(canvas.client_height, 1)))
     if size != viewport.size { viewport.resize(size) }
     if artwork.find != game.fossil.find { artwork = Artwork(game.fossil) }
 
-    scene = Scene { bench: game.bench, camera: viewport.camera, size }
+    scene = Scene {
+      bench: game.bench,
+      camera: viewport.camera,
+      size,
+      chosen: game.chosen,
+      drag: game.drag,
+      meeting: game.meeting,
+    }
+
     if painted == scene { continue }
 
     ink.begin(pen, size)
@@ -32,7 +46,18 @@ pub view Stage() {
       id="bench"
       role="img"
       aria-label="The bench"
+      class="over-{hands.hover?.name else "mat"}"
+      on.pointerdown={hands.press(event)}
+      on.pointermove={hands.move(event)}
+      on.pointerup={hands.lift(event)}
+      on.pointercancel={hands.cancel(event)}
+      on.wheel.prevent={viewport.follow(gestures.wheel(event, always_zooms: true))}
       on.mount={await keep_painted(element)}
     ></canvas>
+    <buttons.Buttons
+      can_zoom_in={viewport.can_zoom_in}
+      can_zoom_out={viewport.can_zoom_out}
+      on.zoom={viewport.zoom(value)}
+    />
   </div>
 }

@@ -1,20 +1,73 @@
-// The camera over the bench.
+// The camera over the bench. It keeps every slab in view, until the player moves it themselves.
+import extra/gestures { Motion, Placement }
 import ./game
-import ./rules/camera { Camera }
+import ./rules/camera { Camera, least_scale, most_scale }
 import ./rules/plane { Point, point }
 
 pub var size = point(1.0, 1.0)
 pub var camera = whole_bench()
 
-fn whole_bench() -> Camera { Camera.showing(game.bench.bounds(game.fossil), @size) }
+var goal = @camera
+var is_automatic = true
+
+pub live can_zoom_in = @goal.scale < most_scale
+pub live can_zoom_out = @goal.scale > least_scale
+live group_count = Set.of(game.resting.shape().groups).size
+
+fn whole_bench() -> Camera { Camera.showing(game.resting.bounds(game.fossil), @size) }
+
+pub fn show_all() {
+  @goal = whole_bench()
+  @is_automatic = true
+}
 
 pub fn resize(new_size: Point) {
+  game.cancel_drag()
   @size = new_size
-  @camera = whole_bench()
+  show_all()
+  @camera = @goal
 }
 
 task frame_new_fossil {
   restart on game.fossil.find
 
-  @camera = whole_bench()
+  resize(@size)
+}
+
+task close_in_after_join {
+  restart on @group_count
+
+  if @is_automatic { show_all() }
+}
+
+task keep_slabs_in_view {
+  restart on game.resting
+
+  if @is_automatic and not @goal.shows(game.resting.bounds(game.fossil), @size) { show_all() }
+}
+
+// The bench holds still under a drag.
+pub fn glide(milliseconds: F64) {
+  if game.drag is none and @camera != @goal {
+    @camera = @camera.toward(@goal, 1.0 - (-milliseconds / 90.0).exp())
+  }
+}
+
+pub fn follow(motion: Motion) {
+  if game.drag is not none { return }
+  aim(@camera, motion)
+  @camera = @goal
+}
+
+// A factor of 0 shows the whole bench.
+pub fn zoom(factor: F64) {
+  if factor == 0.0 { return show_all() }
+  aim(@goal, Motion { x: @size.x / 2.0, y: @size.y / 2.0, scale: factor.sqrt() })
+}
+
+fn aim(from: Camera, motion: Motion) {
+  var place = Placement { x: from.origin.x, y: from.origin.y, scale: from.scale }
+  place.follow(motion, min_scale: least_scale, max_scale: most_scale)
+  @goal = Camera { origin: point(place.x, place.y), scale: place.scale }
+  @is_automatic = false
 }

@@ -70,13 +70,18 @@ fn add_joint(path: Path2D, bone: Bone) {
 // The slab's shadow, and then the side that shows below its top. `lift` is in pixels.
 pub fn Artwork.paint_underside(self, pen: Pen, slab: Int, lens: Lens, thickness: F64, lift: F64) {
   outline = @slabs[slab].outline
-  through(pen, lens.matrix, lens.origin + point(0.4, 1.0) * thickness, () => {
-    pen.shadow_color = "rgb(0 0 0 / 0.55)"
-    pen.shadow_blur = (8.0 + 2.0 * lift) * window.device_pixel_ratio
-    pen.shadow_offset_y = (2.0 + lift) * window.device_pixel_ratio
-    fill(pen, outline, "#6b5738")
+  through(pen, lens.matrix, lens.origin + point(0.4, 1.0) * (1.4 * thickness + lift), () => {
+    // A few strokes look much like a blur, and are far quicker.
+    for width in [24.0, 15.0, 7.0] { stroke(pen, outline, "rgb(0 0 0 / 0.09)", width) }
+    fill(pen, outline, "rgb(0 0 0 / 0.3)")
   })
 
+  through(
+    pen,
+    lens.matrix,
+    lens.origin + point(0.4, 1.0) * thickness,
+    () => fill(pen, outline, "#6b5738"),
+  )
   through(pen, lens.matrix, lens.origin + point(0.2, 0.5) * thickness, () => {
     fill(pen, outline, "#8d7750")
   })

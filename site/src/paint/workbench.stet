@@ -4,18 +4,62 @@ import ../rules/bench { Bench }
 import ../rules/camera { Camera }
 import ../rules/fossil { Fossil }
 import ../rules/plane { Matrix, Point, point }
-import ./ink { Pen, add_line, stroke }
+import ./ink { Pen, add_line, line, shape, stroke }
+import ./handles
+import ../rules/drag { Drag, Handles }
+import ../rules/joining { Meeting }
 import ./slab { Artwork, Lens }
 
 // All that the picture depends on, apart from the fossil. It's repainted when this changes.
-pub data Scene { bench: Bench, camera: Camera, size: Point }
+pub data Scene {
+  bench: Bench,
+  camera: Camera,
+  size: Point,
+  chosen: Int?,
+  drag: Drag?,
+  meeting: Meeting?,
+}
 
 pub fn paint(pen: Pen, fossil: Fossil, artwork: Artwork, scene: Scene) {
   grid(pen, scene.camera, scene.size)
-  thickness = 9.0 * scene.camera.scale
-  for slab in 0..fossil.slabs.size {
-    artwork.paint_underside(pen, slab, lens_of(fossil, scene, slab), thickness, 0.0)
+  order = drag.stacking(scene.bench, scene.chosen)
+  var done = 0
+  while done < order.size {
+    count = scene.bench.group_of(order[done]).size
+    group(pen, fossil, artwork, scene, order[done..done + count])
+    done += count
+  }
+
+  if scene.meeting is some(meeting) { glow(pen, fossil, scene, meeting) }
+  if scene.chosen is some(slab) {
+    handles.paint(pen, Handles.round(scene.bench, slab, scene.camera), scene.drag)
+  }
+}
+
+// The undersides go first, so that joined slabs cast no shadows on each other.
+fn group(pen: Pen, fossil: Fossil, artwork: Artwork, scene: Scene, slabs: [Int]) {
+  lift = if scene.drag is some(it) and slabs.has(it.slab) { 8.0 } else { 0.0 }
+  for slab in slabs {
+    artwork.paint_underside(pen, slab, lens_of(fossil, scene, slab), 9.0 * scene.camera.scale, lift)
+  }
+
+  for slab in slabs {
     artwork.paint_top(pen, slab, lens_of(fossil, scene, slab))
+    if scene.chosen == slab {
+      outline = scene.bench.outline(fossil, slab).map(it => scene.camera.to_screen(it))
+      stroke(pen, shape(outline), "#6fd0f7", 2.0)
+    }
+  }
+}
+
+// Both sides of a seam light up: green if they'll join when let go, and amber if they need turning.
+fn glow(pen: Pen, fossil: Fossil, scene: Scene, meeting: Meeting) {
+  color = if meeting.is_lined_up { "80 235 140" } else { "255 170 50" }
+  for slab in [meeting.moving, meeting.staying] {
+    edge =
+      line(meeting.seam.line.map(it => scene.camera.to_screen(scene.bench.place(fossil, slab, it))))
+    stroke(pen, edge, "rgb({color} / 0.35)", 14.0)
+    stroke(pen, edge, "rgb({color})", 4.0)
   }
 }
 

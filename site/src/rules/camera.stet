@@ -17,6 +17,20 @@ pub fn Camera.showing(bounds: Bounds, size: Point) -> Camera {
   Camera { origin: size / 2.0 - bounds.center() * scale, scale }
 }
 
+pub fn Camera.shows(self, bounds: Bounds, size: Point) -> Bool {
+  (low, high) = (@to_screen(bounds.low), @to_screen(bounds.high))
+  low.x >= 0.0 and low.y >= 0.0 and high.x <= size.x and high.y <= size.y
+}
+
+// Goes a share of the way to `goal`, and all of it once the rest can't be seen.
+pub fn Camera.toward(self, goal: Camera, share: F64) -> Camera {
+  if plane.distance(@origin, goal.origin) + 1000.0 * (@scale - goal.scale).abs() < 0.5 {
+    return goal
+  }
+
+  Camera { origin: @origin.mix(goal.origin, share), scale: @scale + (goal.scale - @scale) * share }
+}
+
 test "a wide bench fills the width of the canvas, less its margin" {
   bounds = Bounds { low: plane.point(100.0, 0.0), high: plane.point(1559.0, 100.0) }
   camera = Camera.showing(bounds, plane.point(800.0, 500.0))
