@@ -3,6 +3,7 @@
 // The address names the fossil, so a link shares it and Back returns to the one before.
 import router
 import storage
+import ./rules/verdict { judge }
 import ./rules/drag { Drag }
 import ./rules/joining { Meeting }
 import ./rules/plane { Point }
@@ -24,7 +25,9 @@ pub var drag: Drag? = none
 // A drag doesn't change this until it's let go. Meanwhile `bench` shows where it would lead.
 pub var resting = bench_for(@fossil)
 pub live bench = with_drag()
-pub live meeting = meeting_in_drag()
+pub live meeting = chosen_meeting()
+pub live verdict = judge(@fossil, @bench.shape())
+pub live has_guides = @fossil.find.quarry.has_guides
 
 fn with_drag() -> Bench {
   var dragged = copy @resting
@@ -32,7 +35,11 @@ fn with_drag() -> Bench {
   dragged
 }
 
-fn meeting_in_drag() -> Meeting? { joining.meeting(@fossil, @bench, try @drag?.slab) }
+// Slabs that fit are only shown as meeting while there's a drag to let go of.
+fn chosen_meeting() -> Meeting? {
+  found = try joining.meeting(@fossil, @bench, try @chosen)
+  if found.is_lined_up and @drag is none { none } else { found }
+}
 
 fn find_in_address() -> Find? {
   quarry = try Quarry.from_name(try router.query("quarry"))

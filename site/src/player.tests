@@ -109,12 +109,16 @@ pub fn Player.turn_to(self, slab: Int, facing: Heading) {
   )
 }
 
-// Drags a slab until the middle of a seam is on the same point of its neighbor.
-pub fn Player.bring(self, slab: Int, seam: Seam) {
+// Where to drag a shell, to put the middle of a seam on the same point of the slab's neighbor.
+pub fn Player.shell_when_joined(self, slab: Int, seam: Seam) -> Point {
   (bench, neighbor) = (@bench(), seam.across_from(slab) else panic("that isn't its seam"))
   gap = bench.place(@fossil, neighbor, seam.middle) - bench.place(@fossil, slab, seam.middle)
+  @shell(slab) + gap * @camera().scale
+}
+
+pub fn Player.bring(self, slab: Int, seam: Seam) {
   @choose(slab)
-  @drag(@shell(slab), @shell(slab) + gap * @camera().scale)
+  @drag(@shell(slab), @shell_when_joined(slab, seam))
 }
 
 // Joins every slab to the first, at whatever heading that has.

@@ -7,7 +7,7 @@ table blurb(quarry: Quarry) -> Str {
   :lagoon   => "Gently squeezed. A good place to learn."
   :cliffs   => "More cracks, and a harder squeeze."
   :badlands => "Shattered, and flattened to half its width."
-  :fold     => "By eye alone: no paint marks, guide rings or gauges."
+  :fold     => "No paint marks or roundness gauge. Trust your eye, and the wings."
 }
 
 pub view QuarryDialog(on.close) {

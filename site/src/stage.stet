@@ -2,6 +2,7 @@
 import browser
 import extra/gestures
 import extra/zoomable/buttons
+import ./rules/advice
 import ./hands
 import ./game
 import ./paint/ink
@@ -41,7 +42,10 @@ fn keep_painted(canvas: HTMLCanvasElement) {
 }
 
 pub view Stage() {
+  live next_step = advice.advise(game.verdict, game.has_guides, game.chosen, game.meeting)
+
   <div class="stage">
+    <p class="advice" class.done={@next_step == :fly} role="status">{@next_step.text}</p>
     <canvas
       id="bench"
       role="img"

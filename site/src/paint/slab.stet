@@ -92,8 +92,7 @@ pub fn Artwork.paint_top(self, pen: Pen, slab: Int, lens: Lens) {
 
   // The light comes from the top left of the screen, however the slab is turned.
   to_light = lens.matrix.inverse().apply(point(-0.5, -0.8)).normalize_or_zero()
-  through(pen, lens.matrix, lens.origin, () => {
-    pen.clip(art.outline)
+  @paint_on(pen, slab, lens, () => {
     @rock.paint(pen)
     stroke(pen, art.outline, "rgb(120 84 36 / 0.12)", 16.0)
     shifted(pen, to_light * -1.8, () => stroke(pen, art.outline, "rgb(255 252 238 / 0.6)", 2.4))
@@ -106,6 +105,14 @@ pub fn Artwork.paint_top(self, pen: Pen, slab: Int, lens: Lens) {
     shifted(pen, to_light, () => fill(pen, art.gleams, "#9a6a3a"))
     stroke(pen, art.joints, "#241307", 2.4)
     stroke(pen, art.outline, "rgb(70 48 20 / 0.7)", 1.8)
+  })
+}
+
+// Draws on a slab's top, in the true fossil's coordinates.
+pub fn Artwork.paint_on(self, pen: Pen, slab: Int, lens: Lens, draw: fn()) {
+  through(pen, lens.matrix, lens.origin, () => {
+    pen.clip(@slabs[slab].outline)
+    draw()
   })
 }
 

@@ -6,6 +6,8 @@ import ../rules/fossil { Fossil }
 import ../rules/plane { Matrix, Point, point }
 import ./ink { Pen, add_line, line, shape, stroke }
 import ./handles
+import ./guides
+import ../rules/shells { clue_radius }
 import ../rules/drag { Drag, Handles }
 import ../rules/joining { Meeting }
 import ./slab { Artwork, Lens }
@@ -43,12 +45,24 @@ fn group(pen: Pen, fossil: Fossil, artwork: Artwork, scene: Scene, slabs: [Int])
     artwork.paint_underside(pen, slab, lens_of(fossil, scene, slab), 9.0 * scene.camera.scale, lift)
   }
 
-  for slab in slabs {
-    artwork.paint_top(pen, slab, lens_of(fossil, scene, slab))
-    if scene.chosen == slab {
-      outline = scene.bench.outline(fossil, slab).map(it => scene.camera.to_screen(it))
-      stroke(pen, shape(outline), "#6fd0f7", 2.0)
-    }
+  for slab in slabs { top(pen, fossil, artwork, scene, slab) }
+}
+
+fn top(pen: Pen, fossil: Fossil, artwork: Artwork, scene: Scene, slab: Int) {
+  (lens, pose, camera) = (lens_of(fossil, scene, slab), scene.bench.pose(slab), scene.camera)
+  artwork.paint_top(pen, slab, lens)
+  if fossil.find.quarry.has_guides {
+    artwork.paint_on(pen, slab, lens, () => guides.paint_marks(pen, fossil, scene.bench, slab))
+    guides.paint_circle(pen, camera.to_screen(pose.at), clue_radius * camera.scale, pose.strain)
+  }
+
+  if scene.chosen == slab {
+    stroke(
+      pen,
+      shape(scene.bench.outline(fossil, slab).map(it => camera.to_screen(it))),
+      "#6fd0f7",
+      2.0,
+    )
   }
 }
 

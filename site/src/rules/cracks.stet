@@ -18,7 +18,7 @@ fn Roughness.zigzag(self, at: F64) -> F64 {
 }
 
 fn Roughness.shift(self, at: F64) -> F64 {
-  15.0 * @zigzag(at / 95.0) + 4.5 * @zigzag(at / 27.0 + 20.0) + 1.2 * @zigzag(at / 9.0 + 40.0)
+  15.0 * @zigzag(at / 95.0) + 7.0 * @zigzag(at / 27.0 + 20.0) + 1.6 * @zigzag(at / 9.0 + 40.0)
 }
 
 pub fn Roughness.roughen(self, spot: Point) -> Point {

@@ -44,12 +44,14 @@ pub fn Verdict.accuracy(self) -> Int { @shells.sum() / max(@shells.size, 1) }
 
 fn percent(share: F64) -> Percent { (100.0 * share).round().to_int_clamped(0, 100) }
 
+pub fn roundness(strain: Strain) -> Percent { percent(strain.roundness()) }
+
 pub fn judge(fossil: Fossil, shape: Shape) -> Verdict {
   claim result.shells.size == shape.strains.size and result.wings.size == 4
 
   Verdict {
     group_count: Set.of(shape.groups).size,
-    shells: shape.strains.map(it => percent(it.roundness())),
+    shells: shape.strains.map(it => roundness(it)),
     wings: Pair.all.map(pair => Measurement {
       pair,
       left: length_of(fossil, shape.strains, pair.part, :left),

@@ -1,0 +1,56 @@
+// The help that the easier quarries give: paint across the cracks, and a true circle on each shell.
+import browser
+import ../rules/bench { Bench }
+import ../rules/cracks { Seam }
+import ../rules/fossil { Fossil }
+import ../rules/plane { Point, point }
+import ../rules/strain { Strain }
+import ../rules/verdict
+import ./ink { Pen, add_line, circle, fill, line, stroke }
+
+const paints = ["#d6352b", "#1f63c6", "#1d9150", "#a03bbd", "#f07c00", "#0aa3ad", "#e0479e"]
+
+// A shorter seam has no room for a mark.
+const shortest_marked = 90.0
+
+// Draws in the true fossil's coordinates. The marks are wiped off as the cracks are joined.
+pub fn paint_marks(pen: Pen, fossil: Fossil, bench: Bench, slab: Int) {
+  for i, seam in fossil.seams.filter(it => it.length >= shortest_marked) {
+    neighbor = seam.across_from(slab) else continue
+    if not bench.are_joined(slab, neighbor) {
+      stroke(pen, tally(seam, 1 + i % 3), paints[i % paints.size], 7.5)
+    }
+  }
+}
+
+// Marks differ in their number of strokes as well as their color.
+fn tally(seam: Seam, count: Int) -> Path2D {
+  along = (seam.line[seam.line.size - 1] - seam.line[0]).normalize_or_zero()
+  across = along.perpendicular() * 20.0
+  strokes = Path2D()
+  for i in 0..count {
+    at = seam.middle + along * (14.0 * (F64(i) - F64(count - 1) / 2.0))
+    add_line(strokes, [at - across, at + across])
+  }
+
+  strokes
+}
+
+// A stretch keeps a shell's area, so a round shell fills this circle exactly.
+pub fn paint_circle(pen: Pen, center: Point, radius: F64, strain: Strain) {
+  if verdict.roundness(strain) >= verdict.round_enough { return paint_tick(pen, center, radius) }
+
+  ring = circle(center, radius)
+  stroke(pen, ring, "rgb(255 255 255 / 0.85)", 2.6)
+  pen.set_line_dash([3, 4])
+  stroke(pen, ring, "#0d4f6d", 1.4)
+  pen.set_line_dash(List<F64>())
+}
+
+fn paint_tick(pen: Pen, center: Point, radius: F64) {
+  stroke(pen, circle(center, radius + 1.5), "#17914f", 2.5)
+  at = center + point(0.72, 0.72) * (radius + 3.0)
+  fill(pen, circle(at, 8.0), "#17914f")
+  tick = [point(-3.5, 0.0), point(-1.0, 3.0), point(3.5, -3.0)]
+  stroke(pen, line(tick.map(it => at + it)), "white", 1.8)
+}

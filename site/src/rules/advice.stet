@@ -1,0 +1,40 @@
+// The one sentence that tells the player what to do next.
+import ./joining { Meeting }
+import ./verdict { Verdict, round_enough }
+
+pub table Advice | text: Str {
+  pick           | "Every shell here was once a circle. Pick a slab, and make it one again."
+  pick_another   | "Pick another slab."
+  stretch        | "Pull the blue ring outward, across the shell's narrow width, until the shell is round."
+  place          | "That's round! Turn the slab by its knob, and drag it until the paint marks meet."
+  by_eye         | "Stretch by the ring, turn by the knob, and drag each slab against its neighbor."
+  turn           | "These edges belong together. Turn the slab to line them up, then bring them close."
+  let_go         | "They fit. Let go to join them."
+  mend_shells    | "It's in one piece! Make the last shells round, or see how it flies as it is."
+  mend_wings     | "The shells look round, but the wings don't match yet. Fine-tune their slabs."
+  check_by_eye   | "It's in one piece! When the shells look round and the wings match, let it fly."
+  fly            | "Restored! After 150 million years, it's ready to fly."
+}
+
+pub fn advise(verdict: Verdict, has_guides: Bool, chosen: Int?, meeting: Meeting?) -> Advice {
+  claim if result == :fly { verdict.is_accepted() }
+
+  // Without guides, the advice never gives away which shells are round.
+  claim has_guides or result is :pick | :by_eye | :turn | :let_go | :check_by_eye
+
+  if meeting is some(it) {
+    return if it.is_lined_up { :let_go } else { :turn }
+  }
+
+  if not has_guides {
+    return if verdict.is_whole() { :check_by_eye } else if chosen is none { :pick } else { :by_eye }
+  }
+
+  if verdict.is_accepted() { return :fly }
+  if verdict.is_whole() {
+    return if verdict.round_count() < verdict.shells.size { :mend_shells } else { :mend_wings }
+  }
+
+  slab = chosen else return if verdict.round_count() == 0 { :pick } else { :pick_another }
+  if verdict.shells[slab] < round_enough { :stretch } else { :place }
+}

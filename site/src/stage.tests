@@ -1,0 +1,45 @@
+import test_tabs { css }
+import ./player { Player }
+import ./rules/fossil { Find }
+import ./rules/heading
+
+with test_tabs
+
+fn says(me: Player, words: Str) -> Bool { me.tab.has_text(css(".advice"), words) }
+
+// How many of the two sides of the first long seam have its paint, which is one red stroke.
+fn red_marks(me: Player) -> Int {
+  seam = me.fossil.seams.first_where(it => it.length >= 90.0) else panic("no seam is that long")
+  across = (seam.line[seam.line.size - 1] - seam.line[0]).normalize_or_zero().perpendicular()
+  [seam.first, seam.second].count(slab => [12.0, -12.0].any(mm => {
+    spot = me.bench().place(me.fossil, slab, seam.middle + across * mm)
+    color = me.color_at(me.camera().to_screen(spot))
+    color.r > 190 and color.g < 100
+  }))
+}
+
+test "the advice follows the player from picking a slab to joining it" {
+  set_time_limit(120s)
+  me = Player()
+  seam = me.fossil.seams[0]
+  expect says(me, "Pick a slab")
+  me.choose(seam.second)
+  expect says(me, "Pull the blue ring")
+  me.unsquash(seam.second)
+  expect says(me, "That's round!")
+  me.turn_to(seam.second, heading.turned(me.bench().pose(seam.first).heading, 400))
+  me.bring(seam.second, seam)
+  expect says(me, "These edges belong together")
+
+  me.turn_to(seam.second, me.bench().pose(seam.first).heading)
+  me.hold(me.shell(seam.second), me.shell_when_joined(seam.second, seam))
+  expect says(me, "Let go to join")
+  me.tab.pointer_up()
+  expect me.bench().are_joined(seam.first, seam.second)
+}
+
+test "both sides of a crack have the same paint mark, except in the hardest quarry" {
+  set_time_limit(120s)
+  expect red_marks(Player()) == 2
+  expect red_marks(Player(find: Find { quarry: :fold, number: 1 })) == 0
+}
