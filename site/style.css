@@ -38,6 +38,8 @@ h1 {
   letter-spacing: 0;
 }
 
+.game > header .row { flex-wrap: nowrap; gap: 2px; }
+
 .game > main {
   display: grid;
 }

@@ -1,23 +1,43 @@
 import icons { Icon }
+import widgets/tooltips
+import ./commands
 import ./game
+import ./help { HelpDialog }
 import ./quarries { QuarryDialog }
 import ./stage { Stage }
 
 var is_choosing = false
+var shows_help = false
 
 view Page() {
-  <div class="game dark">
-    <header>
-      <hgroup>
-        <h1>"Unsquash the Pterosaur"</h1>
-        <p>"{game.fossil.find.quarry.title}, find no. {game.fossil.find.number}"</p>
-      </hgroup>
+  <div class="game dark" on.keydown={commands.press(event)}>
+    <Header/>
+    <main><Stage/></main>
+    if @is_choosing { <QuarryDialog on.close={@is_choosing = false}/> }
+    if @shows_help { <HelpDialog on.close={@shows_help = false}/> }
+    <tooltips.Tooltips/>
+  </div>
+}
+
+view Header() {
+  <header>
+    <hgroup>
+      <h1>"Unsquash the Pterosaur"</h1>
+      <p>"{game.fossil.find.quarry.title}, find no. {game.fossil.find.number}"</p>
+    </hgroup>
+    <div class="row">
+      <button
+        class="ghost icon"
+        aria-label="How to play"
+        data-tip="How to play"
+        on.click={@shows_help = true}
+      >
+        <Icon name={icons.circle_question_mark}/>
+      </button>
       <button aria-label="New fossil" on.click={@is_choosing = true}>
         <Icon name={icons.pickaxe}/>
         <span class="wide-only">"New fossil"</span>
       </button>
-    </header>
-    <main><Stage/></main>
-    if @is_choosing { <QuarryDialog on.close={@is_choosing = false}/> }
-  </div>
+    </div>
+  </header>
 }

@@ -3,6 +3,8 @@
 // The address names the fossil, so a link shares it and Back returns to the one before.
 import router
 import storage
+import extra/undo { History }
+import ./rules/nudge { Nudge }
 import ./rules/verdict { judge }
 import ./rules/drag { Drag }
 import ./rules/joining { Meeting }
@@ -28,6 +30,10 @@ pub live bench = with_drag()
 pub live meeting = chosen_meeting()
 pub live verdict = judge(@fossil, @bench.shape())
 pub live has_guides = @fossil.find.quarry.has_guides
+
+var history = History<Bench>.new()
+pub live can_undo = @history.can_undo()
+pub live can_redo = @history.can_redo()
 
 fn with_drag() -> Bench {
   var dragged = copy @resting
@@ -72,6 +78,7 @@ fn open(find: Find) {
   choose(none)
   @fossil = Fossil(find)
   @resting = bench_for(@fossil)
+  @history.clear()
   save()
 }
 
@@ -89,6 +96,8 @@ pub fn choose(slab: Int?) {
   @chosen = slab
 }
 
+pub fn choose_next() { choose(((@chosen else -1) + 1) % @fossil.slabs.size) }
+
 pub fn begin_drag(drag: Drag) {
   choose(drag.slab)
   @drag = drag
@@ -104,12 +113,39 @@ pub fn finish_drag() {
   ended = copy @drag else return
   moved = copy @bench
   @drag = none
-  if ended.to != ended.from { put_down(ended.slab, moved) }
+  if ended.to != ended.from { put_down(ended.slab, moved, false) }
+}
+
+// A key that's held down makes one step to undo.
+pub fn nudge(step: Nudge, is_repeat: Bool = false) {
+  slab = @chosen else return
+  if @drag is not none { return }
+
+  var moved = copy @resting
+  step.apply(@fossil, edit moved, slab)
+  put_down(slab, moved, is_repeat)
 }
 
 // A slab joins whichever neighbors it's put down against.
-fn put_down(slab: Int, take moved: Bench) {
+fn put_down(slab: Int, take moved: Bench, is_repeat: Bool) {
   _ = joining.join(@fossil, edit moved, slab)
+  if not is_repeat { @history.record(@resting) }
   @resting = moved
   save()
+}
+
+pub fn tidy(aspect: F64) {
+  cancel_drag()
+  @history.change(edit @resting, it => unpacking.tidy(@fossil, edit it, aspect))
+  save()
+}
+
+pub fn undo() {
+  cancel_drag()
+  if @history.undo(edit @resting) { save() }
+}
+
+pub fn redo() {
+  cancel_drag()
+  if @history.redo(edit @resting) { save() }
 }

@@ -45,14 +45,15 @@ pub fn Player.color_at(self, pixel: Point) -> TestColor {
   @tab.color_at(canvas(), pixel.x, pixel.y)
 }
 
+// These zigzag, so that they can't all fall on one of a shell's dark ribs.
+const probes = [(17.0, -6.0), (20.0, 2.0), (22.0, 8.0), (25.0, -4.0), (28.0, 5.0), (32.0, 0.0)]
+
 // A shell is brown in the middle, as a bone is, but only a shell has gold on both sides of that.
 pub fn Player.sees_shell_at(self, pixel: Point) -> Bool {
   scale = @camera().scale
   middle = @color_at(pixel)
   middle.r > 2 * middle.b and [1.0, -1.0].all(side => {
-    colors = [15.0, 19.0, 23.0, 27.0, 31.0, 35.0].map(
-      mm => @color_at(pixel + point(side * mm * scale, 0.0))
-    )
+    colors = probes.map(((x, y)) => @color_at(pixel + point(x, y) * (side * scale)))
     colors.any(it => it.r > 190 and it.r - it.b > 100)
   })
 }

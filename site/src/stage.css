@@ -28,6 +28,14 @@ canvas {
 
 .advice.done { background: #17623c; }
 
+.tools {
+  position: absolute;
+  bottom: 8px;
+  left: 8px;
+  display: flex;
+  gap: 4px;
+}
+
 .over-slide { cursor: move; }
 .over-turn { cursor: grab; }
 .over-stretch { cursor: crosshair; }

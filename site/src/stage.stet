@@ -1,7 +1,9 @@
 // The canvas, and the loop that keeps it painted.
 import browser
+import icons { Icon }
 import extra/gestures
 import extra/zoomable/buttons
+import ./commands
 import ./rules/advice
 import ./hands
 import ./game
@@ -58,10 +60,42 @@ pub view Stage() {
       on.wheel.prevent={viewport.follow(gestures.wheel(event, always_zooms: true))}
       on.mount={await keep_painted(element)}
     ></canvas>
+    <Tools/>
     <buttons.Buttons
       can_zoom_in={viewport.can_zoom_in}
       can_zoom_out={viewport.can_zoom_out}
       on.zoom={viewport.zoom(value)}
     />
+  </div>
+}
+
+view Tools() {
+  <div class="tools">
+    <button
+      class="icon"
+      aria-label="Undo"
+      data-tip="Undo"
+      disabled={not game.can_undo}
+      on.click={game.undo()}
+    >
+      <Icon name={icons.undo_2}/>
+    </button>
+    <button
+      class="icon"
+      aria-label="Redo"
+      data-tip="Redo"
+      disabled={not game.can_redo}
+      on.click={game.redo()}
+    >
+      <Icon name={icons.redo_2}/>
+    </button>
+    <button
+      class="icon"
+      aria-label="Tidy the bench"
+      data-tip="Tidy the bench"
+      on.click={commands.tidy()}
+    >
+      <Icon name={icons.layout_grid}/>
+    </button>
   </div>
 }

@@ -1,0 +1,54 @@
+// The keyboard's commands. One list feeds the keys and the help sheet.
+import widgets/shortcuts { Command }
+import ./game
+import ./rules/nudge { Nudge }
+import ./viewport
+
+pub type Order =
+  | next_slab
+  | nudge(Nudge)
+  | let_go
+  | undo
+  | redo
+  | tidy
+  | zoom_in
+  | zoom_out
+  | show_all
+
+pub const all: List<Command<Order>> = [
+  Command { id: Order.next_slab, label: "Pick the next slab", keys: "n" },
+]
+  + Nudge.all.map(it => Command { id: Order.nudge(it), label: it.label, keys: it.keys })
+  + [
+    Command { id: Order.let_go, label: "Call off a drag, or drop the slab", keys: "escape" },
+    Command { id: Order.undo, label: "Undo", keys: "mod+z" },
+    Command { id: Order.redo, label: "Redo", keys: "mod+shift+z" },
+    Command { id: Order.tidy, label: "Tidy the bench", keys: "t" },
+    Command { id: Order.zoom_in, label: "Zoom in", keys: "plus" },
+    Command { id: Order.zoom_out, label: "Zoom out", keys: "-" },
+    Command { id: Order.show_all, label: "Show all", keys: "0" },
+  ]
+
+var listener = shortcuts.Listener()
+
+pub fn press(event: KeyEvent) {
+  // With no slab to move, the arrows are left to scroll the page.
+  available = all.filter(it => it.id is not :nudge(_) or game.chosen is not none)
+  order = @listener.press(event, available) else return
+  match order {
+    :next_slab => game.choose_next()
+    :nudge(step) => game.nudge(step, is_repeat: event.repeat)
+    :let_go => if game.drag is none { game.choose(none) } else { game.cancel_drag() }
+    :undo => game.undo()
+    :redo => game.redo()
+    :tidy => tidy()
+    :zoom_in => viewport.zoom(2.0)
+    :zoom_out => viewport.zoom(0.5)
+    :show_all => viewport.show_all()
+  }
+}
+
+pub fn tidy() {
+  game.tidy(viewport.size.x / viewport.size.y)
+  viewport.show_all()
+}

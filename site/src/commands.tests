@@ -1,0 +1,68 @@
+import test_tabs { role }
+import ./player { Player }
+import ./rules/heading
+import ./rules/plane { distance, point }
+
+with test_tabs
+
+test "keys pick, slide and turn a slab, and each step can be undone and redone" {
+  me = Player()
+  before = me.bench()
+  me.tab.press("right")
+  expect me.bench() == before and me.tab.is_disabled("Undo")
+
+  for key in ["n", "n", "right", "right", "up", "e"] { me.tab.press(key) }
+  after = me.bench()
+  expect distance(after.pose(1).at, before.pose(1).at + point(40.0, -20.0)) < 1e-6
+  expect after.pose(1).heading == heading.turned(before.pose(1).heading, 100)
+
+  for _ in 0..4 { me.tab.press("ctrl+z") }
+  expect me.bench().pose(1).heading == before.pose(1).heading and me.tab.is_disabled("Undo")
+  for _ in 0..4 { me.tab.click("Redo") }
+  expect me.bench() == after and me.tab.is_disabled("Redo")
+}
+
+test "a held key is one step to undo, and a click on a slab is none" {
+  me = Player()
+  me.choose(0)
+  expect me.tab.is_disabled("Undo")
+  me.tab.key_down("down")
+  for _ in 0..3 { me.tab.key_repeat("down") }
+  me.tab.key_up("down")
+  me.tab.click("Undo")
+  expect me.tab.is_disabled("Undo")
+}
+
+test "Escape calls off a drag, and other keys don't disturb one" {
+  me = Player()
+  (before, from) = (me.bench(), me.shell(0))
+  me.hold(from, from + point(80.0, 0.0))
+  me.tab.press("1")
+  me.tab.press("escape")
+  me.tab.point_at(player.canvas(), from.x + 120.0, from.y)
+  me.tab.pointer_up()
+  expect me.bench() == before and me.tab.is_disabled("Undo")
+}
+
+test "tidying uncovers a slab that's under another, and a new fossil has nothing to undo" {
+  set_time_limit(120s)
+  me = Player()
+  me.drag(me.shell(0), me.shell(1) + point(8.0, 8.0))
+  me.tab.click("Tidy the bench")
+  me.show_all()
+  for slab in 0..3 { expect me.sees_shell_at(me.shell(slab)) }
+
+  me.tab.click("New fossil")
+  me.tab.click("Shale Cliffs")
+  expect me.tab.is_disabled("Undo")
+}
+
+test "the help gives the tolerances, and keys don't reach the bench through it" {
+  me = Player()
+  me.tab.press("n")
+  me.tab.click("How to play")
+  expect me.tab.has_text(role(:dialog), "at least 95% round")
+  me.tab.press("e")
+  me.tab.click("Got it")
+  expect me.tab.is_disabled("Undo")
+}
