@@ -42,4 +42,22 @@ h1 {
 
 .game > main {
   display: grid;
+  grid-template: minmax(0, 1fr) / minmax(0, 1fr) 340px;
+}
+
+.game aside {
+  display: flex;
+  flex-direction: column;
+  overflow-y: auto;
+  border-inline-start: 1px solid var(--border);
+}
+
+.game aside > section { padding: 18px; }
+.game aside > section + section { border-top: 1px solid var(--border); }
+
+/* On a phone the bench stays put, and the panel scrolls beneath it. */
+@media (max-width: 760px) and (orientation: portrait) {
+  .game > main { grid-template: 62% minmax(0, 1fr) / minmax(0, 1fr); }
+  .game aside { border-inline-start: 0; }
+  .game aside > section { padding: 12px 16px; }
 }

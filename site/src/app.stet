@@ -4,6 +4,8 @@ import ./commands
 import ./game
 import ./help { HelpDialog }
 import ./quarries { QuarryDialog }
+import ./gauges { Calipers, Checklist }
+import ./slab_tools { SlabTools }
 import ./stage { Stage }
 
 var is_choosing = false
@@ -12,7 +14,14 @@ var shows_help = false
 view Page() {
   <div class="game dark" on.keydown={commands.press(event)}>
     <Header/>
-    <main><Stage/></main>
+    <main>
+      <Stage/>
+      <aside>
+        <SlabTools/>
+        <Checklist/>
+        <Calipers/>
+      </aside>
+    </main>
     if @is_choosing { <QuarryDialog on.close={@is_choosing = false}/> }
     if @shows_help { <HelpDialog on.close={@shows_help = false}/> }
     <tooltips.Tooltips/>

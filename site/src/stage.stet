@@ -3,19 +3,19 @@ import browser
 import icons { Icon }
 import extra/gestures
 import extra/zoomable/buttons
+import ./gauges
+import ./studio
 import ./commands
 import ./rules/advice
 import ./hands
 import ./game
 import ./paint/ink
-import ./paint/slab { Artwork }
 import ./paint/workbench { Scene }
 import ./rules/plane { point }
 import ./viewport
 
 fn keep_painted(canvas: HTMLCanvasElement) {
   pen = canvas.get_context("2d") else return
-  var artwork = Artwork(game.fossil)
   var painted: Scene? = none
   var last_frame = 0.0
   loop {
@@ -24,7 +24,6 @@ fn keep_painted(canvas: HTMLCanvasElement) {
     last_frame = now
     size = point(F64(max(canvas.client_width, 1)), F64(max(canvas.client_height, 1)))
     if size != viewport.size { viewport.resize(size) }
-    if artwork.find != game.fossil.find { artwork = Artwork(game.fossil) }
 
     scene = Scene {
       bench: game.bench,
@@ -33,12 +32,13 @@ fn keep_painted(canvas: HTMLCanvasElement) {
       chosen: game.chosen,
       drag: game.drag,
       meeting: game.meeting,
+      marked: gauges.marked?.part,
     }
 
     if painted == scene { continue }
 
     ink.begin(pen, size)
-    workbench.paint(pen, game.fossil, artwork, scene)
+    workbench.paint(pen, game.fossil, studio.artwork(), scene)
     painted = scene
   }
 }

@@ -1,6 +1,7 @@
-// The help that the easier quarries give: paint across the cracks, and a true circle on each shell.
+// Marks that help the player: paint across the cracks, true circles, and picked-out bones.
 import browser
 import ../rules/bench { Bench }
+import ../rules/bone { Part }
 import ../rules/cracks { Seam }
 import ../rules/fossil { Fossil }
 import ../rules/plane { Point, point }
@@ -18,7 +19,7 @@ pub fn paint_marks(pen: Pen, fossil: Fossil, bench: Bench, slab: Int) {
   for i, seam in fossil.seams.filter(it => it.length >= shortest_marked) {
     neighbor = seam.across_from(slab) else continue
     if not bench.are_joined(slab, neighbor) {
-      stroke(pen, tally(seam, 1 + i % 3), paints[i % paints.size], 7.5)
+      stroke(pen, tally(seam, 1 + i % 3), paints[i % paints.size], 9.0)
     }
   }
 }
@@ -26,10 +27,10 @@ pub fn paint_marks(pen: Pen, fossil: Fossil, bench: Bench, slab: Int) {
 // Marks differ in their number of strokes as well as their color.
 fn tally(seam: Seam, count: Int) -> Path2D {
   along = (seam.line[seam.line.size - 1] - seam.line[0]).normalize_or_zero()
-  across = along.perpendicular() * 20.0
+  across = along.perpendicular() * 26.0
   strokes = Path2D()
   for i in 0..count {
-    at = seam.middle + along * (14.0 * (F64(i) - F64(count - 1) / 2.0))
+    at = seam.middle + along * (16.0 * (F64(i) - F64(count - 1) / 2.0))
     add_line(strokes, [at - across, at + across])
   }
 
@@ -53,4 +54,21 @@ fn paint_tick(pen: Pen, center: Point, radius: F64) {
   fill(pen, circle(at, 8.0), "#17914f")
   tick = [point(-3.5, 0.0), point(-1.0, 3.0), point(3.5, -3.0)]
   stroke(pen, line(tick.map(it => at + it)), "white", 1.8)
+}
+
+// Picks out this slab's fragments of one kind of bone. Draws in the true fossil's coordinates.
+pub fn paint_bones(pen: Pen, fossil: Fossil, slab: Int, part: Part) {
+  path = Path2D()
+  for it in fossil.bones {
+    for fragment in it.fragments {
+      if it.bone.part != part or fragment.slab != slab { continue }
+      add_line(
+        path,
+        it.bone.sections[fragment.from..fragment.to + 1].map(section => section.center),
+      )
+    }
+  }
+
+  stroke(pen, path, "rgb(255 60 150 / 0.3)", 26.0)
+  stroke(pen, path, "#f0267f", 8.0)
 }

@@ -1,6 +1,7 @@
 // The bench, with the slabs on it.
 import browser
 import ../rules/bench { Bench }
+import ../rules/bone { Part }
 import ../rules/camera { Camera }
 import ../rules/fossil { Fossil }
 import ../rules/plane { Matrix, Point, point }
@@ -20,6 +21,7 @@ pub data Scene {
   chosen: Int?,
   drag: Drag?,
   meeting: Meeting?,
+  marked: Part?,
 }
 
 pub fn paint(pen: Pen, fossil: Fossil, artwork: Artwork, scene: Scene) {
@@ -51,6 +53,10 @@ fn group(pen: Pen, fossil: Fossil, artwork: Artwork, scene: Scene, slabs: [Int])
 fn top(pen: Pen, fossil: Fossil, artwork: Artwork, scene: Scene, slab: Int) {
   (lens, pose, camera) = (lens_of(fossil, scene, slab), scene.bench.pose(slab), scene.camera)
   artwork.paint_top(pen, slab, lens)
+  if scene.marked is some(part) {
+    artwork.paint_on(pen, slab, lens, () => guides.paint_bones(pen, fossil, slab, part))
+  }
+
   if fossil.find.quarry.has_guides {
     artwork.paint_on(pen, slab, lens, () => guides.paint_marks(pen, fossil, scene.bench, slab))
     guides.paint_circle(pen, camera.to_screen(pose.at), clue_radius * camera.scale, pose.strain)

@@ -1,0 +1,60 @@
+// How near the restoration is to being accepted.
+import icons { Icon }
+import ./game
+import ./rules/verdict { Measurement, Pair, alike_enough }
+
+// The pair of bones that's picked out on the bench.
+var pinned: Pair? = none
+var hovered: Pair? = none
+pub live marked = if @hovered is none { @pinned } else { @hovered }
+
+pub view Checklist() {
+  live count = game.fossil.slabs.size
+
+  <section aria-label="Progress">
+    <ul class="checklist">
+      if game.has_guides {
+        <Goal label="Shells round" done={game.verdict.round_count()} total={@count}/>
+      }
+      <Goal label="Joins made" done={@count - game.verdict.group_count} total={@count - 1}/>
+      <Goal label="Wing bones matched" done={game.verdict.matched_count()} total={Pair.all.size}/>
+    </ul>
+  </section>
+}
+
+view Goal(label: Str, done: Int, total: Int) {
+  <li class.success={done == total}>
+    <Icon name={if done == total { icons.circle_check } else { icons.circle_dashed }}/>
+    <span>"{label} "</span>
+    <span class="number">"{done} of {total}"</span>
+  </li>
+}
+
+pub view Calipers() {
+  <section aria-label="Paired bones" class="calipers">
+    <h2><small>"Left wing"</small> "Paired bones" <small>"Right wing"</small></h2>
+    for bones in game.verdict.wings key bones.pair.name {
+      <button
+        class="plain pair"
+        class.matched={bones.likeness() >= alike_enough}
+        aria-pressed={@pinned == bones.pair}
+        on.click={@pinned = if @pinned == bones.pair { none } else { bones.pair }}
+        on.pointerenter={if not event.touch { @hovered = bones.pair }}
+        on.pointerleave={@hovered = none}
+      >
+        <span class="length">"{bones.left.to_fixed(0)} mm "</span>
+        <span class="name">"{bones.pair.title} " <small>"{bones.likeness()}% "</small></span>
+        <span class="length">"{bones.right.to_fixed(0)} mm"</span>
+        <span class="bars">
+          <span style.width="{share(bones, bones.left)}%"></span>
+          <span style.width="{share(bones, bones.right)}%"></span>
+        </span>
+      </button>
+    }
+  </section>
+}
+
+// The two bars grow out from the middle, and the longer bone's fills its half.
+fn share(bones: Measurement, length: F64) -> F64 {
+  (100.0 * length / max(bones.left, bones.right)).round()
+}

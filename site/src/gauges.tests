@@ -1,0 +1,81 @@
+import math
+import test_tabs { css }
+import ./player { Player, next_frame }
+import ./rules/bone { Part, Side }
+import ./rules/fossil { Find }
+import ./rules/plane { Point, distance }
+
+with test_tabs
+
+// The ends of every fragment of a bone, where they lie on the bench.
+fn pieces_of(me: Player, part: Part, side: Side) -> List<(Point, Point)> {
+  (bench, bones) =
+    (me.bench(), me.fossil.bones.filter(it => it.bone.part == part and it.bone.side == side))
+  bones.flat_map(
+    it => it.fragments.map(
+      fragment => (
+        bench.place(me.fossil, fragment.slab, it.bone.sections[fragment.from].center),
+        bench.place(me.fossil, fragment.slab, it.bone.sections[fragment.to].center),
+      )
+    )
+  )
+}
+
+test "the calipers show each wing bone's length, as a ruler on the bench would find it" {
+  me = Player()
+  shown = me.tab.texts(css(".pair .length")).map(it => it.cut(' ').0.to_float() else 0.0)
+  for i, part in [Part.upper_arm, Part.forearm, Part.hand, Part.wing_finger] {
+    for j, side in [Side.left, Side.right] {
+      by_ruler = math.sum(pieces_of(me, part, side).map(((from, to)) => distance(from, to)))
+      expect shown[2 * i + j].is_near(by_ruler, 1.0)
+    }
+  }
+}
+
+test "the checklist counts round shells, joins and matching bones" {
+  set_time_limit(120s)
+  me = Player()
+  expect me.tab.texts(css(".checklist li"))[..2] == ["Shells round 0 of 3", "Joins made 0 of 2"]
+  me.unsquash(2)
+  me.assemble()
+  expect me.tab.texts(css(".checklist li"))[..2] == ["Shells round 1 of 3", "Joins made 2 of 2"]
+  for slab in 0..2 { me.unsquash(slab) }
+  expect me.tab.texts(css(".checklist .success .number")) == ["3 of 3", "2 of 2", "4 of 4"]
+  expect me.tab.count(css(".pair.matched")) == 4
+}
+
+test "the buttons stretch the chosen slab, and the loupe shows its shell" {
+  me = Player()
+  expect me.tab.is_disabled("Stretch upright")
+  me.tab.click("Next slab")
+
+  // This shell arrives wide, so at first it covers the point of the loupe that is probed.
+  before = me.bench().pose(0).strain.roundness()
+  expect me.tab.texts(css(".reading")) == ["Slab 1 of 3 {(100.0 * before).to_fixed(0)}% round"]
+  next_frame()
+  expect me.tab.color_at(css("#loupe"), 117.0, 66.0).b < 110
+
+  for _ in 0..12 { me.tab.click("Stretch upright") }
+  next_frame()
+  expect me.tab.count(css(".reading .success")) == 1
+  expect me.tab.color_at(css("#loupe"), 117.0, 66.0).b > 110
+}
+
+test "pressing a pair picks out both of its bones on the bench" {
+  me = Player()
+  me.tab.click(css(".pair", showing: "Forearm"))
+  next_frame()
+  for side in [Side.left, Side.right] {
+    (from, to) =
+      pieces_of(me, :forearm, side).max_by(((a, b)) => distance(a, b)) else panic("no forearm")
+    color = me.color_at(me.camera().to_screen(from.mix(to, 0.5)))
+    expect (color.r, color.g, color.b) == (240, 38, 127)
+  }
+}
+
+test "the hardest quarry doesn't say how round a shell is" {
+  me = Player(find: Find { quarry: :fold, number: 1 })
+  me.tab.click("Next slab")
+  expect me.tab.texts(css(".reading")) == ["Slab 1 of 9 By eye"]
+  expect me.tab.count(css(".checklist li")) == 2
+}
