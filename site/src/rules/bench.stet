@@ -12,6 +12,8 @@ pub data Piece { pose: Pose, group: Int }
 
 // There's a piece for each of the fossil's slabs, in the same order.
 pub type Bench { pub readonly pieces: List<Piece> }
+  // Joined slabs all face the same way.
+  // allow(slow-guard): a bench has at most nine pieces.
   claim every a in @pieces {
     every b in @pieces { a.group != b.group or a.pose.heading == b.pose.heading }
   }

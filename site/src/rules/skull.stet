@@ -4,6 +4,9 @@ import ./bone { Bone, arc, long, pointed, traced }
 import ./plane { Matrix, Point, direction, point }
 import ./species { Species }
 
+// How tall the back of the skull is, in skull lengths.
+pub const back_height = 0.15
+
 // Places in a skull are given in skull lengths: forward from the hinge of the jaw, and then up.
 type Frame { hinge: Point, axes: Matrix }
 
@@ -29,7 +32,7 @@ fn cranium(species: Species, frame: Frame) -> List<Bone> {
       0.02 * species.gaze,
     ),
     long(:other, :middle, frame.at(0.21, 0.0), frame.at(0.23, 0.18), 3.2),
-    long(:skull_back, :middle, frame.at(0.0, 0.0), frame.at(0.0, 0.15), 5.0),
+    long(:skull_back, :middle, frame.at(0.0, 0.0), frame.at(0.0, back_height), 5.0),
     traced(:other, :middle, t => frame.at(0.115, 0.095) + direction(tau * t) * 9.5, _ => 2.0),
     pointed(:palate, :middle, frame.at(0.0, 0.0), tip, 4.5),
     traced(:other, :middle, t => frame.at(t, brow(t)), t => 6.0 - 5.0 * t),
@@ -39,7 +42,7 @@ fn cranium(species: Species, frame: Frame) -> List<Bone> {
 
 // How high the top of the skull is, at each point from its back to its tip.
 pub fn brow(forward: F64) -> F64 {
-  0.15 * (1.0 - forward) + 0.07 * (pi * forward.pow(0.5)).sin() * (1.0 - forward)
+  (back_height + 0.07 * (pi * forward.sqrt()).sin()) * (1.0 - forward)
 }
 
 fn teeth(species: Species, frame: Frame) -> List<Bone> {
