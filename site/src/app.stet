@@ -3,6 +3,7 @@ import widgets/tooltips
 import ./commands
 import ./game
 import ./help { HelpDialog }
+import ./launch { Launch }
 import ./quarries { QuarryDialog }
 import ./gauges { Calipers, Checklist }
 import ./slab_tools { SlabTools }
@@ -20,6 +21,7 @@ view Page() {
         <SlabTools/>
         <Checklist/>
         <Calipers/>
+        <Launch/>
       </aside>
     </main>
     if @is_choosing { <QuarryDialog on.close={@is_choosing = false}/> }

@@ -32,6 +32,11 @@ pub const all: List<Command<Order>> = [
 var listener = shortcuts.Listener()
 
 pub fn press(event: KeyEvent) {
+  if game.is_flying {
+    if event.key == "Escape" { game.land() }
+    return
+  }
+
   // With no slab to move, the arrows are left to scroll the page.
   available = all.filter(it => it.id is not :nudge(_) or game.chosen is not none)
   order = @listener.press(event, available) else return

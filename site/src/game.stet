@@ -6,6 +6,7 @@ import storage
 import extra/undo { History }
 import ./rules/nudge { Nudge }
 import ./rules/verdict { judge }
+import ./rules/creature { Creature }
 import ./rules/drag { Drag }
 import ./rules/joining { Meeting }
 import ./rules/plane { Point }
@@ -23,12 +24,14 @@ live linked_find = find_in_address()
 pub var fossil = Fossil(@linked_find else latest_find())
 pub var chosen: Int? = none
 pub var drag: Drag? = none
+pub var is_flying = false
 
 // A drag doesn't change this until it's let go. Meanwhile `bench` shows where it would lead.
 pub var resting = bench_for(@fossil)
 pub live bench = with_drag()
 pub live meeting = chosen_meeting()
 pub live verdict = judge(@fossil, @bench.shape())
+pub live animal = Creature(@fossil, @bench.shape().strains)
 pub live has_guides = @fossil.find.quarry.has_guides
 
 var history = History<Bench>.new()
@@ -76,6 +79,7 @@ task follow_address {
 
 fn open(find: Find) {
   choose(none)
+  land()
   @fossil = Fossil(find)
   @resting = bench_for(@fossil)
   @history.clear()
@@ -149,3 +153,10 @@ pub fn redo() {
   cancel_drag()
   if @history.redo(edit @resting) { save() }
 }
+
+pub fn take_off() {
+  choose(none)
+  @is_flying = @verdict.is_whole()
+}
+
+pub fn land() { @is_flying = false }

@@ -1,14 +1,17 @@
 // Helpers for the page tests, which find things on the canvas as a player would see them.
 import json
 import math
-import test_tabs { BrowserTab, TestColor, css, open_tab, wait }
+import test_tabs { BrowserTab, TestColor, css, open_blank_tab, open_tab, wait }
+import ./rules/helpers
+import ./rules/joining
+import ./rules/strain { Strain }
 import ./rules/cracks { Seam }
 import ./rules/drag { Handles }
 import ./rules/heading { Heading }
 import ./rules/bench { Bench }
 import ./rules/camera { Camera }
 import ./rules/fossil { Find, Fossil }
-import ./rules/notebook { Notebook }
+import ./rules/notebook { Dig, Notebook }
 import ./rules/plane { Point, point }
 import ./rules/unpacking
 
@@ -134,4 +137,23 @@ pub fn Player.assemble(self) {
     @bring(slab, seam)
     expect @bench().are_joined(0, slab)
   }
+}
+
+// Opens a fossil that was left joined up, with every slab under the same strain.
+pub fn Player.with_joined(
+  strain: Strain,
+  facing: Heading = 0,
+  find: Find = Find { quarry: :lagoon, number: 1 },
+) -> Player {
+  fossil = Fossil(find)
+  var bench = helpers.laid_out(fossil, facing: facing)
+  _ = joining.join(fossil, edit bench, 0)
+  for slab in 0..fossil.slabs.size { bench.stretch(fossil, slab, strain) }
+
+  tab = open_blank_tab()
+  tab.store(:local, "notebook", json.encode(Notebook { digs: [Dig { find, bench }] }))
+  tab.visit("/")
+  tab.set_frame_rate(4)
+  next_frame()
+  Player { tab, fossil }
 }

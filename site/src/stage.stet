@@ -12,6 +12,7 @@ import ./game
 import ./paint/ink
 import ./paint/workbench { Scene }
 import ./rules/plane { point }
+import ./takeoff { Flight }
 import ./viewport
 
 fn keep_painted(canvas: HTMLCanvasElement) {
@@ -60,12 +61,16 @@ pub view Stage() {
       on.wheel.prevent={viewport.follow(gestures.wheel(event, always_zooms: true))}
       on.mount={await keep_painted(element)}
     ></canvas>
-    <Tools/>
-    <buttons.Buttons
-      can_zoom_in={viewport.can_zoom_in}
-      can_zoom_out={viewport.can_zoom_out}
-      on.zoom={viewport.zoom(value)}
-    />
+    if game.is_flying {
+      <Flight/>
+    } else {
+      <Tools/>
+      <buttons.Buttons
+        can_zoom_in={viewport.can_zoom_in}
+        can_zoom_out={viewport.can_zoom_out}
+        on.zoom={viewport.zoom(value)}
+      />
+    }
   </div>
 }
 

@@ -60,6 +60,8 @@ pub fn Fossil.new(find: Find) -> Fossil {
   Fossil { find, species, slabs, seams: cracks.seams(), bones: broken, cracks }
 }
 
+pub fn Fossil.slab_at(self, spot: Point) -> Int { @cracks.slab_at(spot) }
+
 // The clues are laid first, and the rock is cracked between them. A few tries nearly always do.
 fn break_rock(edit rng: Rng, landmarks: [Point], count: Size) -> (Cracks, List<Shell>) {
   claim result.0.slab_count() == count and result.1.size == count

@@ -1,0 +1,42 @@
+import test_tabs { TestColor, css, wait }
+import ./player { Player }
+import ./rules/creature { Creature, end_of }
+import ./rules/strain { Strain }
+
+with test_tabs
+
+fn sky_color(me: Player, pixel: Point) -> TestColor {
+  me.tab.color_at(css("#sky"), pixel.x, pixel.y)
+}
+
+fn is_fur(color: TestColor) -> Bool { color.a == 255 and color.r + color.g + color.b < 240 }
+
+test "only a skeleton in one piece can fly" {
+  expect Player().tab.is_disabled("Join every slab to fly")
+}
+
+test "the animal wakes on its own bones, with the proportions that it was given" {
+  me = Player.with_joined(Strain.along(0.0, 0.7), facing: 900)
+  me.tab.click("Let it fly")
+  wait(1200ms)
+
+  // The slabs were squeezed across the bench, and the wings lie up and down it.
+  offset = me.tab.bounding_box(css("#sky")).height - me.tab.bounding_box(css("#bench")).height
+  true_knuckle = Creature.original(me.fossil).right.wing[4]
+  knuckle = me.bench().place(me.fossil, me.fossil.slab_at(true_knuckle), true_knuckle)
+  expect is_fur(sky_color(me, me.camera().to_screen(knuckle) + point(0.0, offset)))
+  expect sky_color(me, point(5.0, 5.0)).a == 0
+
+  wait(3s)
+  expect sky_color(me, point(5.0, 5.0)).a == 255
+}
+
+test "keys leave the bench alone during a flight, until Escape ends it" {
+  me = Player.with_joined(Strain {})
+  before = me.bench()
+  me.tab.click("Let it fly")
+  for key in ["n", "1", "t"] { me.tab.press(key) }
+  expect me.bench() == before and me.tab.is_visible(css("#sky"))
+  me.tab.press("escape")
+  expect not me.tab.is_visible(css("#sky"))
+}
