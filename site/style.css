@@ -52,7 +52,7 @@ h1 {
   border-inline-start: 1px solid var(--border);
 }
 
-.game aside > section { padding: 18px; }
+.game aside > section { padding: 16px 18px; }
 .game aside > section + section { border-top: 1px solid var(--border); }
 
 /* On a phone the bench stays put, and the panel scrolls beneath it. */

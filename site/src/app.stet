@@ -1,9 +1,11 @@
 import icons { Icon }
+import widgets/toasts
 import widgets/tooltips
 import ./commands
 import ./game
 import ./help { HelpDialog }
-import ./launch { Launch }
+import ./launch { Launch, Sketch }
+import ./report { Report }
 import ./quarries { QuarryDialog }
 import ./gauges { Calipers, Checklist }
 import ./slab_tools { SlabTools }
@@ -17,15 +19,21 @@ view Page() {
     <Header/>
     <main>
       <Stage/>
-      <aside>
-        <SlabTools/>
-        <Checklist/>
-        <Calipers/>
-        <Launch/>
+      <aside tabindex="-1" key={game.is_flying}>
+        if game.is_flying {
+          <Report/>
+        } else {
+          <SlabTools/>
+          <Checklist/>
+          <Calipers/>
+          <Sketch/>
+          <Launch/>
+        }
       </aside>
     </main>
     if @is_choosing { <QuarryDialog on.close={@is_choosing = false}/> }
     if @shows_help { <HelpDialog on.close={@shows_help = false}/> }
+    <toasts.ToastList/>
     <tooltips.Tooltips/>
   </div>
 }

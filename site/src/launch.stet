@@ -1,17 +1,56 @@
-// The button that wakes the animal.
+// The button that wakes the animal, under a sketch of it as it stands.
+import browser
 import icons { Icon }
 import ./game
+import ./paint/flyer
+import ./paint/ink
+import ./rules/creature { Creature }
+import ./rules/flight { Attitude }
+import ./rules/plane { Bounds, point }
+
+const sketch_size = point(304.0, 130.0)
+
+pub view Sketch() {
+  <section aria-label="Sketch" class="sketch">
+    <canvas
+      id="sketch"
+      role="img"
+      aria-label="The animal as it stands"
+      on.mount={await keep_painted(element)}
+    ></canvas>
+  </section>
+}
 
 pub view Launch() {
-  <section aria-label="The animal" class="launch">
-    <button
-      id="fly"
-      class.primary={game.verdict.is_whole()}
-      disabled={not game.verdict.is_whole()}
-      on.click={game.take_off()}
-    >
+  live is_whole = game.verdict.is_whole()
+
+  <div class="launch" class.ready={@is_whole}>
+    <button id="fly" class.primary={@is_whole} disabled={not @is_whole} on.click={game.take_off()}>
       <Icon name={icons.feather}/>
-      if game.verdict.is_whole() { "Let it fly" } else { "Join every slab to fly" }
+      if @is_whole { "Let it fly" } else { "Join every slab to fly" }
     </button>
-  </section>
+  </div>
+}
+
+fn keep_painted(canvas: HTMLCanvasElement) {
+  pen = canvas.get_context("2d") else return
+  var painted: Creature? = none
+  loop {
+    if painted != game.animal {
+      ink.begin(pen, sketch_size)
+      flyer.paint(pen, game.animal, framed(game.animal))
+      painted = game.animal
+    }
+
+    _ = await Window.next_frame()
+  }
+}
+
+fn framed(animal: Creature) -> Attitude {
+  crest_top = creature.end_of(animal.neck) + animal.skull.apply(point(0.2, 0.5))
+  limbs = animal.left.wing + animal.right.wing + animal.left.leg + animal.right.leg + animal.tail
+  bounds = Bounds.round(limbs + [crest_top])
+  room = sketch_size / (bounds.size() + 90.0)
+  scale = min(room.x, room.y)
+  Attitude { at: sketch_size / 2.0 - bounds.center() * scale, scale, yaw: 0.0 }
 }

@@ -56,7 +56,8 @@ pub fn soaring(animal: Creature, size: Point, seconds: F64) -> Attitude {
   limp = (3.0 * animal.imbalance()).clamp(-0.7, 0.7)
   lurch = limp * ((1.9 * seconds).sin() + 0.5 * (4.3 * seconds).sin())
 
-  scale = min(size.x, 1.35 * size.y) / (1450.0 * (1.0 + 9.0 * farness))
+  scale =
+    min(size.x, 1.35 * size.y) / (max(1400.0, 1.2 * animal.wingspan()) * (1.0 + 9.0 * farness))
   place = size * point(0.5 + 0.4 * around.sin(), 0.46 - 0.1 * farness)
   Attitude {
     at: place + point(60.0 * lurch, 16.0 * beat.sin() + 110.0 * lurch.abs()) * scale,
@@ -64,7 +65,7 @@ pub fn soaring(animal: Creature, size: Point, seconds: F64) -> Attitude {
     yaw: pi / 2.0 - around + 0.85 * (1.0 - farness).powi(4) + 0.25 * lurch,
     // It leans toward its shorter wing, which holds it up less.
     roll: -0.6 * limp - 0.5 * lurch - 0.4 * farness,
-    tilt: 0.92 + 0.3 * farness,
+    tilt: 0.8 + 0.4 * farness,
     vigor: 1.0,
     beat,
   }

@@ -39,6 +39,14 @@ pub fn Verdict.is_accepted(self) -> Bool {
   @is_whole() and @round_count() == @shells.size and @matched_count() == @wings.size
 }
 
+pub fn Verdict.oval_slabs(self) -> List<Int> {
+  List.filled_by(@shells.size, slab => slab).filter(slab => @shells[slab] < round_enough)
+}
+
+pub fn Verdict.unmatched_pairs(self) -> List<Pair> {
+  @wings.filter(it => it.likeness() < alike_enough).map(it => it.pair)
+}
+
 // The average roundness of the shells, rounded down.
 pub fn Verdict.accuracy(self) -> Int { @shells.sum() / max(@shells.size, 1) }
 

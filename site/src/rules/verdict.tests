@@ -52,3 +52,14 @@ test "each wing bone is measured through the stretch of its slabs" {
   expect upper_arms.right.is_near(1.5 * species.arm_length, 1e-6)
   expect upper_arms.left < 1.35 * species.arm_length
 }
+
+test "95% round and 97% alike are enough, and a point less of either is a fault" {
+  wings = [
+    Measurement { pair: :forearm, left: 97.0, right: 100.0 },
+    Measurement { pair: :hand, left: 100.0, right: 96.0 },
+  ]
+  verdict = Verdict { group_count: 1, shells: [95, 94, 100], wings }
+  expect verdict.oval_slabs() == [1] and verdict.unmatched_pairs() == [Pair.hand]
+  expect verdict.accuracy() == 96
+  expect Verdict { group_count: 1, shells: [95], wings: wings[..1] }.is_accepted()
+}

@@ -1,0 +1,15 @@
+.sketch { display: grid; flex: 1; place-items: center; }
+
+canvas {
+  width: 304px;
+  max-width: 100%;
+  aspect-ratio: 304 / 130;
+  border-radius: var(--radius);
+  background: radial-gradient(#f3e7c9, #dcc79a);
+}
+
+.launch { display: grid; padding: 0 18px 14px; }
+.launch button { height: 42px; font-size: 1rem; }
+
+/* Once it can be pressed, it stays in view however small the panel is. */
+.launch.ready { position: sticky; bottom: 0; padding-top: 8px; background: var(--background); }

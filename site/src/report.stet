@@ -1,0 +1,79 @@
+// What the museum makes of the animal, shown while it flies.
+import browser
+import icons { Icon }
+import widgets/toasts
+import ./game
+import ./rules/creature { Creature }
+import ./rules/naming
+import ./rules/quarry { Quarry }
+import ./rules/verdict { Verdict, alike_enough, round_enough }
+
+pub view Report() {
+  live is_accepted = game.verdict.is_accepted()
+  live epithet = naming.epithet(game.animal, Creature.original(game.fossil), @is_accepted)
+
+  <section aria-label="The museum's report" class="report">
+    <p class="stamp" class.success={@is_accepted}>
+      if @is_accepted { "Accepted" } else { "Not accepted yet" }
+    </p>
+    <hgroup>
+      <h2>"{naming.genus(game.fossil.find)} {@epithet.name}"</h2>
+      <p>"“{@epithet.meaning}”"</p>
+    </hgroup>
+    <p>{@epithet.remark}</p>
+    <dl>
+      <Figure label="Wingspan" text="{(game.animal.wingspan() / 1000.0).to_fixed(2)} m"/>
+      <Figure label="Shell roundness" text="{game.verdict.accuracy()}%"/>
+      <Figure label="Left wing" text="{game.animal.left.wing_length().to_fixed(0)} mm"/>
+      <Figure label="Right wing" text="{game.animal.right.wing_length().to_fixed(0)} mm"/>
+    </dl>
+    if not @is_accepted { <Faults verdict={game.verdict}/> }
+    <Choices is_accepted={@is_accepted}/>
+  </section>
+}
+
+view Figure(label: Str, text: Str) {
+  <div><dt>{label}</dt><dd>{text}</dd></div>
+}
+
+view Faults(verdict: Verdict) {
+  live slabs = verdict.oval_slabs().map(slab => "{slab + 1}")
+  live pairs = verdict.unmatched_pairs().map(pair => pair.title.lower_ascii())
+
+  <ul class="faults">
+    if not @slabs.is_empty() {
+      noun = if @slabs.size == 1 { "slab" } else { "slabs" }
+      <li>"Under {round_enough}% round: the shells on {noun} {@slabs.join(", ")}."</li>
+    }
+    if not @pairs.is_empty() { <li>"Under {alike_enough}% alike: {@pairs.join(", ")}."</li> }
+  </ul>
+}
+
+view Choices(is_accepted: Bool) {
+  live here = game.fossil.find.quarry
+  live next = Quarry.all.get(Int(@here) + 1) else @here
+
+  <div class="choices">
+    if is_accepted {
+      <button class="primary" autofocus on.click={game.dig_in(@next)}>
+        <Icon name={icons.pickaxe}/>
+        "Next: {@next.title}"
+      </button>
+    }
+    <button class.primary={not is_accepted} autofocus={not is_accepted} on.click={game.land()}>
+      "Back to the bench"
+    </button>
+    <button class="ghost" on.click={await copy_link()}>
+      <Icon name={icons.link}/>
+      "Copy this puzzle's link"
+    </button>
+  </div>
+}
+
+fn copy_link() {
+  if await Clipboard.write(window.location.href) {
+    toasts.show("Copied. Your friend will get it still squashed.", kind: :success)
+  } else {
+    toasts.show("This browser wouldn't copy it. The page's address is the link.", kind: :warning)
+  }
+}

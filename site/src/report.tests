@@ -1,0 +1,52 @@
+import test_tabs { css }
+import ./player { Player }
+import ./rules/fossil { Find }
+import ./rules/strain { Strain }
+
+with test_tabs
+
+fn joins(tab: test_tabs.BrowserTab) -> Text { tab.texts(css(".checklist .number"))[1] }
+
+test "a fossil that's restored by hand is accepted upside down, and leads on to the next quarry" {
+  set_time_limit(180s)
+  me = Player()
+  for slab in 0..3 { me.unsquash(slab) }
+  me.turn_to(0, 1800)
+  me.assemble()
+  expect me.tab.has_text(css(".advice"), "Restored!")
+  me.tab.click("Let it fly")
+  expect me.tab.texts(css(".stamp")) == ["Accepted"] and me.tab.count(css(".faults")) == 0
+  expect me.tab.texts(css(".report h2"))[0].ends_with(" verus")
+  me.tab.click("Next: Shale Cliffs")
+  expect joins(me.tab) == "0 of 4" and not me.tab.is_visible(css("#sky"))
+}
+
+test "an animal that's stretched too wide flies at that width, and the report says what's wrong" {
+  me = Player.with_joined(Strain.along(0.0, 1.25))
+  tips = me.fossil.bones.flat_map(it => it.bone.sections.map(section => section.center.x))
+  wingspan = 1.25 * 2.0 * (tips.max() else 0.0) / 1000.0
+  me.tab.click("Let it fly")
+  expect me.tab.texts(css(".stamp")) == ["Not accepted yet"]
+  expect me.tab.texts(css(".report dd"))[..2] == ["{wingspan.to_fixed(2)} m", "64%"]
+  expect me.tab.texts(css(".faults li")) == ["Under 95% round: the shells on slabs 1, 2, 3."]
+  me.tab.click("Back to the bench")
+  expect joins(me.tab) == "2 of 2"
+}
+
+test "a lopsided animal's report tells its long wing from its short one" {
+  me = Player.with_joined(Strain.along(0.785, 1.4), find: Find { quarry: :cliffs, number: 7 })
+  me.tab.click("Let it fly")
+  lengths = me.tab.texts(css(".report dd"))[2..].map(it => it.cut(' ').0.to_int() else 0)
+  expect lengths[0] + 50 < lengths[1]
+  expect me.tab.texts(css(".faults li"))[1]
+    == "Under 97% alike: upper arm, forearm, hand, wing finger."
+}
+
+test "a copied link gives a friend the same fossil, still in pieces" {
+  me = Player.with_joined(Strain {}, find: Find { quarry: :cliffs, number: 7 })
+  me.tab.click("Let it fly")
+  me.tab.click("Copy this puzzle's link")
+  expect (me.tab.copied() else "").ends_with("/?quarry=cliffs&find=7")
+  friend = test_tabs.open_tab(me.tab.address(), browser: "friend")
+  expect joins(friend) == "0 of 4"
+}
