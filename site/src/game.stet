@@ -12,7 +12,7 @@ import ./rules/joining { Meeting }
 import ./rules/plane { Point }
 import ./rules/bench { Bench }
 import ./rules/fossil { Find, Fossil, Number }
-import ./rules/notebook { Dig, Notebook }
+import ./rules/notebook { Dig, Notebook, Tally }
 import ./rules/quarry { Quarry }
 import ./rules/unpacking
 
@@ -90,6 +90,8 @@ pub fn dig_in(quarry: Quarry) {
   router.push(address_of(Find { quarry, number: 1 + Random.below(99_999) }))
 }
 
+pub fn tally(quarry: Quarry) -> Tally? { @notebook.value.tally(quarry) }
+
 fn save() {
   dig = Dig { find: @fossil.find, bench: @resting }
   @notebook.change(it => it.keep(dig))
@@ -156,7 +158,11 @@ pub fn redo() {
 
 pub fn take_off() {
   choose(none)
-  @is_flying = @verdict.is_whole()
+  if not @verdict.is_whole() { return }
+
+  @is_flying = true
+  (find, outcome) = (@fossil.find, @verdict)
+  @notebook.change(it => it.note_flight(find, outcome))
 }
 
 pub fn land() { @is_flying = false }

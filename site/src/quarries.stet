@@ -27,7 +27,13 @@ pub view QuarryDialog(on.close) {
           }
         >
           <span class="slab-count">"{place.slab_count}" <small>"slabs"</small></span>
-          <span><strong>{place.title}</strong> <small>{blurb(place)}</small></span>
+          <span>
+            <strong>{place.title}</strong>
+            <small>{blurb(place)}</small>
+            if game.tally(place) is some(tally) {
+              <small class="success">"{tally.count} restored, at best {tally.best}% round"</small>
+            }
+          </span>
         </button>
       }
     </div>

@@ -50,3 +50,16 @@ test "a copied link gives a friend the same fossil, still in pieces" {
   friend = test_tabs.open_tab(me.tab.address(), browser: "friend")
   expect joins(friend) == "0 of 4"
 }
+
+test "an accepted fossil is counted in its quarry, once however often it flies" {
+  me = Player.with_joined(Strain.along(0.0, 1.01), find: Find { quarry: :cliffs, number: 7 })
+  for _ in 0..2 {
+    me.tab.click("Let it fly")
+    me.tab.click("Back to the bench")
+  }
+
+  me.tab.reload()
+  me.tab.click("New fossil")
+  expect me.tab.texts(css(".quarry .success")) == ["1 restored, at best 98% round"]
+  expect me.tab.count(css(".quarry-cliffs .success")) == 1
+}

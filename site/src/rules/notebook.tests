@@ -25,3 +25,13 @@ test "saved text is refused if it has the wrong number of slabs, or an impossibl
   expect json.try_decode<Notebook>(text.replace("lagoon", "cliffs")) is none
   expect json.try_decode<Notebook>(text.replace(`"upright":0`, `"upright":9`)) is none
 }
+
+test "each accepted fossil is counted once, at its best, under its own quarry" {
+  var notebook = Notebook {}
+  for (number, roundness) in [(1, 98), (1, 96), (2, 97), (3, 60)] {
+    verdict = Verdict { group_count: 1, shells: [roundness], wings: [] }
+    notebook.note_flight(dig(number).find, verdict)
+  }
+
+  expect notebook.tally(:lagoon) == Tally { count: 2, best: 98 } and notebook.tally(:cliffs) is none
+}
