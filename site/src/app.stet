@@ -9,6 +9,7 @@ import ./report { Report }
 import ./quarries { QuarryDialog }
 import ./gauges { Calipers, Checklist }
 import ./slab_tools { SlabTools }
+import ./sound
 import ./stage { Stage }
 
 var is_choosing = false
@@ -45,6 +46,15 @@ view Header() {
       <p>"{game.fossil.find.quarry.title}, find no. {game.fossil.find.number}"</p>
     </hgroup>
     <div class="row">
+      <button
+        class="ghost icon"
+        aria-label="Sound"
+        data-tip="Sound"
+        aria-pressed={sound.is_on}
+        on.click={sound.toggle()}
+      >
+        <Icon name={if sound.is_on { icons.volume_2 } else { icons.volume_x }}/>
+      </button>
       <button
         class="ghost icon"
         aria-label="How to play"

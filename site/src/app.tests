@@ -31,3 +31,11 @@ test "a new fossil is there on the next visit, and Back returns to the old one" 
   next_frame()
   expect specimen(me.tab) == ["Limestone Lagoon, find no. 1"] and me.sees_shell_at(me.shell(0))
 }
+
+test "sound can be turned off, and stays off" {
+  me = Player()
+  expect me.tab.attribute("Sound", "aria-pressed") == "true"
+  me.tab.click("Sound")
+  me.tab.reload()
+  expect me.tab.attribute("Sound", "aria-pressed") == "false"
+}

@@ -7,6 +7,8 @@ import extra/undo { History }
 import ./rules/nudge { Nudge }
 import ./rules/verdict { judge }
 import ./rules/creature { Creature }
+import ./rules/cues
+import ./sound
 import ./rules/drag { Drag }
 import ./rules/joining { Meeting }
 import ./rules/plane { Point }
@@ -135,6 +137,8 @@ pub fn nudge(step: Nudge, is_repeat: Bool = false) {
 // A slab joins whichever neighbors it's put down against.
 fn put_down(slab: Int, take moved: Bench, is_repeat: Bool) {
   _ = joining.join(@fossil, edit moved, slab)
+  (before, after) = (judge(@fossil, @resting.shape()), judge(@fossil, moved.shape()))
+  if cues.cue(before, after, @has_guides) is some(cue) { sound.play(cue) }
   if not is_repeat { @history.record(@resting) }
   @resting = moved
   save()
