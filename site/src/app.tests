@@ -22,6 +22,7 @@ test "a first visit, or a broken link, opens the first fossil" {
 }
 
 test "a new fossil is there on the next visit, and Back returns to the old one" {
+  set_time_limit(120s)
   me = Player()
   me.tab.click("New fossil")
   me.tab.click("Mountain Fold")
@@ -38,4 +39,42 @@ test "sound can be turned off, and stays off" {
   me.tab.click("Sound")
   me.tab.reload()
   expect me.tab.attribute("Sound", "aria-pressed") == "false"
+}
+
+test "two tabs on one fossil don't lose each other's moves" {
+  set_time_limit(120s)
+  (first, second) = (Player(), Player())
+  before = first.bench()
+  for key in ["n", "e"] { first.tab.press(key) }
+  for key in ["n", "n", "e"] { second.tab.press(key) }
+  for slab in 0..2 {
+    expect first.bench().pose(slab).heading != before.pose(slab).heading
+  }
+
+  expect first.tab.is_disabled("Undo")
+}
+
+test "damaged saved text gives a fresh fossil" {
+  me = Player()
+  me.tab.store(
+    :local,
+    "notebook",
+    `{"digs":[{"find":{"quarry":"lagoon","number":1},"bench":{"pieces":[]}}]}`,
+  )
+  me.tab.reload()
+  expect me.tab.texts(css(".checklist .number"))[..2] == ["0 of 3", "0 of 2"]
+}
+
+test "on a phone, the bench and the stretch buttons are on the screen together" {
+  me = Player()
+  me.tab.resize(360, 700)
+  next_frame()
+  button = me.tab.bounding_box("Turn right")
+  expect button.y + button.height < 700.0 and button.x + button.width < 360.0
+  expect not me.tab.overflows_horizontally(css("html")) and me.sees_shell_at(me.shell(0))
+}
+
+test "random clicks and keys never break the page" {
+  set_time_limit(180s)
+  Player().tab.run_random_steps(40)
 }

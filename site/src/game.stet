@@ -20,7 +20,7 @@ import ./rules/unpacking
 
 const first_find = Find { quarry: :lagoon, number: 1 }
 
-live notebook = storage.slot("notebook", Notebook {})
+live notebook = storage.slot("notebook", Notebook {}, on.outside_change: catch_up())
 live linked_find = find_in_address()
 
 pub var fossil = Fossil(@linked_find else latest_find())
@@ -81,11 +81,22 @@ task follow_address {
 
 fn open(find: Find) {
   choose(none)
-  land()
+  @is_flying = false
   @fossil = Fossil(find)
   @resting = bench_for(@fossil)
   @history.clear()
   save()
+}
+
+// If another tab works on the same fossil, this one follows, so that it can't save over that work.
+fn catch_up() {
+  theirs = @notebook.value.bench_for(@fossil.find) else return
+  if theirs == @resting { return }
+
+  cancel_drag()
+  @is_flying = false
+  @resting = theirs
+  @history.clear()
 }
 
 pub fn dig_in(quarry: Quarry) {
@@ -169,4 +180,7 @@ pub fn take_off() {
   @notebook.change(it => it.note_flight(find, outcome))
 }
 
-pub fn land() { @is_flying = false }
+pub fn land() {
+  @is_flying = false
+  Window.focus("fly")
+}

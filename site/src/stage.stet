@@ -58,6 +58,7 @@ pub view Stage() {
       on.pointermove={hands.move(event)}
       on.pointerup={hands.lift(event)}
       on.pointercancel={hands.cancel(event)}
+      on.contextmenu.prevent={}
       on.wheel.prevent={viewport.follow(gestures.wheel(event, always_zooms: true))}
       on.mount={await keep_painted(element)}
     ></canvas>

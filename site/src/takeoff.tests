@@ -38,5 +38,15 @@ test "keys leave the bench alone during a flight, until Escape ends it" {
   for key in ["n", "1", "t"] { me.tab.press(key) }
   expect me.bench() == before and me.tab.is_visible(css("#sky"))
   me.tab.press("escape")
-  expect not me.tab.is_visible(css("#sky"))
+  expect not me.tab.is_visible(css("#sky")) and me.tab.is_focused("Let it fly")
+}
+
+test "someone who prefers less motion sees a still picture" {
+  me = Player.with_joined(Strain {})
+  me.tab.set_reduced_motion(true)
+  me.tab.click("Let it fly")
+  wait(600ms)
+  box = me.tab.bounding_box(css("#sky"))
+  shoulders = point(0.5 * box.width, 0.46 * box.height)
+  expect sky_color(me, point(5.0, 5.0)).a == 255 and is_fur(sky_color(me, shoulders))
 }
