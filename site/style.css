@@ -38,7 +38,7 @@ h1 {
   letter-spacing: 0;
 }
 
-.game > header .row { flex-wrap: nowrap; gap: 2px; }
+.game > header .row { flex-wrap: nowrap; gap: 6px; }
 
 .game > main {
   display: grid;

@@ -3,11 +3,11 @@ import widgets/toasts
 import widgets/tooltips
 import ./commands
 import ./game
+import ./gauges { Calipers, Checklist }
 import ./help { HelpDialog }
 import ./launch { Launch, Sketch }
-import ./report { Report }
 import ./quarries { QuarryDialog }
-import ./gauges { Calipers, Checklist }
+import ./report { Report }
 import ./slab_tools { SlabTools }
 import ./sound
 import ./stage { Stage }

@@ -4,19 +4,19 @@
 import router
 import storage
 import extra/undo { History }
-import ./rules/nudge { Nudge }
-import ./rules/verdict { judge }
+import ./rules/bench { Bench }
 import ./rules/creature { Creature }
 import ./rules/cues
-import ./sound
 import ./rules/drag { Drag }
-import ./rules/joining { Meeting }
-import ./rules/plane { Point }
-import ./rules/bench { Bench }
 import ./rules/fossil { Find, Fossil, Number }
+import ./rules/joining { Meeting }
 import ./rules/notebook { Dig, Notebook, Tally }
+import ./rules/nudge { Nudge }
+import ./rules/plane { Point }
 import ./rules/quarry { Quarry }
 import ./rules/unpacking
+import ./rules/verdict { judge }
+import ./sound
 
 const first_find = Find { quarry: :lagoon, number: 1 }
 

@@ -1,4 +1,6 @@
-.sketch { display: grid; flex: 1; place-items: center; }
+.sketch { display: grid; flex: 1; place-content: center; }
+.sketch > * { grid-area: 1 / 1; }
+.sketch small { margin: 5px 9px; color: #5b4520; font: italic 0.85rem var(--font-heading); }
 
 canvas {
   width: 304px;

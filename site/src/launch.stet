@@ -18,6 +18,7 @@ pub view Sketch() {
       aria-label="The animal as it stands"
       on.mount={await keep_painted(element)}
     ></canvas>
+    <small aria-hidden="true">"As it stands"</small>
   </section>
 }
 

@@ -2,17 +2,17 @@
 import json
 import math
 import test_tabs { BrowserTab, TestColor, css, open_blank_tab, open_tab, wait }
-import ./rules/helpers
-import ./rules/joining
-import ./rules/strain { Strain }
-import ./rules/cracks { Seam }
-import ./rules/drag { Handles }
-import ./rules/heading { Heading }
 import ./rules/bench { Bench }
 import ./rules/camera { Camera }
+import ./rules/cracks { Seam }
+import ./rules/drag { Handles }
 import ./rules/fossil { Find, Fossil }
+import ./rules/heading { Heading }
+import ./rules/helpers
+import ./rules/joining
 import ./rules/notebook { Dig, Notebook }
 import ./rules/plane { Point, point }
+import ./rules/strain { Strain }
 import ./rules/unpacking
 
 pub type Player { pub tab: BrowserTab, pub fossil: Fossil }

@@ -3,6 +3,7 @@
 .quarry {
   display: flex;
   align-items: center;
+  justify-content: start;
   gap: 16px;
   padding: 10px 14px;
   border: 1px solid var(--border);

@@ -6,7 +6,7 @@ import ./rules/quarry { Quarry }
 table blurb(quarry: Quarry) -> Str {
   :lagoon   => "Gently squeezed. A good place to learn."
   :cliffs   => "More cracks, and a harder squeeze."
-  :badlands => "Shattered, and flattened to half its width."
+  :badlands => "Shattered, with shells twice as long as they're wide."
   :fold     => "No paint marks or roundness gauge. Trust your eye, and the wings."
 }
 

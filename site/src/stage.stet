@@ -3,15 +3,15 @@ import browser
 import icons { Icon }
 import extra/gestures
 import extra/zoomable/buttons
-import ./gauges
-import ./studio
 import ./commands
-import ./rules/advice
-import ./hands
 import ./game
+import ./gauges
+import ./hands
 import ./paint/ink
 import ./paint/workbench { Scene }
+import ./rules/advice
 import ./rules/plane { point }
+import ./studio
 import ./takeoff { Flight }
 import ./viewport
 

@@ -21,7 +21,7 @@ pub fn Coat.skin(self, out: F64, slope: F64) -> Text {
 pub fn patch(pen: Pen, attitude: Attitude, corners: [Point3], color: Str) {
   path = shape(corners.map(it => attitude.project(it)))
   fill(pen, path, color)
-  stroke(pen, path, color, min(2.0 * attitude.scale, 1.0))
+  stroke(pen, path, color, 0.9)
 }
 
 // A rounded limb, whose radius tapers from `thick` at its first joint to `thin` at its last.

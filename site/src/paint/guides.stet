@@ -38,8 +38,9 @@ fn tally(seam: Seam, count: Int) -> Path2D {
 }
 
 // A stretch keeps a shell's area, so a round shell fills this circle exactly.
-pub fn paint_circle(pen: Pen, center: Point, radius: F64, strain: Strain) {
+pub fn paint_circle(pen: Pen, center: Point, radius: F64, strain: Strain, is_chosen: Bool) {
   if verdict.roundness(strain) >= verdict.round_enough { return paint_tick(pen, center, radius) }
+  if not is_chosen { return }
 
   ring = circle(center, radius)
   stroke(pen, ring, "rgb(255 255 255 / 0.85)", 2.6)

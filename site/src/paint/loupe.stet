@@ -21,6 +21,6 @@ pub fn paint(pen: Pen, fossil: Fossil, artwork: Artwork, slab: Int, pose: Pose) 
   })
 
   if fossil.find.quarry.has_guides {
-    guides.paint_circle(pen, center, clue_radius * scale, pose.strain)
+    guides.paint_circle(pen, center, clue_radius * scale, pose.strain, is_chosen: true)
   }
 }

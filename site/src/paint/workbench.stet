@@ -3,14 +3,14 @@ import browser
 import ../rules/bench { Bench }
 import ../rules/bone { Part }
 import ../rules/camera { Camera }
-import ../rules/fossil { Fossil }
-import ../rules/plane { Matrix, Point, point }
-import ./ink { Pen, add_line, line, shape, stroke }
-import ./handles
-import ./guides
-import ../rules/shells { clue_radius }
 import ../rules/drag { Drag, Handles }
+import ../rules/fossil { Fossil }
 import ../rules/joining { Meeting }
+import ../rules/plane { Matrix, Point, point }
+import ../rules/shells { clue_radius }
+import ./guides
+import ./handles
+import ./ink { Pen, add_line, line, shape, stroke }
 import ./slab { Artwork, Lens }
 
 // All that the picture depends on, apart from the fossil. It's repainted when this changes.
@@ -59,7 +59,8 @@ fn top(pen: Pen, fossil: Fossil, artwork: Artwork, scene: Scene, slab: Int) {
 
   if fossil.find.quarry.has_guides {
     artwork.paint_on(pen, slab, lens, () => guides.paint_marks(pen, fossil, scene.bench, slab))
-    guides.paint_circle(pen, camera.to_screen(pose.at), clue_radius * camera.scale, pose.strain)
+    (center, radius) = (camera.to_screen(pose.at), clue_radius * camera.scale)
+    guides.paint_circle(pen, center, radius, pose.strain, is_chosen: scene.chosen == slab)
   }
 
   if scene.chosen == slab {

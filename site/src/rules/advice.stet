@@ -3,7 +3,7 @@ import ./joining { Meeting }
 import ./verdict { Verdict, round_enough }
 
 pub table Advice | text: Str {
-  pick           | "Every shell here was once a circle. Pick a slab, and make it one again."
+  pick           | "Every shell here was once perfectly round. Pick a slab to unsquash it."
   pick_another   | "Pick another slab."
   stretch        | "Pull the blue ring outward, across the shell's narrow width, until the shell is round."
   place          | "That's round! Turn the slab by its knob, and drag it until the paint marks meet."

@@ -1,9 +1,9 @@
 // What's remembered between visits.
 import json { Json }
-import ./quarry { Quarry }
-import ./verdict { Verdict }
 import ./bench { Bench }
 import ./fossil { Find }
+import ./quarry { Quarry }
+import ./verdict { Verdict }
 
 const most_digs = 12
 
