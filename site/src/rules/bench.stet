@@ -110,6 +110,11 @@ pub fn Bench.merge(edit self, fossil: Fossil, moving: Int, staying: Int) {
   claim identical(@shape().strains, old @shape().strains)
   claim @are_joined(moving, staying)
 
+  // Nothing that was joined comes apart.
+  claim every a in 0..@pieces.size {
+    every b in 0..@pieces.size { not old @are_joined(a, b) or @are_joined(a, b) }
+  }
+
   @turn(moving, @pose(staying).heading - @pose(moving).heading)
   (from, target) = (@pieces[moving].group, copy @pieces[staying])
   @pieces = @pieces.map(it => {

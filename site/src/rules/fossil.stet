@@ -43,6 +43,9 @@ pub type Fossil {
 pub fn Fossil.new(find: Find) -> Fossil {
   claim result.find == find
 
+  // No bone of the skeleton is left out.
+  claim identical(result.bones.map(it => it.bone), skeleton.bones(result.species))
+
   var rng = find.rng(0)
   species = Species.draw(edit rng)
   bones = skeleton.bones(species)
