@@ -24,11 +24,15 @@ fn pieces_of(me: Player, part: Part, side: Side) -> List<(Point, Point)> {
 test "the calipers show each wing bone's length, as a ruler on the bench would find it" {
   me = Player()
   shown = me.tab.texts(css(".pair .length")).map(it => it.cut(' ').0.to_float() else 0.0)
+  bars = me.tab.bounding_boxes(css(".bars span"))
   for i, part in [Part.upper_arm, Part.forearm, Part.hand, Part.wing_finger] {
     for j, side in [Side.left, Side.right] {
       by_ruler = math.sum(pieces_of(me, part, side).map(((from, to)) => distance(from, to)))
       expect shown[2 * i + j].is_near(by_ruler, 1.0)
     }
+
+    (left_bar, right_bar) = (bars[2 * i].width, bars[2 * i + 1].width)
+    expect (left_bar / right_bar).is_near(shown[2 * i] / shown[2 * i + 1], 0.025)
   }
 }
 

@@ -3,6 +3,7 @@ import browser
 import icons { Icon }
 import widgets/toasts
 import ./game
+import ./launch { Sketch }
 import ./rules/creature { Creature }
 import ./rules/naming
 import ./rules/quarry { Quarry }
@@ -28,6 +29,7 @@ pub view Report() {
       <Figure label="Right wing" text="{game.animal.right.wing_length().to_fixed(0)} mm"/>
     </dl>
     if not @is_accepted { <Faults verdict={game.verdict}/> }
+    <div class="wide-only"><Sketch/></div>
     <Choices is_accepted={@is_accepted}/>
   </section>
 }

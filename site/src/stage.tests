@@ -43,3 +43,16 @@ test "both sides of a crack have the same paint mark, except in the hardest quar
   expect red_marks(Player()) == 2
   expect red_marks(Player(find: Find { quarry: :fold, number: 1 })) == 0
 }
+
+test "each fragment of a wing is drawn on its own slab, through that slab's stretch" {
+  set_time_limit(120s)
+  me = Player()
+  (bench, camera) = (me.bench(), me.camera())
+  for it in me.fossil.bones.filter(it => it.bone.part is :upper_arm | :forearm | :hand) {
+    for fragment in it.fragments.filter(fragment => fragment.to - fragment.from > 12) {
+      middle = it.bone.middle_of_step((fragment.from + fragment.to) / 2)
+      color = me.color_at(camera.to_screen(bench.place(me.fossil, fragment.slab, middle)))
+      expect color.a == 255 and color.r < 160 and color.b < 70
+    }
+  }
+}
