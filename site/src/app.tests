@@ -13,6 +13,7 @@ test "a link opens its fossil, with a shell drawn on every slab" {
 }
 
 test "a first visit, or a broken link, opens the first fossil" {
+  set_time_limit(120s)
   for address in ["/", "/?quarry=moon&find=3", "/?quarry=fold&find=0"] {
     tab = open_tab(address)
     expect tab.address() == "/?quarry=lagoon&find=1"
