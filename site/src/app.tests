@@ -1,4 +1,4 @@
-import test_tabs { css, open_tab }
+import test_tabs { css, open_blank_tab, open_tab }
 import ./player { Player, next_frame }
 import ./rules/fossil { Find }
 
@@ -10,6 +10,30 @@ test "a link opens its fossil, with a shell drawn on every slab" {
   me = Player(find: Find { quarry: :cliffs, number: 7 })
   expect specimen(me.tab) == ["Shale Cliffs, find no. 7"]
   for slab in 0..5 { expect me.sees_shell_at(me.shell(slab)) }
+}
+
+// The figures in this test and the next came from the first release. See rules/fingerprint.tests.
+test "a link that was shared long ago opens the same bones, squeezed the same way" {
+  expect Player(find: Find { quarry: :fold, number: 35_457 }).tab.texts(css(".pair")) == [
+    "59 mm Upper arm 61% 96 mm",
+    "138 mm Forearm 94% 130 mm",
+    "53 mm Hand 74% 72 mm",
+    "284 mm Wing finger 78% 364 mm",
+  ]
+}
+
+const first_release_notebook: [u8] = embed "first_release_notebook.json"
+
+test "a bench that was saved long ago opens as it was left" {
+  tab = open_blank_tab()
+  tab.store(:local, "notebook", first_release_notebook.utf8_lossy())
+  tab.visit("/")
+  tab.set_frame_rate(4)
+  expect specimen(tab) == ["Limestone Lagoon, find no. 4242"]
+  expect tab.texts(css(".checklist .number")) == ["2 of 3", "2 of 2", "1 of 4"]
+  tab.click("Let it fly")
+  expect tab.texts(css(".report h2")) == ["Aerodactylus longicollis"]
+  expect tab.texts(css(".report dd")) == ["1.04 m", "89%", "623 mm", "640 mm"]
 }
 
 test "a first visit, or a broken link, opens the first fossil" {
