@@ -1,6 +1,7 @@
 import ./fossil { Number }
 import ./heading
 import ./pose { Pose }
+import ./strain { Strain }
 
 fn dig(number: Number, facing: heading.Heading = 0) -> Dig {
   Dig {
@@ -24,6 +25,22 @@ test "saved text is refused if it has the wrong number of slabs, or an impossibl
   expect json.try_decode<Notebook>(text) == Notebook { digs: [dig(1)] }
   expect json.try_decode<Notebook>(text.replace("lagoon", "cliffs")) is none
   expect json.try_decode<Notebook>(text.replace(`"upright":0`, `"upright":9`)) is none
+}
+
+test "a slab that was saved at 2.5 times its length opens at twice, and nothing else is lost" {
+  text = json.encode(Notebook { digs: [dig(1), dig(2)] })
+    .replace(`"upright":0`, `"upright":0.75`)
+    .replace(`"slanted":0`, `"slanted":-0.75`)
+  opened = json.try_decode<Notebook>(text) else panic("it was refused")
+  strain = opened.digs[1].bench.pose(0).strain
+  expect opened.digs.size == 2 and strain.roundness().is_near(0.25, 1e-9)
+  expect strain.upright > 0.0 and strain.slanted == -strain.upright
+}
+
+test "any strain is saved exactly, even one at the limit" (angle: u8, tenths: u8) {
+  strain = Strain.along(F64(angle), F64(tenths) / 10.0)
+  saved = Notebook { digs: [Dig { ..dig(1), bench: Bench.loose(List.filled(3, Pose { strain })) }] }
+  expect json.try_decode<Notebook>(json.encode(saved)) == saved
 }
 
 test "each accepted fossil is counted once, at its best, under its own quarry" {

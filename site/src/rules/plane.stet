@@ -34,6 +34,69 @@ pub spec fn Matrix.is_within(self, limit: F64) -> Bool {
   @x.x.abs() <= limit and @x.y.abs() <= limit and @y.x.abs() <= limit and @y.y.abs() <= limit
 }
 
+// The sum of the squares of the most and the least that the map multiplies a length by.
+pub spec fn Matrix.spread(self) -> F64 { @x.length_squared() + @y.length_squared() }
+
+pub spec fn is_unit(line: Point) -> Bool {
+  line.x.abs() <= 1.0 and line.y.abs() <= 1.0 and (line.length_squared() - 1.0).abs() <= 1e-12
+}
+
+// A map that keeps areas, and whose spread is at most 2² + ½², at most doubles or halves a length.
+pub proof fn lengths_are_limited(matrix: Matrix, line: Point) {
+  require is_unit(line), matrix.is_within(5.1)
+  require (matrix.area_factor() - 1.0).abs() <= 1e-11, matrix.spread() <= 4.25 + 1e-10
+
+  claim 0.25 - 1e-6 <= matrix.apply(line).length_squared() <= 4.0 + 1e-6
+
+  // The line and the one across it become the sides of a parallelogram, whose area is still 1.
+  along = matrix.apply(line)
+  across = matrix.apply(point(-line.y, line.x))
+  prove (along.cross(across) - 1.0).abs() <= 1e-9
+  prove along.length_squared() + across.length_squared() <= 4.25 + 1e-9
+  sides_span_area(along, across)
+  shares_are_limited(along.length_squared(), across.length_squared())
+}
+
+pub proof fn turning_keeps_the_spread(turn: Matrix, matrix: Matrix) {
+  require turn.is_within(1.001), identical(turn.y, point(-turn.x.y, turn.x.x))
+  require (turn.area_factor() - 1.0).abs() <= 1e-13, matrix.is_within(2.5)
+
+  claim turn.after(matrix).spread() <= matrix.spread() + 5e-11
+  claim turn.after(matrix).is_within(5.1)
+
+  turning_keeps_a_length(turn.x.x, turn.x.y, matrix.x.x, matrix.x.y)
+  turning_keeps_a_length(turn.x.x, turn.x.y, matrix.y.x, matrix.y.y)
+}
+
+proof fn turning_keeps_a_length(cos: F64, sin: F64, x: F64, y: F64) {
+  require cos.abs() <= 1.001, sin.abs() <= 1.001, x.abs() <= 2.5, y.abs() <= 2.5
+  require (cos * cos - sin * -sin - 1.0).abs() <= 1e-13
+
+  claim point(cos * x + -sin * y, sin * x + cos * y).length_squared() <= x * x + y * y + 1e-11
+
+  prove (
+    point(cos * x + -sin * y, sin * x + cos * y).length_squared()
+      - (cos * cos - sin * -sin) * (x * x + y * y)
+  ).abs() <= 1e-12
+}
+
+proof fn sides_span_area(a: Point, b: Point) {
+  require a.x.abs() <= 11.0, a.y.abs() <= 11.0, b.x.abs() <= 11.0, b.y.abs() <= 11.0
+  require (a.cross(b) - 1.0).abs() <= 1e-9
+
+  claim a.length_squared() * b.length_squared() >= 1.0 - 1e-8
+
+  prove (
+    a.length_squared() * b.length_squared() - a.cross(b) * a.cross(b) - a.dot(b) * a.dot(b)
+  ).abs() <= 1e-9
+}
+
+proof fn shares_are_limited(a: F64, b: F64) {
+  require 0.0 <= a <= 5.0, 0.0 <= b <= 5.0, a + b <= 4.25 + 1e-9, a * b >= 1.0 - 1e-8
+
+  claim 0.25 - 1e-6 <= a <= 4.0 + 1e-6
+}
+
 // The nearest number that's no further from 0 than `limit`. Unlike `clamp`, it's never NaN.
 pub fn limited(number: F64, limit: F64) -> F64 {
   if number.abs() <= limit { number } else if number < 0.0 { -limit } else { limit }

@@ -17,6 +17,17 @@ pub fn Pose.matrix(self) -> Matrix {
   heading.rotation(@heading).after(@strain.matrix())
 }
 
+// A millimeter of the true fossil is from half to two millimeters long on the bench, whichever way
+// it points. These lengths are squared.
+pub proof fn at_most_twice_as_long(pose: Pose, line: Point) {
+  require plane.is_unit(line)
+
+  claim 0.25 - 1e-6 <= pose.matrix().apply(line).length_squared() <= 4.0 + 1e-6
+
+  plane.turning_keeps_the_spread(heading.rotation(pose.heading), pose.strain.matrix())
+  plane.lengths_are_limited(pose.matrix(), line)
+}
+
 // Where a point of the slab lies on the bench, given its offset from the pivot in the true fossil.
 pub fn Pose.place(self, offset: Point) -> Point { @at + @matrix().apply(offset) }
 

@@ -44,3 +44,20 @@ test "no series of pulls changes an area, even with absurd numbers" (pulls: List
   expect pose.place(point(30.0, 0.0)).cross(pose.place(point(5.0, 20.0))).is_near(600.0, 1e-6)
   expect distance(pose.offset_under(pose.place(point(3.0, 4.0))), point(3.0, 4.0)) < 1e-6
 }
+
+// The longest that any millimeter of the true fossil has become.
+fn longest(pose: Pose) -> F64 {
+  List.filled_by(720, i => pose.place(direction(F64(i).to_radians() / 4.0)).length()).max() else 0.0
+}
+
+test "pulling again and again stops at twice the length, in any direction" (angle: Degrees) {
+  var pose = Pose {}
+  for _ in 0..6 { pose = pose.stretched(pull(angle, 140)) }
+  expect longest(pose).is_near(2.0, 1e-4)
+}
+
+test "a pull that isn't a number stops there too" {
+  for (angle, factor) in [(0.0, 0.0), (F64.infinity(), 1.5), (0.4, F64.infinity())] {
+    expect longest(Pose { strain: Strain.along(angle, factor) }) < 2.000001
+  }
+}
