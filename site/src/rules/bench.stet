@@ -30,12 +30,23 @@ pub fn Bench.loose(poses: [Pose]) -> Bench {
 }
 
 pub fn Bench.shape(self) -> Shape {
+  claim result.strains.size == @pieces.size and result.groups.size == @pieces.size
+  claim every slab, it in @pieces {
+    result.groups[slab] == it.group and identical(result.strains[slab], it.pose.strain)
+  }
+
   Shape { strains: @pieces.map(it => it.pose.strain), groups: @pieces.map(it => it.group) }
 }
 
 pub fn Bench.pose(self, slab: Int) -> Pose { @pieces[slab].pose }
 
 pub fn Bench.are_joined(self, a: Int, b: Int) -> Bool { @pieces[a].group == @pieces[b].group }
+
+pub spec fn Bench.is_in_one_piece(self) -> Bool {
+  every a in 0..@pieces.size {
+    every b in 0..@pieces.size { @are_joined(a, b) }
+  }
+}
 
 // The slabs that are joined to this one, and the slab itself.
 pub fn Bench.group_of(self, slab: Int) -> List<Int> {

@@ -42,17 +42,19 @@ pub spec fn is_unit(line: Point) -> Bool {
 }
 
 // A map that keeps areas, and whose spread is at most 2² + ½², at most doubles or halves a length.
+// The nearer its spread is to 2, the less it changes one.
 pub proof fn lengths_are_limited(matrix: Matrix, line: Point) {
   require is_unit(line), matrix.is_within(5.1)
   require (matrix.area_factor() - 1.0).abs() <= 1e-11, matrix.spread() <= 4.25 + 1e-10
 
   claim 0.25 - 1e-6 <= matrix.apply(line).length_squared() <= 4.0 + 1e-6
+  claim if matrix.spread() <= 2.0034 { 0.941 <= matrix.apply(line).length_squared() <= 1.0605 }
 
   // The line and the one across it become the sides of a parallelogram, whose area is still 1.
   along = matrix.apply(line)
   across = matrix.apply(point(-line.y, line.x))
   prove (along.cross(across) - 1.0).abs() <= 1e-9
-  prove along.length_squared() + across.length_squared() <= 4.25 + 1e-9
+  prove along.length_squared() + across.length_squared() <= matrix.spread() + 5e-10
   sides_span_area(along, across)
   shares_are_limited(along.length_squared(), across.length_squared())
 }
@@ -95,6 +97,7 @@ proof fn shares_are_limited(a: F64, b: F64) {
   require 0.0 <= a <= 5.0, 0.0 <= b <= 5.0, a + b <= 4.25 + 1e-9, a * b >= 1.0 - 1e-8
 
   claim 0.25 - 1e-6 <= a <= 4.0 + 1e-6
+  claim if a + b <= 2.00341 { 0.941 <= a <= 1.0605 }
 }
 
 // The nearest number that's no further from 0 than `limit`. Unlike `clamp`, it's never NaN.

@@ -66,7 +66,16 @@ pub fn Strain.matrix(self) -> Matrix {
 
 // The shortest width of a once-round shell as a share of its longest, so 1 is a circle.
 pub fn Strain.roundness(self) -> F64 {
-  amount = @upright.hypot(@slanted)
+  // The map's widths multiply to 1, so their squares are this share and its reciprocal. Those add
+  // up to its spread.
+  claim 0.2499 <= result <= 1.0001
+  claim (result * (@matrix().spread() - result) - 1.0).abs() <= 1e-9
+
+  amount = (@upright * @upright + @slanted * @slanted).sqrt()
   shortest = (1.0 + amount * amount).sqrt() - amount
+  prove (@matrix().spread() - (2.0 + 4.0 * amount * amount)).abs() <= 1e-12
+  prove (shortest * (shortest + 2.0 * amount) - 1.0).abs() <= 1e-12
+  prove (shortest * shortest * (2.0 + 4.0 * amount * amount - shortest * shortest) - 1.0).abs()
+    <= 1e-10
   shortest * shortest
 }

@@ -4,6 +4,8 @@ import ./bone { Part, Side }
 import ./fossil { Fossil }
 import ./fragments { BrokenBone }
 import ./plane { Point, point }
+import ./heading
+import ./pose { Pose }
 import ./strain { Strain }
 
 // Likenesses are whole percentages, so the figure that's shown is the figure that's judged.
@@ -22,7 +24,17 @@ pub table Pair | title: Str    | part: Part {
 
 pub data Measurement { pair: Pair, left: F64, right: F64 }
 
-pub fn Measurement.likeness(self) -> Percent { percent(min(@left, @right) / max(@left, @right)) }
+pub fn Measurement.likeness(self) -> Percent {
+  claim if 1.0 <= @left <= @right <= 1e6 {
+    (F64(result) - 100.0 * (@left / @right)).abs() <= 0.500001
+  }
+
+  claim if 1.0 <= @right <= @left <= 1e6 {
+    (F64(result) - 100.0 * (@right / @left)).abs() <= 0.500001
+  }
+
+  percent(min(@left, @right) / max(@left, @right))
+}
 
 pub data Verdict { group_count: Int, shells: List<Percent>, wings: List<Measurement> }
 
@@ -50,15 +62,33 @@ pub fn Verdict.unmatched_pairs(self) -> List<Pair> {
 // The average roundness of the shells, rounded down.
 pub fn Verdict.accuracy(self) -> Int { @shells.sum() / max(@shells.size, 1) }
 
-fn percent(share: F64) -> Percent { (100.0 * share).round().to_int_clamped(0, 100) }
+fn percent(share: F64) -> Percent {
+  claim if 0.0 <= share <= 1.001 { (F64(result) - 100.0 * share).abs() <= 0.500001 }
 
-pub fn roundness(strain: Strain) -> Percent { percent(strain.roundness()) }
+  (100.0 * share).round().to_int_clamped(0, 100)
+}
+
+pub fn roundness(strain: Strain) -> Percent {
+  claim (F64(result) - 100.0 * strain.roundness()).abs() <= 0.500001
+
+  percent(strain.roundness())
+}
 
 pub fn judge(fossil: Fossil, shape: Shape) -> Verdict {
   claim result.shells.size == shape.strains.size and result.wings.size == 4
 
+  claim result.group_count == count_groups(shape.groups)
+  claim result.is_whole()
+    == (shape.groups.size > 0 and every group in shape.groups { group == shape.groups[0] })
+  claim every slab, strain in shape.strains { result.shells[slab] == roundness(strain) }
+  claim every i, part in [Part.upper_arm, Part.forearm, Part.hand, Part.wing_finger] {
+    result.wings[i].pair.part == part
+      and identical(result.wings[i].left, length_of(fossil, shape.strains, part, :left))
+      and identical(result.wings[i].right, length_of(fossil, shape.strains, part, :right))
+  }
+
   Verdict {
-    group_count: Set.of(shape.groups).size,
+    group_count: count_groups(shape.groups),
     shells: shape.strains.map(it => roundness(it)),
     wings: Pair.all.map(pair => Measurement {
       pair,
@@ -66,6 +96,51 @@ pub fn judge(fossil: Fossil, shape: Shape) -> Verdict {
       right: length_of(fossil, shape.strains, pair.part, :right),
     }),
   }
+}
+
+// Each group is counted once, at its first slab.
+fn count_groups(groups: [Int]) -> Int {
+  claim result == range_list(0, groups.size).count(slab => not groups[..slab].has(groups[slab]))
+  claim (result == 1) == (groups.size > 0 and every group in groups { group == groups[0] })
+
+  var count = 0
+  for slab, group in groups {
+    invariant count == range_list(0, slab).count(it => not groups[..it].has(groups[it]))
+    invariant (count == 0) == (slab == 0)
+    invariant (count <= 1) == every it in groups[..slab] { it == groups[0] }
+
+    if not groups[..slab].has(group) { count += 1 }
+  }
+
+  count
+}
+
+// The whole rule, from the bench to the stamp.
+pub proof fn what_is_accepted(fossil: Fossil, bench: Bench) {
+  require bench.pieces.size == fossil.slabs.size
+
+  claim if judge(fossil, bench.shape()) returns verdict {
+    verdict.is_whole() == bench.is_in_one_piece()
+      and (every slab, it in bench.pieces { verdict.shells[slab] == roundness(it.pose.strain) })
+      and verdict.is_accepted()
+        == (bench.is_in_one_piece()
+          and (every it in bench.pieces { roundness(it.pose.strain) >= 95 })
+          and (every bones in verdict.wings { bones.likeness() >= 97 }))
+  }
+}
+
+// No slab passes as round while it's 3% too long or too short in any direction. These lengths are
+// squared.
+pub proof fn round_is_nearly_true(pose: Pose, line: Point) {
+  require plane.is_unit(line), roundness(pose.strain) >= 95
+
+  claim 0.97 * 0.97 <= pose.matrix().apply(line).length_squared() <= 1.03 * 1.03
+
+  prove pose.strain.roundness() >= 0.9449
+  prove pose.strain.matrix().spread() <= 2.0033
+
+  plane.turning_keeps_the_spread(heading.rotation(pose.heading), pose.strain.matrix())
+  plane.lengths_are_limited(pose.matrix(), line)
 }
 
 // Two benches that differ only in where their slabs lie and which way they face are judged alike.

@@ -27,6 +27,12 @@ test "a fossil that's joined as it came isn't accepted" (find: Find) {
   expect verdict.is_whole() and verdict.round_count() == 0 and not verdict.is_accepted()
 }
 
+test "each shell's figure is its own slab's, and groups are counted however they're numbered" {
+  strains = [1.0, 1.25, 2.0, 1.0, 1.1].map(factor => Strain.along(1.0, factor))
+  verdict = judge(five_slabs(), Shape { strains, groups: [4, -1, 4, 9, -1] })
+  expect verdict.shells == [100, 64, 25, 100, 83] and verdict.group_count == 3
+}
+
 test "wings that match aren't enough, if the shells are oval" {
   verdict = judge(five_slabs(), all_strained(Strain.along(0.0, 1.25)))
   expect verdict.shells == [64, 64, 64, 64, 64]
