@@ -2,6 +2,7 @@
 import json { Json }
 import ./fossil { Fossil }
 import ./heading { Heading }
+import ./joining
 import ./plane { Bounds, Point }
 import ./pose { Pose }
 import ./settling { settled_places }
@@ -25,6 +26,9 @@ pub data Shape { strains: List<Strain>, groups: List<Int> }
 
 pub fn Bench.loose(poses: [Pose]) -> Bench {
   claim result.pieces.size == poses.size
+  claim every a in 0..poses.size {
+    every b in 0..a { not result.are_joined(a, b) }
+  }
 
   Bench { pieces: List.filled_by(poses.size, i => Piece { pose: poses[i], group: i }) }
 }
@@ -118,10 +122,19 @@ fn is_loose(pieces: [Piece], slab: Int) -> Bool {
 
 // Makes one group of two. The first turns to face as the second does.
 pub fn Bench.merge(edit self, fossil: Fossil, moving: Int, staying: Int) {
+  // Nothing else joins slabs, so this holds for every join on the page.
+  proved require joining.can_join(fossil, self, moving, staying)
+
   claim identical(@shape().strains, old @shape().strains)
   claim @are_joined(moving, staying)
 
-  // Nothing that was joined comes apart.
+  // The first group becomes part of the second. Nothing else joins, and nothing comes apart.
+  claim @pieces.size == old @pieces.size
+  claim every i, it in old @pieces {
+    @pieces[i].group
+      == if it.group == old @pieces[moving].group { old @pieces[staying].group } else { it.group }
+  }
+
   claim every a in 0..@pieces.size {
     every b in 0..@pieces.size { not old @are_joined(a, b) or @are_joined(a, b) }
   }

@@ -69,6 +69,7 @@ pub fn Drag.pull(self, bench: Bench) -> Strain {
 
 // The whole drag is applied to the bench as it was at the start, so it can be called off.
 pub fn Drag.apply(self, fossil: Fossil, edit bench: Bench) {
+  claim bench.shape().groups == old bench.shape().groups
   claim @grip == :stretch or identical(bench.shape(), old bench.shape())
 
   center = @camera.to_screen(bench.pose(@slab).at)

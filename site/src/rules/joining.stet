@@ -9,16 +9,73 @@ import ./plane { distance }
 const reach = 70.0
 const most_twist = 24 * degree
 
+// The rule, in README.md's figures: the two share a seam, the middles of its two edges are within
+// 70 mm, and their headings are within 24°.
+pub spec fn fits(fossil: Fossil, bench: Bench, seam: Seam, moving: Int, staying: Int) -> Bool {
+  (seam.first == moving and seam.second == staying
+      or seam.first == staying and seam.second == moving)
+    and 0 <= moving < bench.pieces.size
+    and 0 <= staying < bench.pieces.size
+    and 0 <= moving < fossil.slabs.size
+    and 0 <= staying < fossil.slabs.size
+    and not bench.are_joined(moving, staying)
+    and distance(
+      bench.place(fossil, moving, seam.middle),
+      bench.place(fossil, staying, seam.middle),
+    ) <= 70.0
+    and heading.between(bench.pose(moving).heading, bench.pose(staying).heading) <= 240
+}
+
+pub spec fn can_join(fossil: Fossil, bench: Bench, moving: Int, staying: Int) -> Bool {
+  any seam in fossil.seams { fits(fossil, bench, seam, moving, staying) }
+}
+
+// Whether this slab's group fits another along this seam.
+pub spec fn group_fits(fossil: Fossil, bench: Bench, slab: Int, seam: Seam) -> Bool {
+  if not (0 <= slab < bench.pieces.size) { return false }
+
+  (a, b) = (seam.first, seam.second)
+  (fits(fossil, bench, seam, a, b) and bench.are_joined(slab, a))
+    or (fits(fossil, bench, seam, b, a) and bench.are_joined(slab, b))
+}
+
 // A seam whose two sides have been brought together.
 pub data Meeting { seam: Seam, moving: Int, staying: Int, is_lined_up: Bool }
 
 // The best meeting between this slab's group and any other.
 pub fn meeting(fossil: Fossil, bench: Bench, slab: Int) -> Meeting? {
-  meetings = fossil.seams.filter_map(seam => meeting_at(fossil, bench, slab, seam))
-  meetings.max_by(it => (it.is_lined_up, it.seam.length))
+  claim (result is some(it) and it.is_lined_up)
+    == any seam in fossil.seams { group_fits(fossil, bench, slab, seam) }
+  claim if result is some(it) and it.is_lined_up {
+    can_join(fossil, bench, it.moving, it.staying) and bench.are_joined(slab, it.moving)
+  }
+
+  var best: Meeting? = none
+  for at, seam in fossil.seams {
+    invariant (best is some(it) and it.is_lined_up)
+      == any earlier in fossil.seams[..at] { group_fits(fossil, bench, slab, earlier) }
+    invariant if best is some(it) and it.is_lined_up {
+      can_join(fossil, bench, it.moving, it.staying) and bench.are_joined(slab, it.moving)
+    }
+
+    found = meeting_at(fossil, bench, slab, seam) else continue
+    if best is some(it) and not found.is_better_than(it) { continue }
+    best = found
+  }
+
+  best
+}
+
+fn Meeting.is_better_than(self, other: Meeting) -> Bool {
+  if @is_lined_up == other.is_lined_up { @seam.length > other.seam.length } else { @is_lined_up }
 }
 
 fn meeting_at(fossil: Fossil, bench: Bench, slab: Int, seam: Seam) -> Meeting? {
+  claim (result is some(it) and it.is_lined_up) == group_fits(fossil, bench, slab, seam)
+  claim if result is some(it) and it.is_lined_up {
+    fits(fossil, bench, seam, it.moving, it.staying) and bench.are_joined(slab, it.moving)
+  }
+
   holds_first = bench.are_joined(slab, seam.first)
   if holds_first == bench.are_joined(slab, seam.second) { return none }
 
@@ -32,10 +89,23 @@ fn meeting_at(fossil: Fossil, bench: Bench, slab: Int, seam: Seam) -> Meeting? {
     bench.place(fossil, moving, seam.middle),
     bench.place(fossil, staying, seam.middle),
   )
-  if gap > reach { return none }
+  if gap.is_nan() or gap > reach { return none }
 
   twist = heading.between(bench.pose(moving).heading, bench.pose(staying).heading)
   Meeting { seam, moving, staying, is_lined_up: twist <= most_twist }
+}
+
+// Nothing has come apart, and every new join is to this slab's group.
+pub spec fn only_grew(before: Bench, after: Bench, slab: Int) -> Bool {
+  after.pieces.size == before.pieces.size and every a in 0..after.pieces.size {
+    every b in 0..after.pieces.size {
+      if before.are_joined(a, b) {
+        after.are_joined(a, b)
+      } else {
+        not after.are_joined(a, b) or (0 <= slab < after.pieces.size and after.are_joined(slab, a))
+      }
+    }
+  }
 }
 
 // Joins a slab to every neighbor that it's lined up with, and returns whether there were any.
@@ -43,11 +113,47 @@ pub fn join(fossil: Fossil, edit bench: Bench, slab: Int) -> Bool {
   // Joining never corrects a slab's shape for the player.
   claim identical(bench.shape().strains, old bench.shape().strains)
 
+  // It joins just when something fits, and goes on until nothing does.
+  claim result == any seam in fossil.seams { group_fits(fossil, old bench, slab, seam) }
+  claim result or identical(bench, old bench)
+  claim every seam in fossil.seams { not group_fits(fossil, bench, slab, seam) }
+  claim only_grew(old bench, bench, slab)
+  claim terminates
+
   var has_joined = false
   while meeting(fossil, bench, slab) is some(found) and found.is_lined_up {
+    invariant has_joined or identical(bench, old bench)
+    invariant not has_joined
+      or any seam in fossil.seams { group_fits(fossil, old bench, slab, seam) }
+    invariant only_grew(old bench, bench, slab)
+    decreases outsiders(bench, slab, bench.pieces.size)
+
+    spec before = bench
     bench.merge(fossil, found.moving, found.staying)
+    proof fewer_outsiders(before, bench, slab, found.staying, bench.pieces.size)
     has_joined = true
   }
 
   has_joined
+}
+
+// How many of the first `count` slabs aren't joined to this one.
+spec fn outsiders(bench: Bench, slab: Int, count: Int) -> Int {
+  claim result >= 0
+
+  if not (0 < count <= bench.pieces.size and 0 <= slab < bench.pieces.size) { return 0 }
+  outsiders(bench, slab, count - 1) + Int(not bench.are_joined(slab, count - 1))
+}
+
+proof fn fewer_outsiders(before: Bench, after: Bench, slab: Int, added: Int, count: Int) {
+  require before.pieces.size == after.pieces.size, 0 <= count <= after.pieces.size
+  require 0 <= slab < after.pieces.size, 0 <= added < after.pieces.size
+  require not before.are_joined(slab, added), after.are_joined(slab, added)
+  require every it in 0..after.pieces.size {
+    not before.are_joined(slab, it) or after.are_joined(slab, it)
+  }
+
+  claim outsiders(after, slab, count) + Int(added < count) <= outsiders(before, slab, count)
+
+  if count > 0 { fewer_outsiders(before, after, slab, added, count - 1) }
 }

@@ -2,6 +2,7 @@ import ./fossil { Find }
 import ./heading { Heading }
 import ./helpers { five_slabs, laid_out }
 import ./plane { point }
+import ./pose { Pose }
 
 // Only the two slabs of the first seam are left in place.
 fn one_pair(fossil: Fossil, facing: Heading) -> Bench {
@@ -41,4 +42,30 @@ test "edges that touch at too great an angle meet, but don't join" (facing: Head
     expect meeting(fossil, bench, seam.first)?.is_lined_up == some(is_lined_up)
     expect join(fossil, edit bench, seam.first) == is_lined_up
   }
+}
+
+test "slabs that were never neighbors don't join, even one on top of the other" {
+  fossil = five_slabs()
+  var strangers = 0
+  for b in 0..5 {
+    for a in 0..b {
+      if fossil.seams.any(it => it.first == a and it.second == b) { continue }
+
+      var bench = Bench.loose(List.filled_by(5, slab => {
+        Pose { at: point(if slab == a or slab == b { 0.0 } else { 5000.0 }, 0.0) }
+      }))
+
+      expect not join(fossil, edit bench, a) and not join(fossil, edit bench, b)
+      strangers += 1
+    }
+  }
+
+  expect strangers > 0
+}
+
+test "a slab whose place has overflowed joins nothing" {
+  fossil = five_slabs()
+  var bench = laid_out(fossil)
+  for far in [F64.infinity(), -F64.infinity()] { bench.slide(0, point(far, 0.0)) }
+  expect not join(fossil, edit bench, 0)
 }

@@ -26,6 +26,9 @@ pub table Nudge | label: Str                  | keys: Str {
 }
 
 pub fn Nudge.apply(self, fossil: Fossil, edit bench: Bench, slab: Int) {
+  claim bench.shape().groups == old bench.shape().groups
+  claim self is :widen | :rise | :heighten | :fall or identical(bench.shape(), old bench.shape())
+
   match self {
     :left => bench.slide(slab, point(-slide_step, 0.0))
     :right => bench.slide(slab, point(slide_step, 0.0))
