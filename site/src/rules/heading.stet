@@ -50,3 +50,18 @@ test "a rotation agrees with the cosine and the sine" (heading: Heading) {
   expect plane.distance(rotation(heading).x, plane.direction(angle)) < 1e-12
   expect from_radians(angle) == heading and from_radians(angle - tau) == heading
 }
+
+// The proof in turning.stet rests on this.
+test "one turn after another is the turn by their sum, for every pair of headings" {
+  set_time_limit(120s)
+  rotations = List.filled_by(full_turn, heading => rotation(heading))
+  var worst = 0.0
+  for a, first in rotations {
+    for b, second in rotations {
+      (whole, both) = (rotations[turned(a, b)], second.after(first))
+      worst = max(worst, (whole.x - both.x).length() + (whole.y - both.y).length())
+    }
+  }
+
+  expect worst <= 1e-12 and plane.distance(rotations[900].x, point(0.0, 1.0)) <= 1e-12
+}

@@ -3,6 +3,7 @@ import ./heading { Heading }
 import ./helpers { five_slabs, laid_out }
 import ./plane { point }
 import ./pose { Pose }
+import ./strain { Strain }
 
 // Only the two slabs of the first seam are left in place.
 fn one_pair(fossil: Fossil, facing: Heading) -> Bench {
@@ -68,4 +69,24 @@ test "a slab whose place has overflowed joins nothing" {
   var bench = laid_out(fossil)
   for far in [F64.infinity(), -F64.infinity()] { bench.slide(0, point(far, 0.0)) }
   expect not join(fossil, edit bench, 0)
+}
+
+test "squeezed slabs have the same limits at every one of the 3,600 headings" {
+  fossil = five_slabs()
+  seam = fossil.seams[0]
+  for facing in 0..heading.full_turn {
+    for (twist, gap, should_join) in [
+      (240, 69.99, true), (-240, 69.99, true), (0, 70.01, false), (241, 0.0, false),
+    ] {
+      var bench = Bench.loose(List.filled_by(5, slab => Pose {
+        strain: Strain.along(F64(slab), 1.4),
+        heading: heading.turned(facing, if slab == seam.first { twist } else { 0 }),
+        at: point(5000.0 * F64(slab), 0.0),
+      }))
+
+      target = bench.place(fossil, seam.second, seam.middle) + plane.direction(F64(facing)) * gap
+      bench.slide(seam.first, target - bench.place(fossil, seam.first, seam.middle))
+      expect join(fossil, edit bench, seam.first) == should_join
+    }
+  }
 }
