@@ -1,6 +1,7 @@
 // A fossil in its true shape, and how it broke. Nothing here changes while it's being restored.
 import math { tau }
 import random { Rng }
+import ./connection { connects, holds_together }
 import ./cracks { Cracks, Roughness, Seam }
 import ./fragments { BrokenBone }
 import ./plane { Point }
@@ -8,6 +9,9 @@ import ./quarry { Quarry }
 import ./shells { Shell, clue_radius }
 import ./skeleton
 import ./species { Species }
+
+// The hardest find needs 41 rocks. slow/every_find.stet checks that none runs out.
+const most_rocks = 200
 
 pub type Number = Int where 1 <= it <= 99_999
 
@@ -35,6 +39,8 @@ pub type Fossil {
   claim every i, slab in @slabs {
     slab.clue.radius == clue_radius and slab.clue.lies_on(i, @cracks)
   }
+  // Joining along the seams can make it one piece.
+  claim holds_together(@seams, @slabs.size)
   // Every fragment is on one of these slabs.
   claim every bone in @bones {
     every it in bone.fragments { 0 <= it.slab < @slabs.size }
@@ -42,6 +48,7 @@ pub type Fossil {
 
 pub fn Fossil.new(find: Find) -> Fossil {
   claim result.find == find
+  claim terminates
 
   // No bone of the skeleton is left out.
   claim identical(result.bones.map(it => it.bone), skeleton.bones(result.species))
@@ -69,8 +76,9 @@ pub fn Fossil.slab_at(self, spot: Point) -> Int { @cracks.slab_at(spot) }
 fn break_rock(edit rng: Rng, landmarks: [Point], count: Size) -> (Cracks, List<Shell>) {
   claim result.0.slab_count() == count and result.1.size == count
   claim every i, clue in result.1 { clue.radius == clue_radius and clue.lies_on(i, result.0) }
+  claim holds_together(result.0.seams(), count)
 
-  loop {
+  for _ in 0..most_rocks {
     roughness = Roughness.draw(edit rng)
     border = cracks.border_round(edit rng, roughness, landmarks)
     clearings = shells.clearings(edit rng, landmarks, roughness, border)
@@ -80,9 +88,15 @@ fn break_rock(edit rng: Rng, landmarks: [Point], count: Size) -> (Cracks, List<S
 
       cracked = Cracks(roughness, border, pivots)
       clues = pivots.map(center => Shell { center, radius: clue_radius, twist: center.x % tau })
-      if are_whole(clues, cracked) and shares_out(landmarks, cracked) { return (cracked, clues) }
+      if are_whole(clues, cracked)
+          and shares_out(landmarks, cracked)
+          and connects(cracked.seams(), count) {
+        return (cracked, clues)
+      }
     }
   }
+
+  panic("no way was found to crack this rock")
 }
 
 fn are_whole(clues: [Shell], cracked: Cracks) -> Bool {

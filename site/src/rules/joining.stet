@@ -1,6 +1,7 @@
 // When two slabs are near enough to join. Their shapes don't come into it, so a player is free to
 // build a lopsided animal.
 import ./bench { Bench }
+import ./connection
 import ./cracks { Seam }
 import ./fossil { Fossil }
 import ./heading { degree }
@@ -135,6 +136,15 @@ pub fn join(fossil: Fossil, edit bench: Bench, slab: Int) -> Bool {
   }
 
   has_joined
+}
+
+// No order of joins leads to a dead end.
+pub proof fn a_seam_is_always_left(fossil: Fossil, bench: Bench) {
+  require bench.pieces.size == fossil.slabs.size, not bench.is_in_one_piece()
+
+  claim any seam in fossil.seams { not bench.are_joined(seam.first, seam.second) }
+
+  prove not connection.are_closed(fossil.seams, bench.shape().groups)
 }
 
 // How many of the first `count` slabs aren't joined to this one.
