@@ -1,7 +1,8 @@
-import test_tabs { role }
+import test_tabs { css, role }
 import ./player { Player }
 import ./rules/heading
 import ./rules/plane { distance, point }
+import ./rules/walkthrough { Walkthrough }
 
 with test_tabs
 
@@ -20,6 +21,45 @@ test "keys pick, slide and turn a slab, and each step can be undone and redone" 
   expect me.bench().pose(1).heading == before.pose(1).heading and me.tab.is_disabled("Undo")
   for _ in 0..4 { me.tab.click("Redo") }
   expect me.bench() == after and me.tab.is_disabled("Redo")
+}
+
+// Presses Tab until this control has the focus, and then Enter.
+fn press_by_keys(me: Player, target: Str) {
+  for _ in 0..40 {
+    if me.tab.is_focused(target) { break }
+    me.tab.press("tab")
+  }
+
+  expect me.tab.is_focused(target)
+  me.tab.press("enter")
+}
+
+test "keys alone stretch and join a fossil, pick out a pair, fly it, and go on to the next" {
+  set_time_limit(180s)
+  me = Player()
+  var chosen = -1
+  for press in Walkthrough(me.fossil, me.bench()).presses {
+    while chosen != press.slab {
+      me.tab.press("n")
+      chosen = (chosen + 1) % 3
+    }
+
+    me.tab.press(press.nudge.keys)
+  }
+
+  expect me.tab.texts(css(".checklist .number")) == ["3 of 3", "2 of 2", "4 of 4"]
+  forearms = css(".pair", showing: "Forearm")
+  press_by_keys(me, forearms)
+  expect me.tab.attribute(forearms, "aria-pressed") == "true"
+
+  press_by_keys(me, "Let it fly")
+  expect me.tab.texts(css(".stamp")) == ["Accepted"]
+  press_by_keys(me, "Next: Shale Cliffs")
+  expect me.tab.texts(css(".checklist .number"))[1] == "0 of 4"
+
+  // The button that had the focus has gone, and the keys still reach the bench.
+  me.tab.press("n")
+  expect me.tab.has_text(css(".reading"), "Slab 1 of 5")
 }
 
 test "a held key is one step to undo, and a click on a slab is none" {

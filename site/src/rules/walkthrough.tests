@@ -1,0 +1,29 @@
+import ./fossil { Find }
+import ./pose { Pose }
+import ./strain { Strain }
+import ./unpacking
+import ./verdict { judge }
+
+fn can_finish(fossil: Fossil, bench: Bench) -> Bool {
+  judge(fossil, Walkthrough(fossil, bench).bench.shape()).is_accepted()
+}
+
+test "keys alone take a fossil from its arrival to its acceptance" (find: Find, is_tall: Bool) {
+  fossil = Fossil(find)
+  expect can_finish(fossil, unpacking.unpack(fossil, if is_tall { 0.85 } else { 1.3 }))
+}
+
+test "and they still can after any slabs were pulled to the limit and joined" (
+  find: Find,
+  angle: u8,
+  joins: u8,
+) {
+  fossil = Fossil(find)
+  var bench = Bench.loose(List.filled_by(fossil.slabs.size, slab => Pose {
+    strain: Strain.along(F64(angle) + F64(slab), 2.0),
+  }))
+
+  var game = Walkthrough { presses: [], bench }
+  for seam in fossil.seams[..Int(joins) % (fossil.seams.size + 1)] { game.close(fossil, seam) }
+  expect can_finish(fossil, game.bench)
+}
