@@ -36,6 +36,8 @@ pub live verdict = judge(@fossil, @bench.shape())
 pub live animal = Creature(@fossil, @bench.shape().strains)
 pub live has_guides = @fossil.find.quarry.has_guides
 
+tested claim not @is_flying or @verdict.is_whole()
+
 var history = History<Bench>.new()
 pub live can_undo = @history.can_undo()
 pub live can_redo = @history.can_redo()

@@ -31,6 +31,24 @@ test "the animal wakes on its own bones, with the proportions that it was given"
   expect sky_color(me, point(5.0, 5.0)).a == 255
 }
 
+test "in the air, each wing of a lopsided animal is drawn at its own length" {
+  me = Player.with_joined(Strain.along(0.785, 1.4))
+  me.tab.set_reduced_motion(true)
+  me.tab.click("Let it fly")
+  wait(600ms)
+
+  box = me.tab.bounding_box(css("#sky"))
+  animal = Creature(me.fossil, me.bench().shape().strains)
+  held = flight.soaring(animal, point(box.width.round(), box.height.round()), still_seconds)
+  expect animal.right.wing_length() > animal.left.wing_length() + 90.0
+  for wing in [animal.left.wing, animal.right.wing] {
+    // These run from the wrist to the finger's last joint. The crest hides an elbow.
+    for joint in flight.flapped(wing, held)[3..8] {
+      expect is_fur(sky_color(me, held.project(joint)))
+    }
+  }
+}
+
 test "keys leave the bench alone during a flight, until Escape ends it" {
   me = Player.with_joined(Strain {})
   before = me.bench()

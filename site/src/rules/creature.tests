@@ -1,6 +1,9 @@
+import math
+import ./bench { Bench }
 import ./fossil { Find }
 import ./helpers { five_slabs }
 import ./naming
+import ./pose { Pose }
 import ./unpacking
 
 test "an unstrained animal is balanced, and has its fossil's own measurements" (find: Find) {
@@ -15,11 +18,39 @@ test "the animal's wing bones are as long as the calipers say" (find: Find) {
   fossil = Fossil(find)
   shape = unpacking.unpack(fossil, 1.0).shape()
   (animal, measured) = (Creature(fossil, shape.strains), verdict.judge(fossil, shape).wings)
-  for i in 0..3 {
-    expect distance(animal.left.wing[i + 1], animal.left.wing[i + 2])
-      .is_near(measured[i].left, 1e-6)
-    expect distance(animal.right.wing[i + 1], animal.right.wing[i + 2])
-      .is_near(measured[i].right, 1e-6)
+  for (half, lengths) in [
+    (animal.left, measured.map(it => it.left)),
+    (animal.right, measured.map(it => it.right)),
+  ] {
+    // The shoulder comes first, and the wing finger is the last four.
+    bones = List.filled_by(8, i => distance(half.wing[i], half.wing[i + 1]))
+    for i in 0..3 { expect bones[i + 1].is_near(lengths[i], 1e-6) }
+    expect math.sum(bones[4..]).is_near(lengths[3], 1e-6)
+    expect math.sum(bones).is_near(half.wing_length(), 1e-6)
+  }
+}
+
+// The animal and the calipers share their measuring, so this goes back to the bench.
+test "each wing bone has the length and the slope that it had on the bench" (find: Find) {
+  fossil = Fossil(find)
+  strains = unpacking.unpack(fossil, 1.0).shape().strains
+  (animal, bench) = (Creature(fossil, strains), Bench.loose(strains.map(strain => Pose { strain })))
+  for (side, wing) in [(Side.left, animal.left.wing), (Side.right, animal.right.wing)] {
+    bones = fossil.bones.map(it => it.bone).filter(it => {
+      it.side == side and it.part is :shoulder | :upper_arm | :forearm | :hand | :wing_finger
+    })
+
+    expect bones.size == 8 and wing.size == 9
+    var joint = point(0.0, 0.0)
+    for i, bone in bones {
+      for step in 0..bone.step_count() {
+        slab = fossil.slab_at(bone.middle_of_step(step))
+        joint += bench.place(fossil, slab, bone.sections[step + 1].center)
+          - bench.place(fossil, slab, bone.sections[step].center)
+      }
+
+      expect distance(wing[i + 1], joint) < 1e-6
+    }
   }
 }
 

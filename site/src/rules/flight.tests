@@ -9,21 +9,44 @@ fn strained(angle: F64, factor: F64) -> Creature {
   Creature(five_slabs(), List.filled(5, Strain.along(angle, factor)))
 }
 
-test "flapping keeps the length that the player gave each bone" (tenths: u16) {
+// The joints of a wing at this moment of a flight, turned as the viewer sees them.
+fn in_the_air(animal: Creature, wing: [Point], seconds: F64) -> List<Point3> {
+  held = attitude(animal, Attitude { at: screen, scale: 0.5, yaw: 2.0 }, screen, seconds)
+  flapped(wing, held).map(it => held.seen(it))
+}
+
+test "flapping keeps the length that the player gave each bone of each wing" (tenths: u16) {
   animal = strained(0.5, 1.4)
-  joints = flapped(animal.left.wing, soaring(animal, screen, F64(tenths) / 10.0))
-  for i in 1..joints.size {
-    expect (joints[i] - joints[i - 1]).length()
-      .is_near(distance(animal.left.wing[i], animal.left.wing[i - 1]), 1e-9)
+  for wing in [animal.left.wing, animal.right.wing] {
+    joints = in_the_air(animal, wing, F64(tenths) / 10.0)
+    expect joints.size == 9
+    for i in 1..joints.size {
+      expect (joints[i] - joints[i - 1]).length().is_near(distance(wing[i], wing[i - 1]), 1e-9)
+    }
   }
+}
+
+test "a true animal's wings beat up and down together" {
+  animal = strained(0.0, 1.0)
+  var heights = List<F64>()
+  for tenths in 0..30 {
+    held = soaring(animal, screen, F64(tenths) / 10.0)
+    (left, right) = (flapped(animal.left.wing, held)[8], flapped(animal.right.wing, held)[8])
+    expect (right - vec3(-left.x, left.y, left.z)).length() < 1e-6 and right.x > 300.0
+    heights.push(right.z)
+  }
+
+  expect heights.any(it => it > 100.0) and heights.any(it => it < -100.0)
 }
 
 test "the animal starts exactly where it lay on the bench" {
   animal = strained(0.0, 1.0)
   start =
     attitude(animal, Attitude { at: point(300.0, 200.0), scale: 0.5, yaw: pi / 2.0 }, screen, 0.0)
-  (tip, drawn) = (end_of(animal.right.wing), start.project(flapped(animal.right.wing, start)[8]))
-  expect distance(drawn, point(300.0 - 0.5 * tip.y, 200.0 + 0.5 * tip.x)) < 1e-6
+  for wing in [animal.left.wing, animal.right.wing] {
+    (tip, drawn) = (end_of(wing), start.project(flapped(wing, start)[8]))
+    expect distance(drawn, point(300.0 - 0.5 * tip.y, 200.0 + 0.5 * tip.x)) < 1e-6
+  }
 }
 
 test "it flaps away until it's small, and never leaves the canvas" {
