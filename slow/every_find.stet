@@ -1,15 +1,19 @@
-// Makes all 399,996 fossils, and checks that they're the ones that were first released. It takes a
-// few minutes, so the gate leaves it out. Run it after any change to the generator or the
-// toolchain:
+// There are only 399,996 fossils, so this makes them all and plays each one to the end. It takes
+// ten minutes, so the gate leaves it out. Run it after changing the rules or the toolchain:
 //
 //     stet build slow/every_find.stet && tmp/every_find
 import parallel
 import /site/src/rules/fingerprint { combined, fingerprint }
 import /site/src/rules/fossil { Find, Fossil }
+import /site/src/rules/inspection
 import /site/src/rules/quarry { Quarry }
+import /site/src/rules/unpacking
+import /site/src/rules/verdict { judge }
+import /site/src/rules/walkthrough { Walkthrough }
 
 const finds_per_quarry = 99_999
 
+// These came from the generator as it was first released. See fingerprint.tests.
 table released_fingerprint(quarry: Quarry) -> u32 {
   :lagoon   => 1703601853
   :cliffs   => 2754281274
@@ -17,15 +21,49 @@ table released_fingerprint(quarry: Quarry) -> u32 {
   :fold     => 606456405
 }
 
-fn main() -> u8 {
-  var has_failed = false
-  for quarry in Quarry.all {
-    fingerprints =
-      parallel.filled_by(finds_per_quarry, i => fingerprint(Fossil(Find { quarry, number: i + 1 })))
-    is_unchanged = combined(fingerprints) == released_fingerprint(quarry)
-    Console.print("{quarry.title}: {if is_unchanged { "unchanged" } else { "CHANGED" }}")
-    if not is_unchanged { has_failed = true }
+type Fault =
+  | shell_off_slab
+  | shell_on_bone
+  | bone_off_slab
+  | bare_slab
+  | arrives_round
+  | cannot_be_finished
+
+fn faults_of(fossil: Fossil) -> List<Fault> {
+  arrived = unpacking.unpack(fossil, 1.3)
+  Fault.all.filter(fault => match fault {
+    :shell_off_slab => not inspection.are_shells_on_slabs(fossil)
+    :shell_on_bone => not inspection.are_shells_clear(fossil)
+    :bone_off_slab => not inspection.are_bones_on_slabs(fossil)
+    :bare_slab => not inspection.has_bone_on_every_slab(fossil)
+    :arrives_round => judge(fossil, arrived.shape()).shells.any(it => it > 70)
+    :cannot_be_finished =>
+      not judge(fossil, Walkthrough(fossil, copy arrived).bench.shape()).is_accepted()
+  })
+}
+
+fn is_sound(quarry: Quarry) -> Bool {
+  outcomes = parallel.filled_by(finds_per_quarry, i => {
+    fossil = Fossil(Find { quarry, number: i + 1 })
+    (fingerprint(fossil), faults_of(fossil))
+  })
+
+  var faulty = 0
+  for i, (_, faults) in outcomes {
+    for fault in faults {
+      Console.print("{quarry.title}, find no. {i + 1}: {fault.name}")
+    }
+
+    if not faults.is_empty() { faulty += 1 }
   }
 
-  if has_failed { 1 } else { 0 }
+  is_unchanged = combined(outcomes.map(it => it.0)) == released_fingerprint(quarry)
+  Console.print(
+    "{quarry.title}: {faulty} faulty, and {if is_unchanged { "none" } else { "SOME" }} changed"
+  )
+  is_unchanged and faulty == 0
+}
+
+fn main() -> u8 {
+  if Quarry.all.count(quarry => not is_sound(quarry)) == 0 { 0 } else { 1 }
 }

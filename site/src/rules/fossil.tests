@@ -1,37 +1,24 @@
-import ./polygon { encloses }
-import ./shells { gap_to }
+import ./inspection {
+  are_bones_on_slabs, are_shells_clear, are_shells_on_slabs, has_bone_on_every_slab,
+}
 
 test "every slab has a whole shell inside its outline, clear of the bones" (find: Find) {
   fossil = Fossil(find)
-  for slab in fossil.slabs {
-    for shell in [slab.clue] + slab.small_shells {
-      expect encloses(slab.outline, shell.center)
-      expect gap_to(slab.outline, shell.center) > shell.radius
-      for it in fossil.bones {
-        gaps = it.bone.sections.map(s => plane.distance(s.center, shell.center) - s.radius)
-        expect gaps.all(gap => gap > shell.radius)
-      }
-    }
-  }
+  expect are_shells_on_slabs(fossil) and are_shells_clear(fossil)
 }
 
 test "every fragment is inside its own slab's outline, and every slab has some" (find: Find) {
   fossil = Fossil(find)
-  var steps = List.filled(fossil.slabs.size, 0)
-  for it in fossil.bones {
-    for fragment in it.fragments {
-      steps[fragment.slab] += fragment.to - fragment.from
-      outline = fossil.slabs[fragment.slab].outline
-      for step in [fragment.from, fragment.to - 1] {
-        spot = it.bone.middle_of_step(step)
+  expect are_bones_on_slabs(fossil) and has_bone_on_every_slab(fossil)
+}
 
-        // An outline cuts the finest corners of its cracks.
-        expect encloses(outline, spot) or gap_to(outline, spot) < 4.0
-      }
-    }
-  }
+test "a bone that grazes an outline midway between two of its corners is on that slab" {
+  expect are_bones_on_slabs(Fossil(Find { quarry: :badlands, number: 90_720 }))
+  expect are_bones_on_slabs(Fossil(Find { quarry: :fold, number: 89_488 }))
+}
 
-  expect steps.all(count => count >= 20)
+test "a slab that has only scraps of small bones still has some" {
+  expect has_bone_on_every_slab(Fossil(Find { quarry: :fold, number: 4518 }))
 }
 
 fn first_outline(number: Number) -> List<Point> {

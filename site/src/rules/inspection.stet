@@ -1,0 +1,63 @@
+// Checks a fossil against its outlines. The tests use it on some finds, and slow/every_find.stet on
+// them all.
+import ./fossil { Fossil }
+import ./plane { Point, distance }
+import ./polygon { encloses }
+
+// An outline cuts the finest corners of its cracks, by less than this.
+const corner_cut = 2.0
+
+pub fn are_shells_on_slabs(fossil: Fossil) -> Bool {
+  fossil.slabs.all(slab => ([slab.clue] + slab.small_shells).all(it => {
+    encloses(slab.outline, it.center) and gap_to_edge(slab.outline, it.center) > it.radius
+  }))
+}
+
+pub fn are_shells_clear(fossil: Fossil) -> Bool {
+  shells = fossil.slabs.flat_map(slab => [slab.clue] + slab.small_shells)
+  sections = fossil.bones.flat_map(it => it.bone.sections)
+  shells.all(
+    shell => sections.all(it => distance(it.center, shell.center) > it.radius + shell.radius)
+  )
+}
+
+pub fn are_bones_on_slabs(fossil: Fossil) -> Bool {
+  for it in fossil.bones {
+    for fragment in it.fragments {
+      outline = fossil.slabs[fragment.slab].outline
+      for step in fragment.from..fragment.to {
+        spot = it.bone.middle_of_step(step)
+        if not (encloses(outline, spot) or gap_to_edge(outline, spot) < corner_cut) { return false }
+      }
+    }
+  }
+
+  true
+}
+
+// A step is about 3 mm of bone. The barest slab of any find has 16.
+pub fn has_bone_on_every_slab(fossil: Fossil) -> Bool {
+  var steps = List.filled(fossil.slabs.size, 0)
+  for it in fossil.bones {
+    for fragment in it.fragments { steps[fragment.slab] += fragment.to - fragment.from }
+  }
+
+  steps.all(count => count >= 16)
+}
+
+fn gap_to_edge(outline: [Point], spot: Point) -> F64 {
+  var least = F64.infinity()
+  for i, from in outline {
+    edge = outline[(i + 1) % outline.size] - from
+    along = ((spot - from).dot(edge) / max(edge.length_squared(), 1e-18)).clamp(0.0, 1.0)
+    least = min(least, distance(from + edge * along, spot))
+  }
+
+  least
+}
+
+test "a gap is measured to the nearest edge, or to a corner beyond its end" {
+  square = polygon.Polygon.square(10.0).edges.map(it => it.start)
+  expect gap_to_edge(square, plane.point(-11.0, 0.0)) == 1.0
+  expect gap_to_edge(square, plane.point(13.0, 14.0)) == 5.0
+}
