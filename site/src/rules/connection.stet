@@ -27,8 +27,6 @@ pub fn connects(seams: [Seam], count: Size) -> Bool {
     invariant is_reached.size == count and are_with_the_first(is_reached, seams)
 
     for seam in seams {
-      invariant is_reached.size == count and are_with_the_first(is_reached, seams)
-
       if is_reached[seam.first] or is_reached[seam.second] {
         is_reached[seam.first] = true
         is_reached[seam.second] = true

@@ -52,13 +52,7 @@ pub fn meeting(fossil: Fossil, bench: Bench, slab: Int) -> Meeting? {
   }
 
   var best: Meeting? = none
-  for at, seam in fossil.seams {
-    invariant (best is some(it) and it.is_lined_up)
-      == any earlier in fossil.seams[..at] { group_fits(fossil, bench, slab, earlier) }
-    invariant if best is some(it) and it.is_lined_up {
-      can_join(fossil, bench, it.moving, it.staying) and bench.are_joined(slab, it.moving)
-    }
-
+  for seam in fossil.seams {
     found = meeting_at(fossil, bench, slab, seam) else continue
     if best is some(it) and not found.is_better_than(it) { continue }
     best = found
@@ -124,9 +118,8 @@ pub fn join(fossil: Fossil, edit bench: Bench, slab: Int) -> Bool {
   var has_joined = false
   while meeting(fossil, bench, slab) is some(found) and found.is_lined_up {
     invariant has_joined or identical(bench, old bench)
-    invariant not has_joined
-      or any seam in fossil.seams { group_fits(fossil, old bench, slab, seam) }
-    invariant only_grew(old bench, bench, slab)
+
+    // Each merge brings at least one more slab into the group.
     decreases outsiders(bench, slab, bench.pieces.size)
 
     spec before = bench

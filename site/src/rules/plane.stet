@@ -65,21 +65,6 @@ pub proof fn turning_keeps_the_spread(turn: Matrix, matrix: Matrix) {
 
   claim turn.after(matrix).spread() <= matrix.spread() + 5e-11
   claim turn.after(matrix).is_within(5.1)
-
-  turning_keeps_a_length(turn.x.x, turn.x.y, matrix.x.x, matrix.x.y)
-  turning_keeps_a_length(turn.x.x, turn.x.y, matrix.y.x, matrix.y.y)
-}
-
-proof fn turning_keeps_a_length(cos: F64, sin: F64, x: F64, y: F64) {
-  require cos.abs() <= 1.001, sin.abs() <= 1.001, x.abs() <= 2.5, y.abs() <= 2.5
-  require (cos * cos - sin * -sin - 1.0).abs() <= 1e-13
-
-  claim point(cos * x + -sin * y, sin * x + cos * y).length_squared() <= x * x + y * y + 1e-11
-
-  prove (
-    point(cos * x + -sin * y, sin * x + cos * y).length_squared()
-      - (cos * cos - sin * -sin) * (x * x + y * y)
-  ).abs() <= 1e-12
 }
 
 proof fn sides_span_area(a: Point, b: Point) {

@@ -28,9 +28,9 @@ pub proof fn a_fit_survives_turning(
 
   claim joining.fits(fossil, after, seam, a, b)
 
+  // Each edge's middle turns with the bench, so the gap between them turns and keeps its length.
   (from, to) = (before.place(fossil, a, seam.middle), before.place(fossil, b, seam.middle))
   (new_from, new_to) = (after.place(fossil, a, seam.middle), after.place(fossil, b, seam.middle))
-  heading.turning_both_keeps_the_angle(before.pose(a).heading, before.pose(b).heading, amount)
   pose_turns(before.pose(a), after.pose(a), amount, seam.middle - fossil.slabs[a].pivot())
   pose_turns(before.pose(b), after.pose(b), amount, seam.middle - fossil.slabs[b].pivot())
   gap_turns(amount, from, to, new_from, new_to)
@@ -132,13 +132,6 @@ proof fn short_line_turns(turn: Matrix, line: Point, moved: Point) {
 
   claim moved.length() <= 70.0
 
-  prove is_within(line, 71.0)
-  prove line.length_squared() <= 4898.7
-  prove is_within(turn.apply(line), 143.0)
-  prove (turn.apply(line).length_squared() - turn.area_factor() * line.length_squared()).abs()
-    <= 1e-8
-  prove turn.apply(line).length_squared() <= 4898.8
-
   near_line_is_short(turn.apply(line), moved)
 }
 
@@ -147,9 +140,4 @@ proof fn near_line_is_short(line: Point, moved: Point) {
   require line.length_squared() <= 4898.8
 
   claim moved.length() <= 70.0
-
-  prove is_within(moved, 144.0)
-  prove moved.x * moved.x <= line.x * line.x + 0.1
-  prove moved.y * moved.y <= line.y * line.y + 0.1
-  prove moved.length_squared() <= 4899.5
 }

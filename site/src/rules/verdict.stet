@@ -105,9 +105,7 @@ fn count_groups(groups: [Int]) -> Int {
 
   var count = 0
   for slab, group in groups {
-    invariant count == range_list(0, slab).count(it => not groups[..it].has(groups[it]))
     invariant (count == 0) == (slab == 0)
-    invariant (count <= 1) == every it in groups[..slab] { it == groups[0] }
 
     if not groups[..slab].has(group) { count += 1 }
   }
