@@ -1,29 +1,34 @@
 import json
 import test_tabs { BrowserTab, css, open_blank_tab }
 import ./rules/helpers
+import ./rules/pose { Pose }
 
 with test_tabs
 
 fn joins(tab: BrowserTab) -> Text { tab.texts(css(".checklist .number"))[1] }
 
-// A fossil that the player has joined up.
-fn finished(number: Number) -> Dig {
-  made = Fossil(Find { quarry: :lagoon, number })
-  var joined = helpers.laid_out(made)
-  _ = joining.join(made, edit joined, 0)
-  Dig { find: made.find, bench: joined }
+const first_address = "/?quarry=lagoon&find=1"
+
+fn other_digs(count: Size) -> List<Dig> {
+  List.filled_by(count, i => Dig {
+    find: Find { quarry: :lagoon, number: 100 + i },
+    bench: Bench.loose(List.filled(3, Pose {})),
+  })
 }
 
-// Saves twelve finished fossils, numbered from `first`, in place of all that was there.
-fn fill_notebook(tab: BrowserTab, first: Number) {
-  digs = List.filled_by(12, i => finished(first + i))
+fn store(tab: BrowserTab, digs: List<Dig>) {
   tab.store(:local, "notebook", json.encode(Notebook { digs }))
 }
 
-fn open_with_full_notebook(address: Str) -> BrowserTab {
+// The first fossil has been joined up, and eleven more have been worked on since.
+fn open_the_oldest() -> BrowserTab {
+  oldest = Fossil(first_find)
+  var joined = helpers.laid_out(oldest)
+  _ = joining.join(oldest, edit joined, 0)
+
   tab = open_blank_tab()
-  fill_notebook(tab, 1)
-  tab.visit(address)
+  store(tab, [Dig { find: first_find, bench: joined }] + other_digs(11))
+  tab.visit(first_address)
   tab.set_frame_rate(4)
   tab
 }
@@ -35,9 +40,33 @@ fn dig_in_cliffs(tab: BrowserTab) {
 
 test "the oldest fossil, opened by its link, is still there when Back returns to it" {
   set_time_limit(120s)
-  tab = open_with_full_notebook("/?quarry=lagoon&find=1")
+  tab = open_the_oldest()
   expect joins(tab) == "2 of 2"
   dig_in_cliffs(tab)
   tab.back()
   expect joins(tab) == "2 of 2"
+}
+
+type Outing = reload | new_fossil | another_link
+
+test "the fossil that was just open is never the one that's forgotten" {
+  set_time_limit(180s)
+  (has_another_tab_dug, outing) = (each(false, true), each(Outing.all))
+  tab = open_the_oldest()
+  if has_another_tab_dug { store(tab, other_digs(12)) }
+
+  match outing {
+    :reload => tab.reload()
+    :new_fossil => {
+      dig_in_cliffs(tab)
+      tab.back()
+    }
+    :another_link => {
+      tab.visit("/?quarry=cliffs&find=7")
+      for key in ["n", "e"] { tab.press(key) }
+      tab.visit(first_address)
+    }
+  }
+
+  expect tab.address() == first_address and joins(tab) == "2 of 2"
 }
