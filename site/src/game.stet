@@ -82,12 +82,32 @@ task follow_address {
 }
 
 fn open(find: Find) {
+  note_visit()
   choose(none)
   @is_flying = false
   @fossil = Fossil(find)
   @resting = bench_for(@fossil)
   @history.clear()
-  save()
+  note_visit()
+}
+
+// A tab is hidden when it's closed or reloaded too.
+task note_comings_and_goings {
+  loop {
+    note_visit()
+    await Window.wait_for(["visibilitychange"])
+  }
+}
+
+// The notebook forgets its oldest fossil, so this one is made the latest as the player comes and
+// goes, even if they've moved nothing.
+fn note_visit() {
+  // Only a move is worth saving over text that another version of the page may have written.
+  if @notebook.is_unreadable { return }
+
+  dig = Dig { find: @fossil.find, bench: @resting }
+  @notebook.change(it => it.revisit(dig))
+  catch_up()
 }
 
 // If another tab works on the same fossil, this one follows, so that it can't save over that work.

@@ -9,8 +9,8 @@ fn joins(tab: BrowserTab) -> Text { tab.texts(css(".checklist .number"))[1] }
 
 const first_address = "/?quarry=lagoon&find=1"
 
-fn other_digs(count: Size) -> List<Dig> {
-  List.filled_by(count, i => Dig {
+fn twelve_others() -> List<Dig> {
+  List.filled_by(12, i => Dig {
     find: Find { quarry: :lagoon, number: 100 + i },
     bench: Bench.loose(List.filled(3, Pose {})),
   })
@@ -27,7 +27,7 @@ fn open_the_oldest() -> BrowserTab {
   _ = joining.join(oldest, edit joined, 0)
 
   tab = open_blank_tab()
-  store(tab, [Dig { find: first_find, bench: joined }] + other_digs(11))
+  store(tab, [Dig { find: first_find, bench: joined }] + twelve_others()[1..])
   tab.visit(first_address)
   tab.set_frame_rate(4)
   tab
@@ -53,7 +53,7 @@ test "the fossil that was just open is never the one that's forgotten" {
   set_time_limit(180s)
   (has_another_tab_dug, outing) = (each(false, true), each(Outing.all))
   tab = open_the_oldest()
-  if has_another_tab_dug { store(tab, other_digs(12)) }
+  if has_another_tab_dug { store(tab, twelve_others()) }
 
   match outing {
     :reload => tab.reload()
@@ -69,4 +69,25 @@ test "the fossil that was just open is never the one that's forgotten" {
   }
 
   expect tab.address() == first_address and joins(tab) == "2 of 2"
+}
+
+test "coming back to a tab saves over nothing, and takes back no move that couldn't be saved" {
+  set_time_limit(120s)
+  tab = open_the_oldest()
+  tab.hide()
+  apart = Dig { find: first_find, bench: twelve_others()[0].bench }
+  tab.store(:local, "notebook", json.encode(Notebook { digs: [apart] }), is_heard: false)
+  tab.show()
+  expect joins(tab) == "0 of 2"
+
+  tab.set_storage_full(true)
+  for key in ["n", "1"] { tab.press(key) }
+  tab.hide()
+  tab.show()
+  expect tab.texts(css(".reading")) == ["Slab 1 of 3 96% round"]
+
+  tab.set_storage_full(false)
+  tab.store(:local, "notebook", "from a later version")
+  tab.reload()
+  expect tab.stored(:local, "notebook") == "from a later version"
 }

@@ -26,6 +26,11 @@ pub fn Notebook.keep(edit self, dig: Dig) {
   if @digs.size > most_digs { _ = @digs.remove(0) }
 }
 
+// Makes a fossil the latest. A bench that's already saved for it stays, since it may be newer.
+pub fn Notebook.revisit(edit self, dig: Dig) {
+  @keep(Dig { find: dig.find, bench: @bench_for(dig.find) else dig.bench })
+}
+
 // Flying the same fossil again can improve its entry, but never adds a second.
 pub fn Notebook.note_flight(edit self, find: Find, verdict: Verdict) {
   if not verdict.is_accepted() { return }

@@ -20,6 +20,13 @@ test "the twelve fossils that were worked on last are kept, each at its latest" 
   expect notebook.bench_for(dig(2).find) is none
 }
 
+test "a visit makes a fossil the latest, and saves its bench only if there's none" {
+  var notebook = Notebook { digs: [dig(1, facing: 50), dig(2)] }
+  notebook.revisit(dig(1))
+  notebook.revisit(dig(3, facing: 70))
+  expect notebook.digs == [dig(2), dig(1, facing: 50), dig(3, facing: 70)]
+}
+
 test "saved text is refused if it has the wrong number of slabs, or an impossible stretch" {
   text = json.encode(Notebook { digs: [dig(1)] })
   expect json.try_decode<Notebook>(text) == Notebook { digs: [dig(1)] }
