@@ -106,3 +106,16 @@ test "the help gives the tolerances, and keys don't reach the bench through it" 
   me.tab.click("Got it")
   expect me.tab.is_disabled("Undo")
 }
+
+test "a key that goes down just before a click ends can still be undone" {
+  me = Player()
+  before = me.bench()
+  me.hold(me.shell(0), me.shell(0))
+  me.tab.key_down("e")
+  me.tab.pointer_up()
+  for _ in 0..3 { me.tab.key_repeat("e") }
+  me.tab.key_up("e")
+  expect me.bench() != before and me.tab.is_enabled("Undo")
+  me.tab.click("Undo")
+  expect me.bench() == before
+}
