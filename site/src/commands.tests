@@ -119,3 +119,27 @@ test "a key that goes down just before a click ends can still be undone" {
   me.tab.click("Undo")
   expect me.bench() == before
 }
+
+type Interruption = pick | pick_another | drag | undo | tidy
+
+test "whatever happens while a key is held, one Undo takes back just what the key did next" {
+  set_time_limit(180s)
+  interruption = each(Interruption.all)
+  me = Player()
+  for key in ["n", "e"] { me.tab.press(key) }
+  if interruption == :pick { me.tab.press("escape") }
+  me.tab.key_down("down")
+  match interruption {
+    :pick | :pick_another => me.tab.click("Next slab")
+    :drag => me.drag(me.shell(0), me.shell(0) + point(30.0, 0.0))
+    :undo => me.tab.click("Undo")
+    :tidy => me.tab.click("Tidy the bench")
+  }
+
+  before = me.bench()
+  for _ in 0..2 { me.tab.key_repeat("down") }
+  me.tab.key_up("down")
+  expect me.bench() != before and me.tab.is_disabled("Redo")
+  me.tab.click("Undo")
+  expect me.bench() == before
+}
