@@ -42,6 +42,9 @@ var history = History<Bench>.new()
 pub live can_undo = @history.can_undo()
 pub live can_redo = @history.can_redo()
 
+// The bench as the chosen slab's latest nudge left it.
+var last_nudged: Bench? = none
+
 fn with_drag() -> Bench {
   var dragged = copy @resting
   if @drag is some(drag) { drag.apply(@fossil, edit dragged) }
@@ -134,6 +137,7 @@ fn save() {
 
 pub fn choose(slab: Int?) {
   @drag = none
+  @last_nudged = none
   @chosen = slab
 }
 
@@ -154,25 +158,26 @@ pub fn finish_drag() {
   ended = copy @drag else return
   moved = copy @bench
   @drag = none
-  if ended.to != ended.from { put_down(ended.slab, moved, false) }
+  if ended.to != ended.from { put_down(ended.slab, moved) }
 }
 
-// A key that's held down makes one step to undo.
+// A key that's held down makes one step to undo, as long as nothing comes between its repeats.
 pub fn nudge(step: Nudge, is_repeat: Bool = false) {
   slab = @chosen else return
   if @drag is not none { return }
 
   var moved = copy @resting
   step.apply(@fossil, edit moved, slab)
-  put_down(slab, moved, is_repeat)
+  put_down(slab, moved, is_same_step: is_repeat and @last_nudged == @resting)
+  @last_nudged = @resting
 }
 
 // A slab joins whichever neighbors it's put down against.
-fn put_down(slab: Int, take moved: Bench, is_repeat: Bool) {
+fn put_down(slab: Int, take moved: Bench, is_same_step: Bool = false) {
   _ = joining.join(@fossil, edit moved, slab)
   (before, after) = (judge(@fossil, @resting.shape()), judge(@fossil, moved.shape()))
   if cues.cue(before, after, @has_guides) is some(cue) { sound.play(cue) }
-  if not is_repeat { @history.record(@resting) }
+  if not is_same_step { @history.record(@resting) }
   @resting = moved
   save()
 }
