@@ -1,5 +1,6 @@
 import test_tabs { css, role }
 import ./player { Player }
+import ./rules/fossil { Find }
 import ./rules/heading
 import ./rules/plane { distance, point }
 import ./rules/walkthrough { Walkthrough }
@@ -142,4 +143,13 @@ test "whatever happens while a key is held, one Undo takes back just what the ke
   expect me.bench() != before and me.tab.is_disabled("Redo")
   me.tab.click("Undo")
   expect me.bench() == before
+}
+
+test "tidying twice is one step to undo" {
+  me = Player(find: Find { quarry: :cliffs, number: 7 })
+  for key in ["n", "right"] { me.tab.press(key) }
+  untidy = me.bench()
+  for _ in 0..2 { me.tab.press("t") }
+  me.tab.click("Undo")
+  expect me.bench() == untidy
 }
