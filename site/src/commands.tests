@@ -3,6 +3,7 @@ import ./player { Player }
 import ./rules/fossil { Find }
 import ./rules/heading
 import ./rules/plane { distance, point }
+import ./rules/strain { Strain }
 import ./rules/walkthrough { Walkthrough }
 
 with test_tabs
@@ -150,6 +151,34 @@ test "tidying twice is one step to undo" {
   for key in ["n", "right"] { me.tab.press(key) }
   untidy = me.bench()
   for _ in 0..2 { me.tab.press("t") }
+  me.tab.click("Undo")
+  expect me.bench() == untidy
+}
+
+type IdleMove = tidy_again | stretch_at_the_limit | click_the_knob | pull_the_ring_and_return
+
+test "a move that changes nothing makes no step to undo, and leaves Redo as it was" {
+  set_time_limit(180s)
+  idle = each(IdleMove.all)
+  me = Player.with_joined(Strain.along(0.0, 2.0))
+  untidy = me.bench()
+  for key in ["n", "t", "e", "ctrl+z"] { me.tab.press(key) }
+  me.show_all()
+
+  handles = me.handles(0)
+  ring = handles.center + point(handles.radius, 0.0)
+  match idle {
+    :tidy_again => me.tab.press("t")
+    :stretch_at_the_limit => me.tab.press("1")
+    :click_the_knob => me.drag(handles.knob, handles.knob)
+    :pull_the_ring_and_return => {
+      me.hold(ring, ring + point(40.0, 0.0))
+      me.tab.point_at(player.canvas(), ring.x, ring.y)
+      me.tab.pointer_up()
+    }
+  }
+
+  expect me.tab.is_enabled("Redo")
   me.tab.click("Undo")
   expect me.bench() == untidy
 }
