@@ -177,6 +177,13 @@ fn put_down(slab: Int, take moved: Bench, is_same_step: Bool = false) {
   _ = joining.join(@fossil, edit moved, slab)
   (before, after) = (judge(@fossil, @resting.shape()), judge(@fossil, moved.shape()))
   if cues.cue(before, after, @has_guides) is some(cue) { sound.play(cue) }
+  make_move(moved, is_same_step: is_same_step)
+}
+
+// Every move that the player makes ends here.
+fn make_move(take moved: Bench, is_same_step: Bool = false) {
+  if moved.looks_like(@resting) { return }
+
   if not is_same_step { @history.record(@resting) }
   @resting = moved
   save()
@@ -184,8 +191,9 @@ fn put_down(slab: Int, take moved: Bench, is_same_step: Bool = false) {
 
 pub fn tidy(aspect: F64) {
   cancel_drag()
-  @history.change(edit @resting, it => unpacking.tidy(@fossil, edit it, aspect))
-  save()
+  var tidied = copy @resting
+  unpacking.tidy(@fossil, edit tidied, aspect)
+  make_move(tidied)
 }
 
 pub fn undo() {

@@ -52,6 +52,19 @@ pub spec fn Bench.is_in_one_piece(self) -> Bool {
   }
 }
 
+// Whether two benches differ by no more than rounding errors.
+pub fn Bench.looks_like(self, other: Bench) -> Bool {
+  if @pieces.size != other.pieces.size { return false }
+
+  for slab, it in @pieces {
+    if it.group != other.pieces[slab].group or not it.pose.looks_like(other.pose(slab)) {
+      return false
+    }
+  }
+
+  true
+}
+
 // The slabs that are joined to this one, and the slab itself.
 pub fn Bench.group_of(self, slab: Int) -> List<Int> {
   List.filled_by(@pieces.size, i => i).filter(other => @are_joined(slab, other))

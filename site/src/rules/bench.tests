@@ -34,3 +34,20 @@ test "joined slabs slide, turn and stretch without coming apart, and leave the o
     expect slab == a or slab == b or bench.pose(slab) == laid_out(fossil).pose(slab)
   }
 }
+
+test "the least move, or a join that moves nothing, makes a bench look different" {
+  fossil = five_slabs()
+  still = laid_out(fossil)
+  for move in 0..5 {
+    var bench = copy still
+    match move {
+      0 => bench.slide(4, point(0.0, 0.1))
+      1 => bench.turn(4, 1)
+      2 => bench.stretch(fossil, 4, Strain { upright: 0.001 })
+      3 => bench.stretch(fossil, 4, Strain { slanted: 0.001 })
+      else => bench.merge(fossil, fossil.seams[0].first, fossil.seams[0].second)
+    }
+
+    expect not bench.looks_like(still) and bench.looks_like(bench)
+  }
+}

@@ -33,6 +33,13 @@ pub fn Pose.place(self, offset: Point) -> Point { @at + @matrix().apply(offset) 
 
 pub fn Pose.offset_under(self, spot: Point) -> Point { @matrix().inverse().apply(spot - @at) }
 
+pub fn Pose.looks_like(self, other: Pose) -> Bool {
+  @heading == other.heading
+    and plane.distance(@at, other.at) < 0.001
+    and @strain.upright.is_near(other.strain.upright, 1e-6)
+    and @strain.slanted.is_near(other.strain.slanted, 1e-6)
+}
+
 // Pulls the slab about its pivot, in the bench's directions. One stretch on top of another also
 // turns a slab a little, so the result is split into a new strain and a new heading.
 pub fn Pose.stretched(self, pull: Strain) -> Pose {
