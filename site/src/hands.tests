@@ -1,5 +1,6 @@
-import test_tabs
+import test_tabs { css }
 import ./player { Player, canvas, next_frame }
+import ./rules/fossil { Find }
 import ./rules/heading
 import ./rules/plane { distance }
 
@@ -64,4 +65,17 @@ test "dragging the mat pans the view, and Show all brings it back" {
   expect me.sees_shell_at(me.shell(0) + point(60.0, 40.0)) and not me.sees_shell_at(me.shell(0))
   me.show_all()
   expect me.sees_shell_at(me.shell(0))
+}
+
+// Its second slab arrives within reach of a neighbor, and lined up with it.
+const fits_on_arrival = Find { quarry: :lagoon, number: 499 }
+
+fn is_told_to_let_go(me: Player) -> Bool { me.tab.has_text(css(".advice"), "Let go to join") }
+
+test "a slab that already fits joins when it's pressed and let go, as the advice says" {
+  me = Player(find: fits_on_arrival)
+  me.hold(me.shell(1), me.shell(1))
+  expect is_told_to_let_go(me)
+  me.tab.pointer_up()
+  expect me.bench().group_of(1).size == 2
 }
