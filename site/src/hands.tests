@@ -1,5 +1,6 @@
 import test_tabs { css }
 import ./player { Player, canvas, next_frame }
+import ./rules/drag { Grip }
 import ./rules/fossil { Find }
 import ./rules/heading
 import ./rules/plane { distance }
@@ -78,4 +79,28 @@ test "a slab that already fits joins when it's pressed and let go, as the advice
   expect is_told_to_let_go(me)
   me.tab.pointer_up()
   expect me.bench().group_of(1).size == 2
+}
+
+type Path = still | out_and_back | out
+
+test "letting go joins a slab just when the advice said so, by any grip and any path" {
+  set_time_limit(180s)
+  (grip, path) = (each(Grip.all), each(Path.all))
+  me = Player(find: fits_on_arrival)
+  for _ in 0..2 { me.tab.press("n") }
+  (before, handles) = (me.bench(), me.handles(1))
+  from = match grip {
+    :slide => handles.center
+    :turn => handles.knob
+    :stretch => handles.center + point(handles.radius, 0.0)
+  }
+
+  me.hold(from, if path == :still { from } else { from + point(90.0, 0.0) })
+  if path == :out_and_back { me.tab.point_at(canvas(), from.x, from.y) }
+  was_told = is_told_to_let_go(me)
+  me.tab.pointer_up()
+  expect was_told or path == :out
+  expect (me.bench().group_of(1).size > 1) == was_told
+  me.tab.click("Undo")
+  expect me.bench() == before
 }
