@@ -158,7 +158,7 @@ pub fn finish_drag() {
   ended = copy @drag else return
   moved = copy @bench
   @drag = none
-  if ended.to != ended.from { put_down(ended.slab, moved) }
+  put_down(ended.slab, moved)
 }
 
 // A key that's held down makes one step to undo, as long as nothing comes between its repeats.
