@@ -90,3 +90,36 @@ test "squeezed slabs have the same limits at every one of the 3,600 headings" {
     }
   }
 }
+
+// How far apart the two sides of the worst joined seam are.
+fn widest_crack(fossil: Fossil, bench: Bench) -> F64 {
+  joined = fossil.seams.filter(it => bench.are_joined(it.first, it.second))
+  gaps = joined.map(it => {
+    distance(bench.place(fossil, it.first, it.middle), bench.place(fossil, it.second, it.middle))
+  })
+
+  gaps.max() else 0.0
+}
+
+fn far_apart(fossil: Fossil) -> Bench {
+  Bench.loose(List.filled_by(fossil.slabs.size, slab => Pose { at: point(5e3 * F64(slab), 0.0) }))
+}
+
+// Puts a seam's first slab down 60 mm and 20° from its place.
+fn join_roughly(fossil: Fossil, edit bench: Bench, seam: Seam) {
+  bench.turn(seam.first, 200)
+  target = bench.place(fossil, seam.second, seam.middle) + point(60.0, 0.0)
+  bench.slide(seam.first, target - bench.place(fossil, seam.first, seam.middle))
+  expect join(fossil, edit bench, seam.first) and bench.are_joined(seam.first, seam.second)
+}
+
+test "two pairs of slabs that touch only at a corner snap together there" {
+  fossil = Fossil(Find { quarry: :fold, number: 4371 })
+  var bench = far_apart(fossil)
+  for pair in [(1, 8), (0, 7), (1, 7)] {
+    seam = fossil.seams.first_where(it => (it.first, it.second) == pair) else panic("no such seam")
+    join_roughly(fossil, edit bench, seam)
+  }
+
+  expect widest_crack(fossil, bench) < 0.001
+}
