@@ -110,7 +110,7 @@ fn join_roughly(fossil: Fossil, edit bench: Bench, seam: Seam) {
   bench.turn(seam.first, 200)
   target = bench.place(fossil, seam.second, seam.middle) + point(60.0, 0.0)
   bench.slide(seam.first, target - bench.place(fossil, seam.first, seam.middle))
-  expect join(fossil, edit bench, seam.first) and bench.are_joined(seam.first, seam.second)
+  expect join(fossil, edit bench, seam.first)
 }
 
 test "two pairs of slabs that touch only at a corner snap together there" {
@@ -121,5 +121,41 @@ test "two pairs of slabs that touch only at a corner snap together there" {
     join_roughly(fossil, edit bench, seam)
   }
 
-  expect widest_crack(fossil, bench) < 0.001
+  expect bench.group_of(0) == [0, 1, 7, 8] and widest_crack(fossil, bench) < 0.001
+}
+
+// Joins along each of these seams that's still open. The slabs are made true before that, or after.
+fn leaves_no_crack(fossil: Fossil, seams: [Seam], is_after: Bool) -> Bool {
+  var bench = far_apart(fossil)
+  squeeze = if is_after { 1.4 } else { 1.0 }
+  for slab in 0..fossil.slabs.size {
+    bench.stretch(fossil, slab, Strain.along(F64(slab), squeeze))
+  }
+
+  for seam in seams {
+    if not bench.are_joined(seam.first, seam.second) { join_roughly(fossil, edit bench, seam) }
+  }
+
+  for slab in 0..fossil.slabs.size {
+    if is_after {
+      bench.stretch(fossil, slab, Strain.along(F64(slab), 1.0 / squeeze))
+    }
+  }
+
+  widest_crack(fossil, bench) < 0.001
+}
+
+test "true slabs leave no crack, whole or in two pairs that meet at the shortest seam" (
+  find: Find,
+  is_after: Bool,
+) {
+  fossil = Fossil(find)
+  expect leaves_no_crack(fossil, fossil.seams, is_after)
+
+  shortest = fossil.seams.min_by(it => it.length) else panic("there's always a seam")
+  for a in fossil.seams.filter(it => it.across_from(shortest.first) is not none) {
+    for b in fossil.seams.filter(it => it.across_from(shortest.second) is not none) {
+      expect leaves_no_crack(fossil, [a, b, shortest], is_after)
+    }
+  }
 }
