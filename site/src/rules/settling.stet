@@ -1,41 +1,54 @@
 // Where joined slabs come to rest, when their edges may not quite fit.
+//
+// Each seam is a spring that pulls its two edges together, and a longer seam is a stiffer one. The
+// slabs rest where the pulls cancel. That's solved for outright, since a short seam between two
+// heavy groups would take thousands of small steps to close.
 import ./bench { Bench }
 import ./fossil { Fossil }
-import ./plane { Point }
+import ./plane { Point, point }
 
-// Over and over, each slab moves to the average of where its seams would have it.
+// A very weak spring holds every slab where it is, so one that no seam pulls on stays there.
+const hold = 1e-9
+
+// Every slab's shift is multiplied by its weight, and they add up to `pull`.
+type Equation { weights: List<F64>, pull: Point }
+
 pub fn settled_places(bench: Bench, fossil: Fossil, anchor: Int) -> List<Point> {
-  var places = bench.pieces.map(it => it.pose.at)
-  members = bench.group_of(anchor)
-  links = members.map(slab => links_of(bench, fossil, slab))
-  for _ in 0..150 {
-    for i, slab in members {
-      var total = plane.point(0.0, 0.0), weight = 0.0
-      for link in links[i] {
-        total += (places[link.neighbor] + link.offset) * link.weight
-        weight += link.weight
-      }
+  count = bench.pieces.size
+  var equations = List.filled_by(count, slab => equation_of(bench, fossil, anchor, slab))
 
-      if weight > 0.0 { places[slab] = total / weight }
+  // Each slab's own equation takes its shift out of all the others.
+  for slab in 0..count {
+    own = copy equations[slab]
+    for other in 0..count {
+      if other == slab { continue }
+      edit equation = equations[other]
+      share = equation.weights[slab] / own.weights[slab]
+      for i in 0..count { equation.weights[i] -= own.weights[i] * share }
+      equation.pull -= own.pull * share
     }
   }
 
-  drift = places[anchor] - bench.pose(anchor).at
-  for slab in members { places[slab] -= drift }
-
-  places
+  List.filled_by(count, slab => {
+    bench.pose(slab).at + equations[slab].pull / equations[slab].weights[slab]
+  })
 }
 
-// A seam is closed when a slab's pivot is at `offset` from its neighbor's.
-type Link { neighbor: Int, offset: Point, weight: F64 }
+fn equation_of(bench: Bench, fossil: Fossil, anchor: Int, slab: Int) -> Equation {
+  var equation = Equation { weights: List.filled(bench.pieces.size, 0.0), pull: point(0.0, 0.0) }
+  equation.weights[slab] = hold
+  if slab == anchor or not bench.are_joined(slab, anchor) { return equation }
 
-fn links_of(bench: Bench, fossil: Fossil, slab: Int) -> List<Link> {
-  fossil.seams.filter_map(seam => {
-    neighbor = try seam.across_from(slab)
-    if not bench.are_joined(slab, neighbor) { return none }
+  for seam in fossil.seams {
+    neighbor = seam.across_from(slab) else continue
+    if not bench.are_joined(slab, neighbor) { continue }
 
-    theirs = bench.place(fossil, neighbor, seam.middle) - bench.pose(neighbor).at
-    ours = bench.place(fossil, slab, seam.middle) - bench.pose(slab).at
-    Link { neighbor, offset: theirs - ours, weight: seam.length + 1.0 }
-  })
+    stiffness = seam.length + 1.0
+    gap = bench.place(fossil, neighbor, seam.middle) - bench.place(fossil, slab, seam.middle)
+    equation.weights[slab] += stiffness
+    equation.weights[neighbor] -= stiffness
+    equation.pull += gap * stiffness
+  }
+
+  equation
 }
