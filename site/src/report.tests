@@ -63,3 +63,16 @@ test "an accepted fossil is counted in its quarry, once however often it flies" 
   expect me.tab.texts(css(".quarry .success")) == ["1 restored, at best 98% round"]
   expect me.tab.count(css(".quarry-cliffs .success")) == 1
 }
+
+// Whether all of this is in the part of the panel that's scrolled into view.
+fn is_in_view(me: Player, target: Str) -> Bool {
+  (panel, box) = (me.tab.bounding_box(css("aside")), me.tab.bounding_box(target))
+  panel.y <= box.y and box.y + box.height <= panel.y + panel.height
+}
+
+test "on a phone, the report opens at its verdict" {
+  me = Player.with_joined(Strain.along(0.785, 1.4))
+  me.tab.resize(375, 667)
+  me.tab.click("Let it fly")
+  expect is_in_view(me, css(".stamp"))
+}
