@@ -76,3 +76,19 @@ test "on a phone, the report opens at its verdict" {
   me.tab.click("Let it fly")
   expect is_in_view(me, css(".stamp"))
 }
+
+const screens = [(320, 568), (390, 664), (390, 844), (667, 375), (844, 390), (1366, 650)]
+
+test "on any screen, either verdict and the button that has the focus both show at takeoff" {
+  set_time_limit(180s)
+  (factor, button) = each((1.0, "Next: Shale Cliffs"), (1.4, "Back to the bench"))
+  me = Player.with_joined(Strain.along(0.785, factor))
+  for (width, height) in screens {
+    me.tab.resize(width, height)
+    me.tab.click("Let it fly")
+    expect is_in_view(me, css(".stamp"))
+    expect not me.tab.bounding_box(css(".stamp")).overlaps(me.tab.bounding_box(css(".choices")))
+    expect me.tab.is_focused(button) and is_in_view(me, button)
+    me.tab.press("escape")
+  }
+}
