@@ -29,7 +29,17 @@ dt { color: var(--muted-foreground); font-size: 0.8rem; }
 dd { font: 600 1.45rem var(--font-heading); }
 
 .faults { padding-inline-start: 18px; color: #f0b35a; }
-.choices { display: grid; gap: 8px; margin-top: auto; }
+
+/* These stay in view, or giving one the focus would scroll the stamp away. */
+.choices {
+  position: sticky;
+  bottom: 0;
+  display: grid;
+  gap: 8px;
+  margin-block: auto -16px;
+  padding-block: 8px;
+  background: var(--background);
+}
 
 @media (max-width: 760px) and (orientation: portrait) {
   .report { gap: 10px; }
@@ -37,6 +47,6 @@ dd { font: 600 1.45rem var(--font-heading); }
   dl { grid-template-columns: repeat(4, auto); gap: 8px; padding-block: 8px; }
   dt { font-size: 0.72rem; }
   dd { font-size: 1.1rem; }
-  .choices { display: flex; flex-wrap: wrap; margin: 0; }
+  .choices { display: flex; flex-wrap: wrap; margin-block: 0 -10px; }
   .choices button { flex: 1 0 auto; }
 }

@@ -65,11 +65,11 @@ view Choices(is_accepted: Bool) {
     <button class.primary={not is_accepted} autofocus={not is_accepted} on.click={game.land()}>
       "Back to the bench"
     </button>
-    <button class="ghost" on.click={await copy_link()}>
-      <Icon name={icons.link}/>
-      "Copy this puzzle's link"
-    </button>
   </div>
+  <button class="ghost" on.click={await copy_link()}>
+    <Icon name={icons.link}/>
+    "Copy this puzzle's link"
+  </button>
 }
 
 fn copy_link() {
