@@ -4,6 +4,7 @@ import ./player { Player, next_frame }
 import ./rules/bone { Part, Side }
 import ./rules/fossil { Find }
 import ./rules/plane { Point, distance }
+import ./rules/strain { Strain }
 
 with test_tabs
 
@@ -82,4 +83,24 @@ test "the hardest quarry doesn't say how round a shell is" {
   me.tab.click("Next slab")
   expect me.tab.texts(css(".reading")) == ["Slab 1 of 9 By eye"]
   expect me.tab.count(css(".checklist li")) == 2
+}
+
+// The pairs whose left bone is pink on the bench.
+fn picked_out(me: Player) -> List<Part> {
+  me.show_all()
+  Pair.all.map(pair => pair.part).filter(part => {
+    (from, to) =
+      pieces_of(me, part, :left).max_by(((a, b)) => distance(a, b)) else panic("there's no bone")
+    color = me.color_at(me.camera().to_screen(from.mix(to, 0.5)))
+    (color.r, color.g, color.b) == (240, 38, 127)
+  })
+}
+
+test "a pair that the mouse was on at takeoff doesn't hide the one that's pressed afterward" {
+  me = Player.with_joined(Strain {})
+  me.tab.hover(css(".pair", showing: "Forearm"))
+  me.tab.press_in("Let it fly", "enter")
+  me.tab.click("Back to the bench")
+  me.tab.press_in(css(".pair", showing: "Hand"), "enter")
+  expect picked_out(me) == [Part.hand]
 }
