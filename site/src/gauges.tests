@@ -87,7 +87,7 @@ test "the hardest quarry doesn't say how round a shell is" {
 
 // The pairs whose left bone is pink on the bench.
 fn picked_out(me: Player) -> List<Part> {
-  me.show_all()
+  next_frame()
   Pair.all.map(pair => pair.part).filter(part => {
     (from, to) =
       pieces_of(me, part, :left).max_by(((a, b)) => distance(a, b)) else panic("there's no bone")
@@ -103,4 +103,33 @@ test "a pair that the mouse was on at takeoff doesn't hide the one that's presse
   me.tab.click("Back to the bench")
   me.tab.press_in(css(".pair", showing: "Hand"), "enter")
   expect picked_out(me) == [Part.hand]
+}
+
+type Departure = moving_away | dialog | flight | flight_to_the_next_fossil
+
+test "once the mouse has gone from a pair, however that was, nothing is picked out" {
+  set_time_limit(180s)
+  departure = each(Departure.all)
+  me = Player.with_joined(Strain {})
+  me.tab.hover(css(".pair", showing: "Forearm"))
+  expect picked_out(me) == [Part.forearm]
+
+  match departure {
+    :moving_away => me.tab.hover("Sound")
+    :dialog => {
+      me.tab.press_in("How to play", "enter")
+      me.tab.click("Got it")
+    }
+    :flight => {
+      me.tab.press_in("Let it fly", "enter")
+      me.tab.click("Back to the bench")
+    }
+    :flight_to_the_next_fossil => {
+      me.tab.press_in("Let it fly", "enter")
+      me.tab.click("Next: Shale Cliffs")
+      me.tab.back()
+    }
+  }
+
+  expect picked_out(me).is_empty()
 }
