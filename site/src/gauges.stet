@@ -31,7 +31,8 @@ view Goal(label: Str, done: Int, total: Int) {
 }
 
 pub view Calipers() {
-  <section aria-label="Paired bones" class="calipers">
+  // A flight removes these buttons, and one that's removed never hears the mouse leave.
+  <section aria-label="Paired bones" class="calipers" on.mount={@hovered = none}>
     <h2><small>"Left wing"</small> "Paired bones" <small>"Right wing"</small></h2>
     for bones in game.verdict.wings key bones.pair.name {
       <button
