@@ -91,3 +91,34 @@ test "coming back to a tab saves over nothing, and takes back no move that could
   tab.reload()
   expect tab.stored(:local, "notebook") == "from a later version"
 }
+
+fn lagoon(number: Number) -> Find { Find { quarry: :lagoon, number } }
+
+fn look_at(tab: BrowserTab, find: Find) { tab.visit("/{address_of(find)}") }
+
+// A small window is quicker to paint.
+fn small_tab() -> BrowserTab {
+  tab = open_blank_tab()
+  tab.resize(640, 400)
+  tab.set_frame_rate(4)
+  tab
+}
+
+fn first_slab(tab: BrowserTab) -> List<Text> {
+  for key in ["escape", "n"] { tab.press(key) }
+  tab.texts(css(".reading, .pair"))
+}
+
+test "a fossil that was worked on is as it was left, after a look at thirty others" {
+  set_time_limit(180s)
+  tab = small_tab()
+  look_at(tab, lagoon(7))
+  as_new = first_slab(tab)
+  for _ in 0..2 { tab.press("1") }
+  as_left = first_slab(tab)
+  expect as_left != as_new
+
+  for number in 101..=130 { look_at(tab, lagoon(number)) }
+  look_at(tab, lagoon(7))
+  expect first_slab(tab) == as_left
+}
