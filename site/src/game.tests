@@ -1,6 +1,7 @@
 import json
 import test_tabs { BrowserTab, css, open_blank_tab }
 import ./rules/helpers
+import ./rules/notebook { Success }
 import ./rules/pose { Pose }
 
 with test_tabs
@@ -121,4 +122,50 @@ test "a fossil that was worked on is as it was left, after a look at thirty othe
   for number in 101..=130 { look_at(tab, lagoon(number)) }
   look_at(tab, lagoon(7))
   expect first_slab(tab) == as_left
+}
+
+fn stored_notebook(tab: BrowserTab) -> Notebook {
+  json.decode<Notebook>(tab.stored(:local, "notebook") else panic("nothing is saved"))
+}
+
+type Look = link | dug_up | broken_link | other_tab | idle_moves | saved_fossil
+
+test "no way of looking at a fossil changes the work or the tallies that are saved" {
+  set_time_limit(180s)
+  look = each(Look.all)
+  tab = small_tab()
+  before = Notebook {
+    digs: twelve_others(),
+    successes: [Success { find: lagoon(100), accuracy: 97 }],
+  }
+
+  tab.store(:local, "notebook", json.encode(before))
+  look_at(tab, lagoon(111))
+
+  match look {
+    :link => look_at(tab, lagoon(1))
+    :dug_up => {
+      dig_in_cliffs(tab)
+      tab.back()
+      tab.forward()
+    }
+    :broken_link => tab.visit("/?quarry=moon&find=3")
+    :other_tab => {
+      other = small_tab()
+      tab.hide()
+      look_at(other, lagoon(1))
+      other.close()
+      tab.show()
+    }
+    :idle_moves => {
+      look_at(tab, lagoon(1))
+      for key in ["n", "plus", "0", "ctrl+z", "ctrl+shift+z", "escape"] { tab.press(key) }
+    }
+    :saved_fossil => look_at(tab, lagoon(100))
+  }
+
+  tab.reload()
+  after = stored_notebook(tab)
+  expect after.digs.sorted_by(it => it.find.number) == before.digs
+  expect after.successes == before.successes
 }
