@@ -10,7 +10,7 @@ import ./rules/cues
 import ./rules/drag { Drag }
 import ./rules/fossil { Find, Fossil, Number }
 import ./rules/joining { Meeting }
-import ./rules/notebook { Dig, Notebook, Tally }
+import ./rules/notebook { Dig, Notebook, Tally, Visits }
 import ./rules/nudge { Nudge }
 import ./rules/plane { Point }
 import ./rules/quarry { Quarry }
@@ -21,12 +21,16 @@ import ./sound
 const first_find = Find { quarry: :lagoon, number: 1 }
 
 live notebook = storage.slot("notebook", Notebook {}, on.outside_change: catch_up())
+live visits = storage.slot("visits", Visits {})
 live linked_find = find_in_address()
 
 pub var fossil = Fossil(@linked_find else latest_find())
 pub var chosen: Int? = none
 pub var drag: Drag? = none
 pub var is_flying = false
+
+// What this tab last saw in the notebook for its fossil. One that's only been looked at has none.
+var entry = @notebook.value.dig_for(@fossil.find)
 
 // A drag doesn't change this until it's let go. Meanwhile `bench` shows where it would lead.
 pub var resting = bench_for(@fossil)
@@ -65,7 +69,10 @@ fn find_in_address() -> Find? {
 
 fn address_of(find: Find) -> Href { "?quarry={find.quarry.name}&find={find.number}" }
 
-fn latest_find() -> Find { @notebook.value.digs.last()?.find else first_find }
+// Older saves have no visits, and their latest fossil is the notebook's last.
+fn latest_find() -> Find {
+  @visits.value.finds.last() else (@notebook.value.digs.last()?.find else first_find)
+}
 
 fn bench_for(opened: Fossil) -> Bench {
   @notebook.value.bench_for(opened.find) else unpacking.unpack(opened, bench_aspect())
@@ -74,7 +81,7 @@ fn bench_for(opened: Fossil) -> Bench {
 // Roughly the shape of the canvas, which can't be measured before it's drawn.
 fn bench_aspect() -> F64 {
   (width, height) = Window.size()
-  if width > height { 1.3 } else { 0.85 }
+  if width > height { unpacking.wide_aspect } else { unpacking.tall_aspect }
 }
 
 task follow_address {
@@ -89,6 +96,7 @@ fn open(find: Find) {
   choose(none)
   @is_flying = false
   @fossil = Fossil(find)
+  @entry = none
   @resting = bench_for(@fossil)
   @history.clear()
   note_visit()
@@ -102,25 +110,34 @@ task note_comings_and_goings {
   }
 }
 
-// The notebook forgets its oldest fossil, so this one is made the latest as the player comes and
-// goes, even if they've moved nothing.
+// The notebook forgets the fossil that was open longest ago, so this one is made the latest as the
+// player comes and goes, even if they've moved nothing.
 fn note_visit() {
-  // Only a move is worth saving over text that another version of the page may have written.
-  if @notebook.is_unreadable { return }
+  @notebook.read_again()
 
-  dig = Dig { find: @fossil.find, bench: @resting }
-  @notebook.change(it => it.revisit(dig))
+  // Only a move is worth saving over text that another version of the page may have written.
+  if not @notebook.is_unreadable and copy @entry is some(dig) {
+    @notebook.change(it => it.bring_back(dig))
+  }
+
+  make_latest()
   catch_up()
+}
+
+fn make_latest() {
+  (find, kept) = (@fossil.find, @notebook.value)
+  @visits.change(it => it.note(find, kept))
 }
 
 // If another tab works on the same fossil, this one follows, so that it can't save over that work.
 fn catch_up() {
-  theirs = @notebook.value.bench_for(@fossil.find) else return
-  if theirs == @resting { return }
+  theirs = @notebook.value.dig_for(@fossil.find) else return
+  @entry = theirs
+  if theirs.bench == @resting { return }
 
   cancel_drag()
   @is_flying = false
-  @resting = theirs
+  @resting = theirs.bench
   @history.clear()
 }
 
@@ -131,8 +148,10 @@ pub fn dig_in(quarry: Quarry) {
 pub fn tally(quarry: Quarry) -> Tally? { @notebook.value.tally(quarry) }
 
 fn save() {
-  dig = Dig { find: @fossil.find, bench: @resting }
-  @notebook.change(it => it.keep(dig))
+  make_latest()
+  (dig, order) = (Dig { find: @fossil.find, bench: @resting }, @visits.value)
+  @notebook.change(it => it.keep(dig, order))
+  @entry = @notebook.value.dig_for(dig.find)
 }
 
 pub fn choose(slab: Int?) {

@@ -159,7 +159,7 @@ test "no way of looking at a fossil changes the work or the tallies that are sav
     }
     :idle_moves => {
       look_at(tab, lagoon(1))
-      for key in ["n", "plus", "0", "ctrl+z", "ctrl+shift+z", "escape"] { tab.press(key) }
+      for key in ["n", "+", "0", "ctrl+z", "ctrl+shift+z", "escape"] { tab.press(key) }
     }
     :saved_fossil => look_at(tab, lagoon(100))
   }
@@ -168,4 +168,50 @@ test "no way of looking at a fossil changes the work or the tallies that are sav
   after = stored_notebook(tab)
   expect after.digs.sorted_by(it => it.find.number) == before.digs
   expect after.successes == before.successes
+}
+
+fn cliffs(number: Number) -> Find { Find { quarry: :cliffs, number } }
+
+fn turn_a_slab(tab: BrowserTab) {
+  for key in ["n", "e"] { tab.press(key) }
+}
+
+fn kept_numbers(tab: BrowserTab, quarry: Quarry) -> List<Int> {
+  finds = stored_notebook(tab).digs.map(it => it.find).filter(it => it.quarry == quarry)
+  finds.map(it => Int(it.number)).sorted()
+}
+
+test "only the first move in a thirteenth fossil forgets one, which was open longest ago" {
+  set_time_limit(180s)
+  tab = small_tab()
+  for number in 1..=12 {
+    look_at(tab, lagoon(number))
+    turn_a_slab(tab)
+  }
+
+  twelve = tab.stored(:local, "notebook")
+  look_at(tab, cliffs(5))
+  tab.visit("/")
+  expect tab.texts(css("hgroup p")) == ["Shale Cliffs, find no. 5"]
+  for find in [lagoon(1), cliffs(5)] { look_at(tab, find) }
+  expect tab.stored(:local, "notebook") == twelve
+
+  turn_a_slab(tab)
+  expect kept_numbers(tab, :lagoon) == [1, 3, 4, 5, 6, 7, 8, 9, 10, 11, 12]
+  expect kept_numbers(tab, :cliffs) == [5]
+}
+
+test "coming back to a fossil that another tab pushed out loses neither it nor any other" {
+  set_time_limit(120s)
+  tab = open_the_oldest()
+  tab.hide()
+  other = small_tab()
+  for number in 101..=111 { look_at(other, lagoon(number)) }
+  look_at(other, cliffs(5))
+  turn_a_slab(other)
+  expect kept_numbers(other, :lagoon) == List.filled_by(11, i => 101 + i)
+
+  tab.show()
+  expect kept_numbers(tab, :lagoon) == [1] + List.filled_by(11, i => 101 + i)
+  expect kept_numbers(tab, :cliffs) == [5]
 }

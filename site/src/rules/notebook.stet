@@ -1,34 +1,75 @@
 // What's remembered between visits.
 import json { Json }
 import ./bench { Bench }
-import ./fossil { Find }
+import ./fossil { Find, Fossil }
 import ./quarry { Quarry }
+import ./unpacking
 import ./verdict { Verdict }
 
 const most_digs = 12
 
-pub data Dig { find: Find, bench: Bench } where bench.pieces.size == find.quarry.slab_count
+pub data Dig { find: Find, bench: Bench, was_moved: Bool = false }
+  where bench.pieces.size == find.quarry.slab_count
+
+// Older saves have no `was_moved`, and also hold fossils that were only looked at.
+fn Dig.is_worked_on(self) -> Bool {
+  @was_moved or not unpacking.is_untouched(Fossil(@find), @bench)
+}
 
 // The best that a player has done with a fossil that was accepted.
 pub data Success { find: Find, accuracy: Int }
 
-// The latest dig is last.
+// The dig that was moved last is last.
 pub data Notebook { digs: List<Dig> = [], successes: List<Success> = [] }
 pub Notebook is Json
 
-pub fn Notebook.bench_for(self, find: Find) -> Bench? {
-  @digs.last_where(it => it.find == find)?.bench
+// The order in which fossils were open, with the latest last. It's saved apart from the notebook,
+// so that a tab that's only looking can't save over another's move.
+pub data Visits { finds: List<Find> = [] }
+pub Visits is Json
+
+// Of the earlier visits, only those to the notebook's fossils still matter.
+pub fn Visits.note(edit self, find: Find, notebook: Notebook) {
+  @finds.retain(it => it != find and notebook.dig_for(it) is not none)
+  @finds.push(find)
 }
 
-pub fn Notebook.keep(edit self, dig: Dig) {
+pub fn Notebook.dig_for(self, find: Find) -> Dig? { @digs.last_where(it => it.find == find) }
+
+pub fn Notebook.bench_for(self, find: Find) -> Bench? { @dig_for(find)?.bench }
+
+// Saves a move. Nothing else forgets a fossil.
+pub fn Notebook.keep(edit self, dig: Dig, visits: Visits) {
+  claim identical(@bench_for(dig.find), some(dig.bench))
+  claim identical(@successes, old @successes)
+
+  // Other work is lost only to a first move, and only if that leaves twelve fossils.
+  spec was_worked_on = any it in old @digs { it.find == dig.find and it.is_worked_on() }
+  claim if was_worked_on or @digs.size < 12 {
+    every before in old @digs {
+      before.find == dig.find
+        or not before.is_worked_on()
+        or any it in @digs { identical(it, before) }
+    }
+  }
+
+  is_first_move = not @digs.any(it => it.find == dig.find and it.is_worked_on())
   @digs.retain(it => it.find != dig.find)
-  @digs.push(dig)
-  if @digs.size > most_digs { _ = @digs.remove(0) }
+  if is_first_move and @digs.size >= most_digs {
+    @digs.retain(it => it.is_worked_on())
+    @digs.sort_by(it => visits.finds.find(it.find) else -1)
+    while @digs.size >= most_digs { _ = @digs.remove(0) }
+  }
+
+  @digs.push(Dig { ..dig, was_moved: true })
 }
 
-// Makes a fossil the latest. A bench that's already saved for it stays, since it may be newer.
-pub fn Notebook.revisit(edit self, dig: Dig) {
-  @keep(Dig { find: dig.find, bench: @bench_for(dig.find) else dig.bench })
+// Brings back a fossil that was forgotten while a tab still had it open. That isn't a move, so it
+// pushes out no other. A bench that's already saved for it stays, since it may be newer.
+pub fn Notebook.bring_back(edit self, dig: Dig) {
+  claim identical(@digs[..old @digs.size], old @digs[..]) and identical(@successes, old @successes)
+
+  if @dig_for(dig.find) is none { @digs.push(dig) }
 }
 
 // Flying the same fossil again can improve its entry, but never adds a second.

@@ -10,21 +10,77 @@ fn dig(number: Number, facing: heading.Heading = 0) -> Dig {
   }
 }
 
+fn numbers(notebook: Notebook) -> List<Int> { notebook.digs.map(it => Int(it.find.number)) }
+
 test "the twelve fossils that were worked on last are kept, each at its latest" {
   var notebook = Notebook {}
-  for number in 1..=12 { notebook.keep(dig(number)) }
-  notebook.keep(dig(1, facing: 50))
-  notebook.keep(dig(13))
-  expect notebook.digs.map(it => Int(it.find.number)) == [3, 4, 5, 6, 7, 8, 9, 10, 11, 12, 1, 13]
+  for number in 1..=12 { notebook.keep(dig(number), Visits {}) }
+  notebook.keep(dig(1, facing: 50), Visits {})
+  notebook.keep(dig(13), Visits {})
+  expect numbers(notebook) == [3, 4, 5, 6, 7, 8, 9, 10, 11, 12, 1, 13]
   expect notebook.bench_for(dig(1).find) == dig(1, facing: 50).bench
   expect notebook.bench_for(dig(2).find) is none
 }
 
-test "a visit makes a fossil the latest, and saves its bench only if there's none" {
-  var notebook = Notebook { digs: [dig(1, facing: 50), dig(2)] }
-  notebook.revisit(dig(1))
-  notebook.revisit(dig(3, facing: 70))
-  expect notebook.digs == [dig(2), dig(1, facing: 50), dig(3, facing: 70)]
+type Few = Int where 1 <= it <= 16
+type Step = look(Few) | move(Few, heading.Heading)
+
+test "the notebook keeps the twelve worked-on fossils that were open last" (steps: List<Step>) {
+  var notebook = Notebook {}, visits = Visits {}
+  var opened = List<Int>(), work = Map<Int, heading.Heading>()
+  for step in List.filled_by(11, i => Step.move(i + 1, 0)) + steps {
+    number = match step {
+      :look(it) | :move(it, _) => it
+    }
+
+    visits.note(dig(number).find, notebook)
+    opened = opened.filter(it => it != number) + [number]
+    if step is :move(_, facing) {
+      notebook.keep(dig(number, facing: facing), visits)
+      work[number] = facing
+      oldest = opened.first_where(it => work.has(it)) else panic("one has just been worked on")
+      if work.size == 13 { _ = work.swap_remove(oldest) }
+    }
+
+    expect numbers(notebook).sorted() == work.keys().sorted()
+    for kept, facing in work {
+      expect notebook.bench_for(dig(kept).find) == dig(kept, facing: facing).bench
+    }
+
+    expect visits.finds.last() == dig(number).find and visits.finds.size <= 13
+  }
+}
+
+fn as_it_arrives(number: Number, aspect: F64) -> Dig {
+  Dig { ..dig(number), bench: unpacking.unpack(Fossil(dig(number).find), aspect) }
+}
+
+test "the fossils that an older save only looked at take none of the twelve places" {
+  looked_at = List.filled_by(11, i => as_it_arrives(101 + i, if i < 5 { 1.3 } else { 0.85 }))
+  var notebook = Notebook { digs: [dig(1)] + looked_at }
+  for number in 2..=12 { notebook.keep(dig(number), Visits {}) }
+  expect numbers(notebook) == [1, 2, 3, 4, 5, 6, 7, 8, 9, 10, 11, 12]
+}
+
+test "a fossil that's moved back to how it arrived is still worked on" {
+  var notebook = Notebook {}
+  notebook.keep(dig(1), Visits {})
+  notebook.keep(as_it_arrives(2, 1.3), Visits {})
+  for number in 3..=13 { notebook.keep(dig(number), Visits {}) }
+  expect numbers(notebook) == [2, 3, 4, 5, 6, 7, 8, 9, 10, 11, 12, 13]
+}
+
+test "a fossil that's brought back saves over nothing, and pushes out none until a first move" {
+  var notebook = Notebook { digs: List.filled_by(12, i => dig(i + 1)) }
+  before = copy notebook
+  notebook.bring_back(dig(1, facing: 50))
+  notebook.bring_back(dig(13))
+  expect notebook.digs == before.digs + [dig(13)]
+
+  notebook.keep(dig(5, facing: 50), Visits {})
+  expect notebook.digs.size == 13
+  notebook.keep(dig(14), Visits {})
+  expect numbers(notebook) == [3, 4, 6, 7, 8, 9, 10, 11, 12, 13, 5, 14]
 }
 
 test "saved text is refused if it has the wrong number of slabs, or an impossible stretch" {

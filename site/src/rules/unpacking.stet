@@ -10,6 +10,10 @@ import ./strain { Strain }
 
 const spacing = 46.0
 
+// A fossil arrives laid out for one of these two shapes of room.
+pub const wide_aspect = 1.3
+pub const tall_aspect = 0.85
+
 // `aspect` is the width of the room that there is, over its height.
 pub fn unpack(fossil: Fossil, aspect: F64) -> Bench {
   var rng = fossil.find.rng(1)
@@ -27,6 +31,10 @@ pub fn unpack(fossil: Fossil, aspect: F64) -> Bench {
 
   tidy(fossil, edit bench, aspect)
   bench
+}
+
+pub fn is_untouched(fossil: Fossil, bench: Bench) -> Bool {
+  [wide_aspect, tall_aspect].any(aspect => bench.looks_like(unpack(fossil, aspect)))
 }
 
 // One of a group's slabs, and the room that the whole group takes.
