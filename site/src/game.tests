@@ -215,3 +215,46 @@ test "coming back to a fossil that another tab pushed out loses neither it nor a
   expect kept_numbers(tab, :lagoon) == [1] + List.filled_by(11, i => 101 + i)
   expect kept_numbers(tab, :cliffs) == [5]
 }
+
+fn lagoon_tally(tab: BrowserTab) -> List<Text> {
+  tab.click("New fossil")
+  shown = tab.texts(css(".quarry-lagoon .success"))
+  tab.click("Cancel")
+  shown
+}
+
+fn restored(find: Find) -> Dig {
+  whole = Fossil(find)
+  var joined = helpers.laid_out(whole)
+  _ = joining.join(whole, edit joined, 0)
+  Dig { find, bench: joined }
+}
+
+test "a damaged fossil loses neither another fossil nor a tally" {
+  set_time_limit(180s)
+  tab = small_tab()
+  store(tab, [restored(lagoon(1))])
+  look_at(tab, lagoon(1))
+  tab.click("Let it fly")
+  look_at(tab, lagoon(7))
+  for key in ["n", "1"] { tab.press(key) }
+  as_left = first_slab(tab)
+  look_at(tab, cliffs(8))
+  turn_a_slab(tab)
+
+  damaged =
+    (tab.stored(:local, "notebook") else panic("nothing is saved")).replace("cliffs", "clifs")
+  tab.store(:local, "notebook", damaged)
+  look_at(tab, lagoon(7))
+  expect first_slab(tab) == as_left
+  expect lagoon_tally(tab) == ["1 restored, at best 100% round"]
+  expect tab.stored(:local, "notebook") == damaged
+
+  tab.press("1")
+  moved = first_slab(tab)
+  tab.reload()
+  expect moved != as_left and first_slab(tab) == moved
+  expect tab.stored(:local, "notebook.unread") == damaged
+  look_at(tab, lagoon(1))
+  expect tab.texts(css(".checklist .number")) == ["3 of 3", "2 of 2", "4 of 4"]
+}
