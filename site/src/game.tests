@@ -258,3 +258,48 @@ test "a damaged fossil loses neither another fossil nor a tally" {
   look_at(tab, lagoon(1))
   expect tab.texts(css(".checklist .number")) == ["3 of 3", "2 of 2", "4 of 4"]
 }
+
+const unread_warning = "Some of your saved work couldn't be read."
+
+fn warnings(tab: BrowserTab) -> List<Text> {
+  [unread_warning].filter(it => tab.has_text(css("body"), it)).map(it => "{it}")
+}
+
+fn dig_text(number: Number) -> Text {
+  json.fill(
+    `{"find": {"quarry": "lagoon", "number": ?}, "bench": ?, "was_moved": true}`,
+    number,
+    Bench.loose(List.filled(3, Pose {})),
+  )
+}
+
+fn success_text(number: Number) -> Text {
+  json.fill(`{"find": {"quarry": "lagoon", "number": ?}, "accuracy": 97}`, number)
+}
+
+type Damage = wrong_word | wrong_number | lost_quote | cut_short
+
+fn Damage.done_to(self, text: Str) -> Text {
+  match self {
+    :wrong_word => text.replace("lagoon", "lagon")
+    :wrong_number => text.replace(`"number":`, `"number":-`)
+    :lost_quote => text.replace(`"find"`, `"find`)
+    :cut_short => text.first_bytes(text.size - 3)
+  }
+}
+
+test "whichever entry is damaged, and however, the page says so and keeps every other" {
+  set_time_limit(180s)
+  (victim, damage) = (each(0..4), each(Damage.all))
+  entries = [dig_text(100), dig_text(101), success_text(100), success_text(101)]
+  text = `{"digs":[` + entries[..2].join(",") + `],"successes":[` + entries[2..].join(",") + "]\}"
+
+  tab = small_tab()
+  tab.store(:local, "notebook", text.replace(entries[victim], damage.done_to(entries[victim])))
+  look_at(tab, lagoon(1))
+  said = warnings(tab)
+  turn_a_slab(tab)
+  after = tab.stored(:local, "notebook") else panic("nothing is saved")
+  for i, it in entries { expect after.contains(it) == (i != victim) }
+  expect said == [unread_warning]
+}
