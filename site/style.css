@@ -55,6 +55,11 @@ h1 {
 .game aside > section { padding: 16px 18px; }
 .game aside > section + section { border-top: 1px solid var(--border); }
 
+/* A warning stays until it's dismissed, so it's kept clear of the button to fly. */
+@media (min-width: 761px), (orientation: landscape) {
+  .toasts { --toasts-inset: auto 1rem 5rem auto; }
+}
+
 /* On a phone the bench stays put, and the panel scrolls beneath it. */
 @media (max-width: 760px) and (orientation: portrait) {
   .game > main { grid-template: 62% minmax(0, 1fr) / minmax(0, 1fr); }

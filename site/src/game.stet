@@ -2,7 +2,6 @@
 //
 // The address names the fossil, so a link shares it and Back returns to the one before.
 import router
-import storage
 import extra/undo { History }
 import ./rules/bench { Bench }
 import ./rules/creature { Creature }
@@ -10,27 +9,26 @@ import ./rules/cues
 import ./rules/drag { Drag }
 import ./rules/fossil { Find, Fossil, Number }
 import ./rules/joining { Meeting }
-import ./rules/notebook { Dig, Notebook, Tally, Visits }
+import ./rules/notebook { Dig, Tally }
 import ./rules/nudge { Nudge }
 import ./rules/plane { Point }
 import ./rules/quarry { Quarry }
 import ./rules/unpacking
 import ./rules/verdict { judge }
+import ./saving
 import ./sound
 
 const first_find = Find { quarry: :lagoon, number: 1 }
 
-live notebook = storage.slot("notebook", Notebook {}, on.outside_change: catch_up())
-live visits = storage.slot("visits", Visits {})
 live linked_find = find_in_address()
 
-pub var fossil = Fossil(@linked_find else latest_find())
+pub var fossil = Fossil(@linked_find else (saving.latest_find() else first_find))
 pub var chosen: Int? = none
 pub var drag: Drag? = none
 pub var is_flying = false
 
 // What this tab last saw in the notebook for its fossil. One that's only been looked at has none.
-var entry = @notebook.value.dig_for(@fossil.find)
+var entry = saving.notebook.dig_for(@fossil.find)
 
 // A drag doesn't change this until it's let go. Meanwhile `bench` shows where it would lead.
 pub var resting = bench_for(@fossil)
@@ -69,13 +67,8 @@ fn find_in_address() -> Find? {
 
 fn address_of(find: Find) -> Href { "?quarry={find.quarry.name}&find={find.number}" }
 
-// Older saves have no visits, and their latest fossil is the notebook's last.
-fn latest_find() -> Find {
-  @visits.value.finds.last() else (@notebook.value.digs.last()?.find else first_find)
-}
-
 fn bench_for(opened: Fossil) -> Bench {
-  @notebook.value.bench_for(opened.find) else unpacking.unpack(opened, bench_aspect())
+  saving.notebook.bench_for(opened.find) else unpacking.unpack(opened, bench_aspect())
 }
 
 // Roughly the shape of the canvas, which can't be measured before it's drawn.
@@ -113,25 +106,13 @@ task note_comings_and_goings {
 // The notebook forgets the fossil that was open longest ago, so this one is made the latest as the
 // player comes and goes, even if they've moved nothing.
 fn note_visit() {
-  @notebook.read_again()
-
-  // Only a move is worth saving over text that another version of the page may have written.
-  if not @notebook.is_unreadable and copy @entry is some(dig) {
-    @notebook.change(it => it.bring_back(dig))
-  }
-
-  make_latest()
+  saving.note_visit(@fossil.find, @entry)
   catch_up()
 }
 
-fn make_latest() {
-  (find, kept) = (@fossil.find, @notebook.value)
-  @visits.change(it => it.note(find, kept))
-}
-
 // If another tab works on the same fossil, this one follows, so that it can't save over that work.
-fn catch_up() {
-  theirs = @notebook.value.dig_for(@fossil.find) else return
+pub fn catch_up() {
+  theirs = saving.notebook.dig_for(@fossil.find) else return
   @entry = theirs
   if theirs.bench == @resting { return }
 
@@ -145,13 +126,11 @@ pub fn dig_in(quarry: Quarry) {
   router.push(address_of(Find { quarry, number: 1 + Random.below(99_999) }))
 }
 
-pub fn tally(quarry: Quarry) -> Tally? { @notebook.value.tally(quarry) }
+pub fn tally(quarry: Quarry) -> Tally? { saving.notebook.tally(quarry) }
 
 fn save() {
-  make_latest()
-  (dig, order) = (Dig { find: @fossil.find, bench: @resting }, @visits.value)
-  @notebook.change(it => it.keep(dig, order))
-  @entry = @notebook.value.dig_for(dig.find)
+  saving.note_move(Dig { find: @fossil.find, bench: @resting })
+  @entry = saving.notebook.dig_for(@fossil.find)
 }
 
 pub fn choose(slab: Int?) {
@@ -230,8 +209,7 @@ pub fn take_off() {
   if not @verdict.is_whole() { return }
 
   @is_flying = true
-  (find, outcome) = (@fossil.find, @verdict)
-  @notebook.change(it => it.note_flight(find, outcome))
+  saving.note_flight(@fossil.find, @verdict)
 }
 
 pub fn land() {

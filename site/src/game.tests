@@ -1,7 +1,7 @@
 import json
 import test_tabs { BrowserTab, css, open_blank_tab }
 import ./rules/helpers
-import ./rules/notebook { Success }
+import ./rules/notebook { Notebook, Success }
 import ./rules/pose { Pose }
 
 with test_tabs
@@ -219,7 +219,7 @@ test "coming back to a fossil that another tab pushed out loses neither it nor a
 fn lagoon_tally(tab: BrowserTab) -> List<Text> {
   tab.click("New fossil")
   shown = tab.texts(css(".quarry-lagoon .success"))
-  tab.click("Cancel")
+  tab.press("escape")
   shown
 }
 
@@ -248,12 +248,13 @@ test "a damaged fossil loses neither another fossil nor a tally" {
   look_at(tab, lagoon(7))
   expect first_slab(tab) == as_left
   expect lagoon_tally(tab) == ["1 restored, at best 100% round"]
-  expect tab.stored(:local, "notebook") == damaged
+  expect tab.stored(:local, "notebook") == damaged and warnings(tab) == [unread_warning]
 
   tab.press("1")
   moved = first_slab(tab)
+  expect moved != as_left and warnings(tab).is_empty()
   tab.reload()
-  expect moved != as_left and first_slab(tab) == moved
+  expect first_slab(tab) == moved and warnings(tab).is_empty()
   expect tab.stored(:local, "notebook.unread") == damaged
   look_at(tab, lagoon(1))
   expect tab.texts(css(".checklist .number")) == ["3 of 3", "2 of 2", "4 of 4"]
@@ -262,7 +263,7 @@ test "a damaged fossil loses neither another fossil nor a tally" {
 const unread_warning = "Some of your saved work couldn't be read."
 
 fn warnings(tab: BrowserTab) -> List<Text> {
-  [unread_warning].filter(it => tab.has_text(css("body"), it)).map(it => "{it}")
+  tab.texts(css("[data-kind=warning]")).map(it => it.split_text(" OK")[0])
 }
 
 fn dig_text(number: Number) -> Text {
@@ -302,4 +303,65 @@ test "whichever entry is damaged, and however, the page says so and keeps every 
   after = tab.stored(:local, "notebook") else panic("nothing is saved")
   for i, it in entries { expect after.contains(it) == (i != victim) }
   expect said == [unread_warning]
+}
+
+test "text that can't be read at all stays until the first move, with one warning for each load" {
+  set_time_limit(120s)
+  tab = small_tab()
+  look_at(tab, cliffs(5))
+  tab.store(:local, "notebook", "\{oops")
+  tab.visit("/")
+  expect tab.address() == first_address and joins(tab) == "0 of 2"
+  expect warnings(tab) == [unread_warning]
+
+  tab.click("OK")
+  tab.hide()
+  tab.show()
+  dig_in_cliffs(tab)
+  expect warnings(tab).is_empty()
+  tab.reload()
+  expect warnings(tab) == [unread_warning] and tab.stored(:local, "notebook") == "\{oops"
+
+  turn_a_slab(tab)
+  expect stored_notebook(tab).digs.size == 1 and tab.stored(:local, "notebook.unread") == "\{oops"
+}
+
+fn damaged_text(notebook: Notebook) -> Text {
+  json.encode(notebook).replace(`"digs":[`, `"digs":[7,`)
+}
+
+test "while the text is damaged, looks are still noted, and only a new success saves over it" {
+  set_time_limit(120s)
+  tab = small_tab()
+  damaged = damaged_text(Notebook {
+    digs: [restored(lagoon(1)), restored(lagoon(2))],
+    successes: [1, 3].map(it => Success { find: lagoon(it), accuracy: 100 }),
+  })
+
+  tab.store(:local, "notebook", damaged)
+  look_at(tab, lagoon(1))
+  tab.visit("/")
+  expect tab.address() == first_address
+  tab.click("Let it fly")
+  expect tab.texts(css(".stamp")) == ["Accepted"] and tab.stored(:local, "notebook") == damaged
+
+  look_at(tab, lagoon(2))
+  tab.click("Let it fly")
+  expect kept_numbers(tab, :lagoon) == [1, 2] and stored_notebook(tab).successes.size == 3
+  expect tab.stored(:local, "notebook.unread") == damaged
+}
+
+test "a move keeps the rest of a notebook that was damaged unseen, even if it's saved late" {
+  set_time_limit(120s)
+  tab = small_tab()
+  look_at(tab, lagoon(1))
+  damaged = damaged_text(Notebook { digs: [restored(lagoon(2))] })
+  tab.store(:local, "notebook", damaged, is_heard: false)
+  tab.set_storage_full(true)
+  turn_a_slab(tab)
+  expect tab.stored(:local, "notebook") == damaged
+
+  tab.set_storage_full(false)
+  tab.press("e")
+  expect kept_numbers(tab, :lagoon) == [1, 2] and tab.stored(:local, "notebook.unread") == damaged
 }

@@ -11,6 +11,8 @@ const most_digs = 12
 pub data Dig { find: Find, bench: Bench, was_moved: Bool = false }
   where bench.pieces.size == find.quarry.slab_count
 
+pub Dig is Json
+
 // Older saves have no `was_moved`, and also hold fossils that were only looked at.
 fn Dig.is_worked_on(self) -> Bool {
   @was_moved or not unpacking.is_untouched(Fossil(@find), @bench)
@@ -18,10 +20,36 @@ fn Dig.is_worked_on(self) -> Bool {
 
 // The best that a player has done with a fossil that was accepted.
 pub data Success { find: Find, accuracy: Int }
+pub Success is Json
 
 // The dig that was moved last is last.
 pub data Notebook { digs: List<Dig> = [], successes: List<Success> = [] }
 pub Notebook is Json
+
+// The notebook in saved text, unless any of its entries can't be read.
+pub fn read_whole(text: Str) -> Notebook? {
+  whole = try json.try_decode<Notebook>(text)
+
+  // A list whose name is damaged is skipped without an error, so its entries are counted.
+  entry_count = text.split_text(`"find"`).size - 1
+  if whole.digs.size + whole.successes.size == entry_count { whole } else { none }
+}
+
+// Every entry that can still be read. Damaged text may not be JSON at all, so this tries whatever
+// lies between each pair of braces.
+pub fn salvage(text: Str) -> Notebook {
+  var found = Notebook {}, starts = List<Int>()
+  for at, byte in text.bytes {
+    if byte == '{' { starts.push(at) }
+    if byte == '}' and starts.pop() is some(start) {
+      entry = text[start..at + 1]
+      if json.try_decode<Dig>(entry) is some(dig) { found.digs.push(dig) }
+      if json.try_decode<Success>(entry) is some(success) { found.successes.push(success) }
+    }
+  }
+
+  found
+}
 
 // The order in which fossils were open, with the latest last. It's saved apart from the notebook,
 // so that a tab that's only looking can't save over another's move.
@@ -77,8 +105,10 @@ pub fn Notebook.note_flight(edit self, find: Find, verdict: Verdict) {
   if not verdict.is_accepted() { return }
 
   earlier = @successes.first_where(it => it.find == find)?.accuracy else 0
+  if verdict.accuracy() <= earlier { return }
+
   @successes.retain(it => it.find != find)
-  @successes.push(Success { find, accuracy: max(earlier, verdict.accuracy()) })
+  @successes.push(Success { find, accuracy: verdict.accuracy() })
 }
 
 pub data Tally { count: Int, best: Int }

@@ -115,3 +115,49 @@ test "each accepted fossil is counted once, at its best, under its own quarry" {
 
   expect notebook.tally(:lagoon) == Tally { count: 2, best: 98 } and notebook.tally(:cliffs) is none
 }
+
+// What the page makes of saved text, and whether it takes that for damaged.
+fn opened(text: Str) -> (Notebook, Bool) {
+  if read_whole(text) is some(whole) { (whole, false) } else { (salvage(text), true) }
+}
+
+fn two_of_each() -> Notebook {
+  digs = [dig(1, facing: 50), as_it_arrives(2, 1.3)]
+  Notebook { digs, successes: digs.map(it => Success { find: it.find, accuracy: 97 }) }
+}
+
+fn entries(notebook: Notebook) -> List<Text> {
+  notebook.digs.map(it => json.encode(it)) + notebook.successes.map(it => json.encode(it))
+}
+
+test "damage at any byte of the text loses no other entry, and none goes unreported" {
+  set_time_limit(120s)
+  (text, before) = (json.encode(two_of_each()), entries(two_of_each()))
+  expect opened(text) == (two_of_each(), false)
+
+  junk = each("", "x", "9", `"`, ",", "\{", "\}", "]", "\}\}", "\{\{", "é")
+  for at in 0..text.size {
+    damaged = text[..at] + junk + text[at + 1..]
+    (notebook, is_reported) = opened(damaged)
+    after = entries(notebook)
+    for it in before { expect after.has(it) or not damaged.contains(it) }
+    expect is_reported or after.size == 4
+  }
+}
+
+test "text that's cut off anywhere keeps the entries before the cut" {
+  (text, before) = (json.encode(two_of_each()), entries(two_of_each()))
+  for at in 0..text.size {
+    (notebook, is_reported) = opened(text[..at])
+    expect is_reported and entries(notebook) == before.filter(it => text[..at].contains(it))
+  }
+}
+
+test "a notebook that's whole is never taken for damaged" (finds: List<Find>, has_digs: Bool) {
+  notebook = Notebook {
+    digs: if has_digs { two_of_each().digs } else { [] },
+    successes: finds.map(find => Success { find, accuracy: 97 }),
+  }
+
+  expect read_whole(json.pretty(json.encode(notebook))) == notebook
+}

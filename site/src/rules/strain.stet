@@ -14,7 +14,7 @@ pub data Strain { upright: F64 = 0.0, slanted: F64 = 0.0 }
   where upright.abs() <= most and slanted.abs() <= most and is_allowed(upright, slanted)
 
 // Saved text limits each part, but not the two together. If they're too much together they're
-// eased back, since refusing one slab would lose the player's whole notebook.
+// eased back, since refusing one slab would lose the player's whole bench.
 pub data SavedStrain { upright: F64 = 0.0, slanted: F64 = 0.0 }
   where upright.abs() <= most and slanted.abs() <= most
 

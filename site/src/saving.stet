@@ -1,0 +1,89 @@
+// The notebook and the visits, as the browser keeps them for every tab.
+import storage
+import widgets/toasts
+import ./game
+import ./rules/fossil { Find }
+import ./rules/notebook { Dig, Notebook, Visits, read_whole, salvage }
+import ./rules/verdict { Verdict }
+
+const notebook_key = "notebook"
+
+live saved =
+  storage.slot(notebook_key, Notebook {}, from_text: read_whole, on.outside_change: hear_change())
+
+live visits = storage.slot("visits", Visits {})
+
+// Until it's next saved, a damaged notebook is whatever can still be read of it.
+var remains = read_remains()
+pub live notebook = @saved.found else @remains
+
+var has_warned = false
+
+fn read_remains() -> Notebook {
+  if not @saved.is_unreadable { return Notebook {} }
+  salvage(Storage.get(:local, notebook_key) else "")
+}
+
+fn hear_change() {
+  @remains = read_remains()
+  game.catch_up()
+}
+
+fn read_again() {
+  @saved.read_again()
+  @remains = read_remains()
+}
+
+// The slot sets a copy of damaged text aside as it saves over it.
+fn write(make_change: pure fn(edit Notebook)) {
+  read_again()
+  if not @saved.is_unreadable { return @saved.change(make_change) }
+
+  var mended = copy @notebook
+  make_change(edit mended)
+  if mended != @remains { @saved.set(mended) }
+}
+
+// The warning has no time limit, since the tab may have opened out of sight. It goes when this stops.
+task warn_of_damage {
+  run while @saved.is_unreadable
+
+  if @has_warned { return }
+  @has_warned = true
+  _ = await toasts.show_with_button(
+    "Some of your saved work couldn't be read.",
+    "OK",
+    kind: :warning,
+    duration: 0s,
+  )
+}
+
+// A save of which nothing can be read counts as a first visit.
+pub fn latest_find() -> Find? {
+  if @saved.is_unreadable and @notebook == Notebook {} { return none }
+
+  // Older saves have no visits, and their latest fossil is the notebook's last.
+  @visits.value.finds.last() else @notebook.digs.last()?.find
+}
+
+fn make_latest(find: Find) {
+  kept = @notebook
+  @visits.change(it => it.note(find, kept))
+}
+
+// `entry` is what the tab last saw in the notebook for this fossil.
+pub fn note_visit(find: Find, entry: Dig?) {
+  read_again()
+
+  // A look never saves over text that's damaged, or that another version of the page wrote.
+  if not @saved.is_unreadable and entry is some(dig) { write(it => it.bring_back(dig)) }
+  make_latest(find)
+}
+
+pub fn note_move(dig: Dig) {
+  make_latest(dig.find)
+  order = @visits.value
+  write(it => it.keep(dig, order))
+}
+
+pub fn note_flight(find: Find, verdict: Verdict) { write(it => it.note_flight(find, verdict)) }
