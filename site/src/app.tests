@@ -1,4 +1,4 @@
-import test_tabs { css, open_blank_tab, open_tab }
+import test_tabs { css, open_blank_tab, open_tab, wait }
 import ./player { Player, next_frame }
 import ./rules/fossil { Find }
 
@@ -102,4 +102,41 @@ test "on a phone, the bench and the stretch buttons are on the screen together" 
 test "random clicks and keys never break the page" {
   set_time_limit(180s)
   Player().tab.run_random_steps(40)
+}
+
+fn says_link_was_broken(tab: test_tabs.BrowserTab) -> Bool {
+  tab.has_text(css("body"), "That link was broken")
+}
+
+test "a link that names no fossil opens the latest, and says so unless it didn't try to" {
+  set_time_limit(180s)
+  tab = Player(find: Find { quarry: :cliffs, number: 8 }).tab
+  for query in ["quarry=fold&find=100000", "quarry=fol&find=12", "quarry=fold", "find=3", "find="] {
+    tab.visit("/?{query}")
+    expect specimen(tab) == ["Shale Cliffs, find no. 8"] and says_link_was_broken(tab)
+  }
+
+  for address in ["/?from=mail", "/"] {
+    tab.visit(address)
+    expect specimen(tab) == ["Shale Cliffs, find no. 8"] and not says_link_was_broken(tab)
+  }
+
+  tab.visit("/?quarry=fold&find=12&from=mail")
+  expect specimen(tab) == ["Mountain Fold, find no. 12"] and not says_link_was_broken(tab)
+}
+
+test "the word of a broken link waits to be seen, and goes with its fossil" {
+  set_time_limit(120s)
+  tab = open_tab("/?quarry=fol&find=12")
+  tab.set_frame_rate(4)
+  tab.hide()
+  wait(1m)
+  tab.show()
+  expect says_link_was_broken(tab)
+
+  tab.click("New fossil")
+  tab.click("Limestone Lagoon")
+  expect not says_link_was_broken(tab)
+  tab.back()
+  expect specimen(tab) == ["Limestone Lagoon, find no. 1"] and not says_link_was_broken(tab)
 }

@@ -17,10 +17,15 @@ import ./rules/unpacking
 import ./rules/verdict { judge }
 import ./saving
 import ./sound
+import ./warning
 
 const first_find = Find { quarry: :lagoon, number: 1 }
 
 live linked_find = find_in_address()
+
+// This lasts while the fossil that opened in the link's place is open.
+var is_link_broken =
+  @linked_find is none and ["quarry", "find"].any(it => router.query(it) is not none)
 
 pub var fossil = Fossil(@linked_find else (saving.latest_find() else first_find))
 pub var chosen: Int? = none
@@ -84,8 +89,15 @@ task follow_address {
   if find != @fossil.find { open(find) }
 }
 
+task warn_of_broken_link {
+  run while @is_link_broken
+
+  await warning.show("That link was broken, so this may not be the fossil that it meant.")
+}
+
 fn open(find: Find) {
   note_visit()
+  @is_link_broken = false
   choose(none)
   @is_flying = false
   @fossil = Fossil(find)

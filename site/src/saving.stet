@@ -1,10 +1,10 @@
 // The notebook and the visits, as the browser keeps them for every tab.
 import storage
-import widgets/toasts
 import ./game
 import ./rules/fossil { Find }
 import ./rules/notebook { Dig, Notebook, Visits, read_whole, salvage }
 import ./rules/verdict { Verdict }
+import ./warning
 
 const notebook_key = "notebook"
 
@@ -44,18 +44,12 @@ fn write(make_change: pure fn(edit Notebook)) {
   if mended != @remains { @saved.set(mended) }
 }
 
-// The warning has no time limit, since the tab may have opened out of sight. It goes when this stops.
 task warn_of_damage {
   run while @saved.is_unreadable
 
   if @has_warned { return }
   @has_warned = true
-  _ = await toasts.show_with_button(
-    "Some of your saved work couldn't be read.",
-    "OK",
-    kind: :warning,
-    duration: 0s,
-  )
+  await warning.show("Some of your saved work couldn't be read.")
 }
 
 // A save of which nothing can be read counts as a first visit.
