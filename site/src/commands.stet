@@ -11,6 +11,7 @@ pub type Order =
   | undo
   | redo
   | tidy
+  | start_over
   | zoom_in
   | zoom_out
   | show_all
@@ -24,6 +25,8 @@ pub const all: List<Command<Order>> = [
     Command { id: Order.undo, label: "Undo", keys: "mod+z" },
     Command { id: Order.redo, label: "Redo", keys: "mod+shift+z" },
     Command { id: Order.tidy, label: "Tidy the bench", keys: "t" },
+    // It takes Shift, because R is beside the keys that turn and stretch.
+    Command { id: Order.start_over, label: "Start over", keys: "shift+r" },
     Command { id: Order.zoom_in, label: "Zoom in", keys: "plus" },
     Command { id: Order.zoom_out, label: "Zoom out", keys: "-" },
     Command { id: Order.show_all, label: "Show all", keys: "0" },
@@ -47,6 +50,7 @@ pub fn press(event: KeyEvent) {
     :undo => game.undo()
     :redo => game.redo()
     :tidy => tidy()
+    :start_over => start_over()
     :zoom_in => viewport.zoom(2.0)
     :zoom_out => viewport.zoom(0.5)
     :show_all => viewport.show_all()
@@ -55,5 +59,10 @@ pub fn press(event: KeyEvent) {
 
 pub fn tidy() {
   game.tidy(viewport.size.x / viewport.size.y)
+  viewport.show_all()
+}
+
+pub fn start_over() {
+  game.start_over()
   viewport.show_all()
 }

@@ -1,4 +1,4 @@
-import test_tabs { css, role }
+import test_tabs { css, open_blank_tab, role, wait }
 import ./player { Player }
 import ./rules/fossil { Find }
 import ./rules/heading
@@ -122,7 +122,7 @@ test "a key that goes down just before a click ends can still be undone" {
   expect me.bench() == before
 }
 
-type Interruption = pick | pick_another | drag | undo | tidy
+type Interruption = pick | pick_another | drag | undo | tidy | start_over
 
 test "whatever happens while a key is held, one Undo takes back just what the key did next" {
   set_time_limit(180s)
@@ -136,6 +136,7 @@ test "whatever happens while a key is held, one Undo takes back just what the ke
     :drag => me.drag(me.shell(0), me.shell(0) + point(30.0, 0.0))
     :undo => me.tab.click("Undo")
     :tidy => me.tab.click("Tidy the bench")
+    :start_over => me.tab.click("Start over")
   }
 
   before = me.bench()
@@ -181,4 +182,98 @@ test "a move that changes nothing makes no step to undo, and leaves Redo as it w
   expect me.tab.is_enabled("Redo")
   me.tab.click("Undo")
   expect me.bench() == untidy
+}
+
+fn progress(me: Player) -> List<Text> { me.tab.texts(css(".checklist .number")) }
+
+test "Start over takes a restored fossil apart, keeps its tally, and is saved and undone as a move" {
+  set_time_limit(180s)
+  me = Player.with_joined(Strain {}, find: Find { quarry: :lagoon, number: 7 })
+  accepted = me.bench()
+  me.tab.click("Let it fly")
+  me.tab.press("shift+r")
+  expect me.bench() == accepted and not me.tab.is_visible("Start over")
+
+  me.tab.reload()
+  me.tab.click("Start over")
+  expect progress(me)[..2] == ["0 of 3", "0 of 2"]
+  expect me.tab.texts(css(".pair"))[3] == "320 mm Wing finger 80% 401 mm"
+  me.tab.click("New fossil")
+  expect me.tab.texts(css(".quarry-lagoon .success")) == ["1 restored, at best 100% round"]
+  me.tab.click("Cancel")
+
+  me.tab.click("Undo")
+  expect me.bench() == accepted and progress(me) == ["3 of 3", "2 of 2", "4 of 4"]
+  expect me.tab.is_disabled("Undo")
+  me.tab.click("Redo")
+  me.tab.reload()
+  expect progress(me)[..2] == ["0 of 3", "0 of 2"]
+}
+
+test "Start over is no step if it changes nothing" {
+  set_time_limit(120s)
+  me = Player(find: Find { quarry: :cliffs, number: 8 })
+  me.tab.click("Start over")
+  expect me.tab.is_disabled("Undo") and me.tab.stored(:local, "notebook") is none
+
+  for key in ["n", "e"] { me.tab.press(key) }
+  turned = me.bench()
+  for _ in 0..2 { me.tab.click("Start over") }
+  expect me.bench() != turned
+  me.tab.click("Undo")
+  expect me.bench() == turned
+}
+
+test "Start over by key calls off a drag, shows every slab as it arrived, and joins none" {
+  set_time_limit(120s)
+
+  // Its second slab arrives fitting a neighbor.
+  me = Player(find: Find { quarry: :lagoon, number: 499 })
+  arrived = me.bench()
+  for key in ["n", "1", "e"] { me.tab.press(key) }
+  me.show_all()
+  (before, from) = (me.bench(), me.shell(1))
+  me.hold(from, from + point(80.0, 0.0))
+  for key in ["+", "+", "shift+r"] { me.tab.press(key) }
+  me.tab.point_at(player.canvas(), from.x + 120.0, from.y)
+  me.tab.pointer_up()
+  wait(1500ms)
+  expect me.bench().looks_like(arrived)
+  for slab in 0..3 { expect me.sees_shell_at(me.shell(slab)) }
+
+  me.tab.press("ctrl+z")
+  expect me.bench() == before
+}
+
+test "a held key's repeat never shares a step with Start over, even from the same bench" {
+  me = Player()
+  for key in ["n", "e"] { me.tab.press(key) }
+  me.tab.key_down("q")
+  me.tab.click("Undo")
+  me.tab.click("Start over")
+  arrived = me.bench()
+  me.tab.key_repeat("q")
+  me.tab.key_up("q")
+  me.tab.click("Undo")
+  expect me.bench() == arrived
+}
+
+test "Start over fits beside the other buttons on a small phone, and the help lists its key" {
+  set_time_limit(120s)
+  tab = open_blank_tab()
+  tab.add_touch_screen()
+  tab.resize(320, 568)
+  tab.set_frame_rate(4)
+  tab.visit("/")
+  boxes = tab.bounding_boxes(css(".stage button"))
+  expect boxes.size == 7 and boxes.has(tab.bounding_box("Start over"))
+  for i, box in boxes {
+    expect box.x >= 0.0
+      and box.x + box.width <= 320.0
+      and not boxes[..i].any(it => it.overlaps(box))
+  }
+
+  tab.click("How to play")
+  tab.click(css("summary"))
+  expect tab.texts(css("dialog dl div")).has("Start over Shift R")
 }

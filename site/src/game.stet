@@ -73,8 +73,10 @@ fn find_in_address() -> Find? {
 fn address_of(find: Find) -> Href { "?quarry={find.quarry.name}&find={find.number}" }
 
 fn bench_for(opened: Fossil) -> Bench {
-  saving.notebook.bench_for(opened.find) else unpacking.unpack(opened, bench_aspect())
+  saving.notebook.bench_for(opened.find) else as_it_arrives(opened)
 }
+
+fn as_it_arrives(opened: Fossil) -> Bench { unpacking.unpack(opened, bench_aspect()) }
 
 // Roughly the shape of the canvas, which can't be measured before it's drawn.
 fn bench_aspect() -> F64 {
@@ -204,6 +206,12 @@ pub fn tidy(aspect: F64) {
   var tidied = copy @resting
   unpacking.tidy(@fossil, edit tidied, aspect)
   make_move(tidied)
+}
+
+pub fn start_over() {
+  cancel_drag()
+  @last_nudged = none
+  make_move(as_it_arrives(@fossil))
 }
 
 pub fn undo() {

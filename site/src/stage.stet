@@ -103,5 +103,13 @@ view Tools() {
     >
       <Icon name={icons.layout_grid}/>
     </button>
+    <button
+      class="icon"
+      aria-label="Start over"
+      data-tip="Start over"
+      on.click={commands.start_over()}
+    >
+      <Icon name={icons.skip_back}/>
+    </button>
   </div>
 }
