@@ -277,3 +277,16 @@ test "Start over fits beside the other buttons on a small phone, and the help li
   tab.click(css("summary"))
   expect tab.texts(css("dialog dl div")).has("Start over Shift R")
 }
+
+// A line of pixels across the bench.
+fn glimpse(me: Player) -> List<test_tabs.TestColor> {
+  wait(1500ms)
+  List.filled_by(9, i => me.color_at(point(50.0 + 100.0 * F64(i), 250.0)))
+}
+
+test "the + key zooms in on a keyboard where it takes Shift" {
+  me = Player()
+  before = glimpse(me)
+  me.tab.press("shift+=")
+  expect glimpse(me) != before
+}
