@@ -290,3 +290,17 @@ test "the + key zooms in on a keyboard where it takes Shift" {
   me.tab.press("shift+=")
   expect glimpse(me) != before
 }
+
+test "every key that the help lists does something, as it's typed on a US keyboard" {
+  set_time_limit(180s)
+  me = Player()
+  var idle = List<Text>()
+  for command in all {
+    if command.id == :show_all { me.tab.click("Zoom in") }
+    before = (glimpse(me), me.bench(), me.tab.screen())
+    me.tab.press(command.keys.replace("mod", "ctrl").replace("plus", "+"))
+    if (glimpse(me), me.bench(), me.tab.screen()) == before { idle.push(command.label) }
+  }
+
+  expect idle == []
+}
