@@ -32,6 +32,9 @@ pub const all: List<Command<Order>> = [
     Command { id: Order.show_all, label: "Show all", keys: "0" },
   ]
 
+// Most keyboards need Shift to type +, and that counts as another shortcut.
+const shifted_plus = Command { id: Order.zoom_in, label: "Zoom in", keys: "shift+plus" }
+
 var listener = shortcuts.Listener()
 
 pub fn press(event: KeyEvent) {
@@ -42,7 +45,7 @@ pub fn press(event: KeyEvent) {
 
   // With no slab to move, the arrows are left to scroll the page.
   available = all.filter(it => it.id is not :nudge(_) or game.chosen is not none)
-  order = @listener.press(event, available) else return
+  order = @listener.press(event, available + [shifted_plus]) else return
   match order {
     :next_slab => game.choose_next()
     :nudge(step) => game.nudge(step, is_repeat: event.repeat)
