@@ -47,7 +47,7 @@ pub fn press(event: KeyEvent) {
   available = all.filter(it => it.id is not :nudge(_) or game.chosen is not none)
   order = @listener.press(event, available + [shifted_plus]) else return
   match order {
-    :next_slab => game.choose_next()
+    :next_slab => choose_next()
     :nudge(step) => game.nudge(step, is_repeat: event.repeat)
     :let_go => if game.drag is none { game.choose(none) } else { game.cancel_drag() }
     :undo => game.undo()
@@ -58,6 +58,11 @@ pub fn press(event: KeyEvent) {
     :zoom_out => viewport.zoom(0.5)
     :show_all => viewport.show_all()
   }
+}
+
+pub fn choose_next() {
+  game.choose_next()
+  viewport.show_chosen()
 }
 
 pub fn tidy() {

@@ -52,8 +52,8 @@ pub fn Player.color_at(self, pixel: Point) -> TestColor {
 const probes = [(17.0, -6.0), (20.0, 2.0), (22.0, 8.0), (25.0, -4.0), (28.0, 5.0), (32.0, 0.0)]
 
 // A shell is brown in the middle, as a bone is, but only a shell has gold on both sides of that.
-pub fn Player.sees_shell_at(self, pixel: Point) -> Bool {
-  scale = @camera().scale
+pub fn Player.sees_shell_at(self, pixel: Point, zoom: F64 = 1.0) -> Bool {
+  scale = @camera().scale * zoom
   middle = @color_at(pixel)
   middle.r > 2 * middle.b and [1.0, -1.0].all(side => {
     colors = probes.map(((x, y)) => @color_at(pixel + point(x, y) * (side * scale)))

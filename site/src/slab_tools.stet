@@ -1,6 +1,7 @@
 // The chosen slab under the loupe, with buttons for fine work.
 import browser
 import icons { Icon }
+import ./commands
 import ./game
 import ./paint/loupe
 import ./rules/nudge { Nudge }
@@ -31,7 +32,7 @@ pub view SlabTools() {
           aria-label="Next slab"
           data-tip="Next slab"
           data-tip-keys="N"
-          on.click={game.choose_next()}
+          on.click={commands.choose_next()}
         >
           <Icon name={icons.chevron_right}/>
         </button>

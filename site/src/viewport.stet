@@ -1,4 +1,5 @@
 // The camera over the bench. It keeps every slab in view, until the player moves it themselves.
+import browser
 import extra/gestures { Motion, Placement }
 import ./game
 import ./rules/camera { Camera, least_scale, most_scale }
@@ -63,6 +64,26 @@ pub fn follow(motion: Motion) {
 pub fn zoom(factor: F64) {
   if factor == 0.0 { return show_all() }
   aim(@goal, Motion { x: @size.x / 2.0, y: @size.y / 2.0, scale: factor.sqrt() })
+  if factor > 1.0 { show_chosen() }
+}
+
+// Keys can't pan, so this slides to the chosen slab's shell if that would be out of sight.
+pub fn show_chosen() {
+  slab = game.chosen else return
+  shell = game.bench.pose(slab).at
+  if is_in_sight(@goal.to_screen(shell)) { return }
+
+  @goal = @goal.centered_on(shell, @size)
+  @is_automatic = false
+}
+
+// On a phone, the buttons hide a good part of the canvas.
+fn is_in_sight(pixel: Point) -> Bool {
+  if not (0.0 <= pixel.x <= @size.x and 0.0 <= pixel.y <= @size.y) { return false }
+
+  canvas = document.get_element_by_id("bench") else panic("the bench is always drawn")
+  box = canvas.get_bounding_client_rect()
+  document.element_from_point(box.x + pixel.x, box.y + pixel.y)?.closest(".stage button") is none
 }
 
 fn aim(from: Camera, motion: Motion) {

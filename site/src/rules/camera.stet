@@ -22,6 +22,10 @@ pub fn Camera.shows(self, bounds: Bounds, size: Point) -> Bool {
   low.x >= 0.0 and low.y >= 0.0 and high.x <= size.x and high.y <= size.y
 }
 
+pub fn Camera.centered_on(self, spot: Point, size: Point) -> Camera {
+  Camera { origin: size / 2.0 - spot * @scale, scale: @scale }
+}
+
 // Goes a share of the way to `goal`, and all of it once the rest can't be seen.
 pub fn Camera.toward(self, goal: Camera, share: F64) -> Camera {
   if plane.distance(@origin, goal.origin) + 1000.0 * (@scale - goal.scale).abs() < 0.5 {
