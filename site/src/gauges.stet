@@ -1,7 +1,8 @@
 // How near the restoration is to being accepted.
 import icons { Icon }
 import ./game
-import ./rules/verdict { Measurement, Pair, alike_enough }
+import ./rules/pairs { Pair }
+import ./rules/verdict { Measurement, alike_enough }
 
 // The pair of bones that's picked out on the bench.
 var pinned: Pair? = none

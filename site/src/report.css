@@ -28,7 +28,8 @@ dl :global(div) { display: block; }
 dt { color: var(--muted-foreground); font-size: 0.8rem; }
 dd { font: 600 1.45rem var(--font-heading); }
 
-.faults { padding-inline-start: 18px; color: #f0b35a; }
+.faults { color: #f0b35a; }
+ul { padding-inline-start: 18px; }
 
 /* These stay in view, or giving one the focus would scroll the stamp away. */
 .choices {

@@ -8,6 +8,7 @@ import ./rules/creature { Creature }
 import ./rules/naming
 import ./rules/quarry { Quarry }
 import ./rules/verdict { Verdict, alike_enough, round_enough }
+import ./rules/wording
 
 pub view Report() {
   live is_accepted = game.verdict.is_accepted()
@@ -39,15 +40,23 @@ view Figure(label: Str, text: Str) {
 }
 
 view Faults(verdict: Verdict) {
-  live slabs = verdict.oval_slabs().map(slab => "{slab + 1}")
-  live pairs = verdict.unmatched_pairs().map(pair => pair.title.lower_ascii())
+  live slabs = verdict.oval_slabs()
+  live pairs = verdict.unmatched_pairs()
 
   <ul class="faults">
     if not @slabs.is_empty() {
-      noun = if @slabs.size == 1 { "slab" } else { "slabs" }
-      <li>"Under {round_enough}% round: the shells on {noun} {@slabs.join(", ")}."</li>
+      <li>"Under {round_enough}% round: the shells on {wording.slabs(@slabs)}."</li>
     }
-    if not @pairs.is_empty() { <li>"Under {alike_enough}% alike: {@pairs.join(", ")}."</li> }
+    if not @pairs.is_empty() {
+      <li>
+        "Under {alike_enough}% alike:"
+        <ul>
+          for pair in @pairs {
+            <li>"{pair.phrase} on {wording.slabs(game.fossil.slabs_of(pair))}"</li>
+          }
+        </ul>
+      </li>
+    }
   </ul>
 }
 

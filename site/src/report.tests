@@ -28,7 +28,7 @@ test "an animal that's stretched too wide flies at that width, and the report sa
   me.tab.click("Let it fly")
   expect me.tab.texts(css(".stamp")) == ["Not accepted yet"]
   expect me.tab.texts(css(".report dd"))[..2] == ["{wingspan.to_fixed(2)} m", "64%"]
-  expect me.tab.texts(css(".faults li")) == ["Under 95% round: the shells on slabs 1, 2, 3."]
+  expect me.tab.texts(css(".faults li")) == ["Under 95% round: the shells on slabs 1, 2 and 3."]
   me.tab.click("Back to the bench")
   expect joins(me.tab) == "2 of 2"
 }
@@ -38,8 +38,20 @@ test "a lopsided animal's report tells its long wing from its short one" {
   me.tab.click("Let it fly")
   lengths = me.tab.texts(css(".report dd"))[2..].map(it => it.cut(' ').0.to_int() else 0)
   expect lengths[0] + 50 < lengths[1]
-  expect me.tab.texts(css(".faults li"))[1]
-    == "Under 97% alike: upper arm, forearm, hand, wing finger."
+  expect me.tab.texts(css(".faults li"))[1].starts_with("Under 97% alike:")
+  expect me.tab.texts(css(".faults li li")).map(it => it.cut_text(" on ").0)
+    == ["the upper arm", "the forearm", "the hand", "the wing finger"]
+}
+
+test "the report gives each unmatched pair with the slabs that carry it, and no other pair" {
+  set_time_limit(120s)
+  me = Player(find: Find { quarry: :lagoon, number: 7 })
+  me.assemble()
+  expect me.tab.count(css(".pair")) == 4
+  me.tab.click("Let it fly")
+  expect me.tab.texts(css(".faults li"))[0] == "Under 95% round: the shells on slabs 1, 2 and 3."
+  expect me.tab.texts(css(".faults li li"))
+    == ["the forearm on slabs 1 and 2", "the wing finger on slabs 1, 2 and 3"]
 }
 
 test "a copied link gives a friend the same fossil, still in pieces" {

@@ -4,6 +4,7 @@ import random { Rng }
 import ./connection { connects, holds_together }
 import ./cracks { Cracks, Roughness, Seam }
 import ./fragments { BrokenBone }
+import ./pairs { Pair }
 import ./plane { Point }
 import ./quarry { Quarry }
 import ./shells { Shell, clue_radius }
@@ -71,6 +72,18 @@ pub fn Fossil.new(find: Find) -> Fossil {
 }
 
 pub fn Fossil.slab_at(self, spot: Point) -> Int { @cracks.slab_at(spot) }
+
+// The slabs that carry any of a pair, on either side, in rising order.
+pub fn Fossil.slabs_of(self, pair: Pair) -> List<Int> {
+  claim every slab in 0..@slabs.size {
+    result.has(slab) == any it in @bones { pair.includes(it.bone) and it.touches(slab) }
+  }
+
+  claim every i in 1..result.size { result[i - 1] < result[i] }
+
+  bones = @bones.filter(it => pair.includes(it.bone))
+  List.filled_by(@slabs.size, slab => slab).filter(slab => bones.any(it => it.touches(slab)))
+}
 
 // The clues are laid first, and the rock is cracked between them. A few tries nearly always do.
 fn break_rock(edit rng: Rng, landmarks: [Point], count: Size) -> (Cracks, List<Shell>) {

@@ -53,6 +53,8 @@ fn runs(owners: [Int]) -> List<Fragment> {
   fragments
 }
 
+pub fn BrokenBone.touches(self, slab: Int) -> Bool { @fragments.any(it => it.slab == slab) }
+
 // From one end of a fragment to the other, in the true fossil.
 pub fn BrokenBone.span(self, fragment: Fragment) -> Point {
   @bone.sections[fragment.to].center - @bone.sections[fragment.from].center

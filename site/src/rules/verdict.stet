@@ -3,6 +3,7 @@ import ./bench { Bench, Shape }
 import ./bone { Part, Side }
 import ./fossil { Fossil }
 import ./fragments { BrokenBone }
+import ./pairs { Pair }
 import ./plane { Point, point }
 import ./heading
 import ./pose { Pose }
@@ -13,14 +14,6 @@ pub type Percent = Int where 0 <= it <= 100
 
 pub const round_enough = 95
 pub const alike_enough = 97
-
-// The bones that are compared between the two wings.
-pub table Pair | title: Str    | part: Part {
-  upper_arm    | "Upper arm"   | :upper_arm
-  forearm      | "Forearm"     | :forearm
-  hand         | "Hand"        | :hand
-  wing_finger  | "Wing finger" | :wing_finger
-}
 
 pub data Measurement { pair: Pair, left: F64, right: F64 }
 
@@ -83,8 +76,14 @@ pub fn judge(fossil: Fossil, shape: Shape) -> Verdict {
   claim every slab, strain in shape.strains { result.shells[slab] == roundness(strain) }
   claim every i, part in [Part.upper_arm, Part.forearm, Part.hand, Part.wing_finger] {
     result.wings[i].pair.part == part
-      and identical(result.wings[i].left, length_of(fossil, shape.strains, part, :left))
-      and identical(result.wings[i].right, length_of(fossil, shape.strains, part, :right))
+      and identical(
+        result.wings[i].left,
+        length_of(fossil, shape.strains, result.wings[i].pair, :left),
+      )
+      and identical(
+        result.wings[i].right,
+        length_of(fossil, shape.strains, result.wings[i].pair, :right),
+      )
   }
 
   Verdict {
@@ -92,8 +91,8 @@ pub fn judge(fossil: Fossil, shape: Shape) -> Verdict {
     shells: shape.strains.map(it => roundness(it)),
     wings: Pair.all.map(pair => Measurement {
       pair,
-      left: length_of(fossil, shape.strains, pair.part, :left),
-      right: length_of(fossil, shape.strains, pair.part, :right),
+      left: length_of(fossil, shape.strains, pair, :left),
+      right: length_of(fossil, shape.strains, pair, :right),
     }),
   }
 }
@@ -151,10 +150,10 @@ pub proof fn facing_does_not_matter(fossil: Fossil, a: Bench, b: Bench) {
   claim identical(judge(fossil, a.shape()), judge(fossil, b.shape()))
 }
 
-fn length_of(fossil: Fossil, strains: [Strain], part: Part, side: Side) -> F64 {
+fn length_of(fossil: Fossil, strains: [Strain], pair: Pair, side: Side) -> F64 {
   var length = 0.0
   for it in fossil.bones {
-    if it.bone.part == part and it.bone.side == side { length += restored(it, strains).length() }
+    if pair.includes(it.bone) and it.bone.side == side { length += restored(it, strains).length() }
   }
 
   length
