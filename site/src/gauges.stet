@@ -2,7 +2,7 @@
 import icons { Icon }
 import ./game
 import ./rules/pairs { Pair }
-import ./rules/verdict { Measurement, alike_enough }
+import ./rules/verdict { Measurement }
 
 // The pair of bones that's picked out on the bench.
 var pinned: Pair? = none
@@ -38,7 +38,7 @@ pub view Calipers() {
     for bones in game.verdict.wings key bones.pair.name {
       <button
         class="plain pair"
-        class.matched={bones.likeness() >= alike_enough}
+        class.matched={bones.is_matched()}
         aria-pressed={@pinned == bones.pair}
         on.click={@pinned = if @pinned == bones.pair { none } else { bones.pair }}
         on.pointerenter={if not event.touch { @hovered = bones.pair }}

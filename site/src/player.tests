@@ -145,10 +145,14 @@ pub fn Player.with_joined(
   facing: Heading = 0,
   find: Find = Find { quarry: :lagoon, number: 1 },
 ) -> Player {
+  Player.with_strains(find, List.filled(find.quarry.slab_count, strain), facing: facing)
+}
+
+pub fn Player.with_strains(find: Find, strains: [Strain], facing: Heading = 0) -> Player {
   fossil = Fossil(find)
   var bench = helpers.laid_out(fossil, facing: facing)
   _ = joining.join(fossil, edit bench, 0)
-  for slab in 0..fossil.slabs.size { bench.stretch(fossil, slab, strain) }
+  for slab, strain in strains { bench.stretch(fossil, slab, strain) }
 
   tab = open_blank_tab()
   tab.store(:local, "notebook", json.encode(Notebook { digs: [Dig { find, bench }] }))

@@ -48,7 +48,9 @@ pub view Stage() {
   live next_step = advice.advise(game.verdict, game.has_guides, game.chosen, game.meeting)
 
   <div class="stage">
-    <p class="advice" class.done={@next_step == :fly} role="status">{@next_step.text}</p>
+    <p class="advice" class.done={@next_step == :fly} role="status">
+      {@next_step.text(game.fossil)}
+    </p>
     <canvas
       id="bench"
       role="img"

@@ -1,7 +1,9 @@
+import math { pi }
 import test_tabs { css }
 import ./player { Player }
-import ./rules/fossil { Find }
+import ./rules/fossil { Find, Fossil }
 import ./rules/heading
+import ./rules/strain { Strain }
 
 with test_tabs
 
@@ -36,6 +38,30 @@ test "the advice follows the player from picking a slab to joining it" {
   expect says(me, "Let go to join")
   me.tab.pointer_up()
   expect me.bench().are_joined(seam.first, seam.second)
+}
+
+// Which way the part of a forearm that's on this slab lies.
+fn forearm_angle(fossil: Fossil, slab: Int) -> F64 {
+  forearms = fossil.bones.filter(it => it.bone.part == :forearm)
+  spans = forearms.flat_map(
+    it => it.fragments.filter(part => part.slab == slab).map(part => it.span(part))
+  )
+  plane.angle_of(spans.max_by(it => it.length()) else panic("that slab has no forearm"))
+}
+
+test "once the shells are round, the advice names the least alike pair and its slabs" {
+  find = Find { quarry: :lagoon, number: 7 }
+  across = Strain.along(forearm_angle(Fossil(find), 0) + pi / 2.0, 1.025)
+  along = Strain.along(forearm_angle(Fossil(find), 1), 1.025)
+  me = Player.with_strains(find, [across, along, Strain {}])
+  for slab, roundness in [95, 95, 100] {
+    me.tab.press("n")
+    expect me.tab.texts(css(".reading")) == ["Slab {slab + 1} of 3 {roundness}% round"]
+  }
+
+  expect me.tab.texts(css(".pair small")) == ["96%", "95%", "96%", "97%"]
+  expect me.tab.texts(css(".advice"))
+    == ["The shells look round, but the forearm doesn't match yet. Fine-tune slabs 1 and 2."]
 }
 
 test "both sides of a crack have the same paint mark, except in the hardest quarry" {

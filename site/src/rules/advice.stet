@@ -1,19 +1,43 @@
 // The one sentence that tells the player what to do next.
+import ./fossil { Fossil }
 import ./joining { Meeting }
-import ./verdict { Verdict, round_enough }
+import ./pairs { Pair }
+import ./verdict { Verdict, least_alike, round_enough }
+import ./wording
 
-pub table Advice | text: Str {
-  pick           | "Every shell here was once perfectly round. Pick a slab to unsquash it."
-  pick_another   | "Pick another slab."
-  stretch        | "Pull the blue ring outward, across the shell's narrow width, until the shell is round."
-  place          | "That's round! Turn the slab by its knob, and drag it until the paint marks meet."
-  by_eye         | "Stretch by the ring, turn by the knob, and drag each slab against its neighbor."
-  turn           | "These edges belong together. Turn the slab to line them up, then bring them close."
-  let_go         | "They fit. Let go to join them."
-  mend_shells    | "It's in one piece! Make the last shells round, or see how it flies as it is."
-  mend_wings     | "The shells look round, but the wings don't match yet. Fine-tune their slabs."
-  check_by_eye   | "It's in one piece! When the shells look round and the wings match, let it fly."
-  fly            | "Restored! After 150 million years, it's ready to fly."
+pub type Advice =
+  | pick
+  | pick_another
+  | stretch
+  | place
+  | by_eye
+  | turn
+  | let_go
+  | mend_shells
+  | fine_tune(Pair)
+  | check_by_eye
+  | fly
+
+// A phone has room for two lines of about 50 letters.
+pub fn Advice.text(self, fossil: Fossil) -> Text {
+  match self {
+    :pick => "Every shell here was once perfectly round. Pick a slab to unsquash it."
+    :pick_another => "Pick another slab."
+    :stretch =>
+      "Pull the blue ring outward, across the shell's narrow width, until the shell is round."
+    :place => "That's round! Turn the slab by its knob, and drag it until the paint marks meet."
+    :by_eye => "Stretch by the ring, turn by the knob, and drag each slab against its neighbor."
+    :turn => "These edges belong together. Turn the slab to line them up, then bring them close."
+    :let_go => "They fit. Let go to join them."
+    :mend_shells => "It's in one piece! Make the last shells round, or see how it flies as it is."
+    :fine_tune(pair) => {
+      slabs = wording.slabs(fossil.slabs_of(pair))
+      "The shells look round, but {pair.phrase} doesn't match yet. Fine-tune {slabs}."
+    }
+    :check_by_eye =>
+      "It's in one piece! When the shells look round and the wings match, let it fly."
+    :fly => "Restored! After 150 million years, it's ready to fly."
+  }
 }
 
 pub fn advise(verdict: Verdict, has_guides: Bool, chosen: Int?, meeting: Meeting?) -> Advice {
@@ -30,9 +54,9 @@ pub fn advise(verdict: Verdict, has_guides: Bool, chosen: Int?, meeting: Meeting
     return if verdict.is_whole() { :check_by_eye } else if chosen is none { :pick } else { :by_eye }
   }
 
-  if verdict.is_accepted() { return :fly }
   if verdict.is_whole() {
-    return if verdict.round_count() < verdict.shells.size { :mend_shells } else { :mend_wings }
+    if not verdict.oval_slabs().is_empty() { return :mend_shells }
+    return if least_alike(verdict.wings) is some(it) { :fine_tune(it.pair) } else { :fly }
   }
 
   slab = chosen else return if verdict.round_count() == 0 { :pick } else { :pick_another }

@@ -29,11 +29,28 @@ pub fn Measurement.likeness(self) -> Percent {
   percent(min(@left, @right) / max(@left, @right))
 }
 
+pub fn Measurement.is_matched(self) -> Bool { @likeness() >= alike_enough }
+
+// The unmatched pair with the lowest figure. A tie goes to the first.
+pub fn least_alike(pairs: [Measurement]) -> Measurement? {
+  claim (result is none) == every it in pairs { it.likeness() >= 97 }
+  claim if result is some(worst) {
+    any at, it in pairs {
+      identical(it, worst)
+        and (every other in pairs { other.likeness() >= it.likeness() })
+        and (every other in pairs[..at] { other.likeness() > it.likeness() })
+    }
+  }
+
+  worst = try pairs.min_by(it => it.likeness())
+  if worst.is_matched() { none } else { worst }
+}
+
 pub data Verdict { group_count: Int, shells: List<Percent>, wings: List<Measurement> }
 
 pub fn Verdict.is_whole(self) -> Bool { @group_count == 1 }
 pub fn Verdict.round_count(self) -> Int { @shells.count(it => it >= round_enough) }
-pub fn Verdict.matched_count(self) -> Int { @wings.count(it => it.likeness() >= alike_enough) }
+pub fn Verdict.matched_count(self) -> Int { @wings.count(it => it.is_matched()) }
 
 pub fn Verdict.is_accepted(self) -> Bool {
   claim result
@@ -49,7 +66,7 @@ pub fn Verdict.oval_slabs(self) -> List<Int> {
 }
 
 pub fn Verdict.unmatched_pairs(self) -> List<Pair> {
-  @wings.filter(it => it.likeness() < alike_enough).map(it => it.pair)
+  @wings.filter(it => not it.is_matched()).map(it => it.pair)
 }
 
 // The average roundness of the shells, rounded down.
