@@ -36,6 +36,30 @@ test "a bench that was saved long ago opens as it was left" {
   expect tab.texts(css(".report dd")) == ["1.04 m", "89%", "623 mm", "640 mm"]
 }
 
+// The release before Bone Bed wrote this save, and showed these figures.
+const fold_notebook: [u8] = embed "fold_notebook.json"
+
+test "Mountain Fold's links, benches and tallies open as they did before Bone Bed" {
+  set_time_limit(120s)
+  tab = Player(find: Find { quarry: :fold, number: 12 }).tab
+  pairs = tab.texts(css(".pair"))
+  expect pairs[0] == "108 mm Upper arm 95% 103 mm" and pairs[3] == "397 mm Wing finger 98% 390 mm"
+
+  tab.store(:local, "notebook", fold_notebook.utf8_lossy())
+  tab.reload()
+  expect tab.texts(css(".pair")) == [
+    "77 mm Upper arm 98% 76 mm",
+    "109 mm Forearm 98% 108 mm",
+    "53 mm Hand 96% 51 mm",
+    "343 mm Wing finger 97% 333 mm",
+  ]
+
+  tab.click("Let it fly")
+  expect tab.texts(css(".report dd")) == ["0.98 m", "95%", "620 mm", "605 mm"]
+  tab.click("New fossil")
+  expect tab.texts(css(".quarry-fold .success")) == ["1 restored, at best 98% round"]
+}
+
 test "a first visit, or a broken link, opens the first fossil" {
   set_time_limit(120s)
   for address in ["/", "/?quarry=moon&find=3", "/?quarry=fold&find=0"] {

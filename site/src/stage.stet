@@ -34,6 +34,7 @@ fn keep_painted(canvas: HTMLCanvasElement) {
       drag: game.drag,
       meeting: game.meeting,
       marked: gauges.marked?.part,
+      shows_numbers: not game.is_flying,
     }
 
     if painted == scene { continue }

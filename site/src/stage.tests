@@ -1,8 +1,9 @@
 import math { pi }
 import test_tabs { css }
-import ./player { Player }
+import ./player { Player, next_frame }
 import ./rules/fossil { Find, Fossil }
 import ./rules/heading
+import ./rules/labels { Label }
 import ./rules/strain { Strain }
 
 with test_tabs
@@ -81,4 +82,32 @@ test "each fragment of a wing is drawn on its own slab, through that slab's stre
       expect color.a == 255 and color.r < 160 and color.b < 70
     }
   }
+}
+
+// Which pixels are inked, in two rows through the dab of white that a slab's number is on.
+fn number_on(me: Player, slab: Int) -> List<Bool>? {
+  badge = try Label(me.fossil, slab).badge(me.fossil, me.bench(), me.camera(), none)
+  if me.color_at(badge.center + plane.point(8.0, 0.0)).b < 240 { return none }
+
+  [-3.0, 2.0].flat_map(
+    y => [-4.0, -2.0, 0.0, 2.0].map(x => me.color_at(badge.center + plane.point(x, y)).r < 128)
+  )
+}
+
+test "each slab shows its own number, upright however it's turned, and not in flight" {
+  set_time_limit(120s)
+  me = Player.with_joined(Strain {})
+  upright = [0, 1, 2].map(slab => number_on(me, slab) else panic("a number is missing"))
+  expect Set.of(upright).size == 3
+
+  me.turn_to(0, 1200)
+  for slab in 0..3 { expect number_on(me, slab) == upright[slab] }
+
+  me.tab.click("Let it fly")
+  next_frame()
+  for slab in 0..3 { expect number_on(me, slab) is none }
+
+  me.tab.click("Back to the bench")
+  next_frame()
+  expect number_on(me, 2) == upright[2]
 }

@@ -3,6 +3,7 @@ import browser
 import ../rules/bone { Bone }
 import ../rules/fossil { Find, Fossil }
 import ../rules/fragments { Fragment }
+import ../rules/labels { Label }
 import ../rules/plane { Matrix, Point, point }
 import ./ink { Pen, add_line, fill, shape, stroke, through }
 import ./rock { Rock }
@@ -19,7 +20,12 @@ type SlabArt {
   shells: List<ShellArt>,
 }
 
-pub type Artwork { pub readonly find: Find, rock: Rock, slabs: List<SlabArt> }
+pub type Artwork {
+  pub readonly find: Find,
+  pub readonly labels: List<Label>,
+  rock: Rock,
+  slabs: List<SlabArt>,
+}
 
 // Where a slab is on a canvas: a point of the true fossil is drawn at `origin + matrix * point`.
 pub data Lens { matrix: Matrix, origin: Point }
@@ -43,7 +49,8 @@ pub fn Artwork.new(fossil: Fossil) -> Artwork {
     }
   }
 
-  Artwork { find: fossil.find, rock: Rock(fossil), slabs }
+  labels = List.filled_by(slabs.size, slab => Label(fossil, slab))
+  Artwork { find: fossil.find, labels, rock: Rock(fossil), slabs }
 }
 
 fn add_ribbon(path: Path2D, bone: Bone, fragment: Fragment, thickness: F64) {

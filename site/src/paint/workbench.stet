@@ -11,6 +11,7 @@ import ../rules/shells { clue_radius }
 import ./guides
 import ./handles
 import ./ink { Pen, add_line, line, shape, stroke }
+import ./numbers
 import ./slab { Artwork, Lens }
 
 // All that the picture depends on, apart from the fossil. It's repainted when this changes.
@@ -22,6 +23,7 @@ pub data Scene {
   drag: Drag?,
   meeting: Meeting?,
   marked: Part?,
+  shows_numbers: Bool,
 }
 
 pub fn paint(pen: Pen, fossil: Fossil, artwork: Artwork, scene: Scene) {
@@ -37,6 +39,13 @@ pub fn paint(pen: Pen, fossil: Fossil, artwork: Artwork, scene: Scene) {
   if scene.meeting is some(meeting) { glow(pen, fossil, scene, meeting) }
   if scene.chosen is some(slab) {
     handles.paint(pen, Handles.round(scene.bench, slab, scene.camera), scene.drag)
+  }
+
+  if not scene.shows_numbers { return }
+  for label in artwork.labels {
+    if label.badge(fossil, scene.bench, scene.camera, scene.chosen) is some(badge) {
+      numbers.paint(pen, badge)
+    }
   }
 }
 

@@ -51,10 +51,11 @@ pub fn target(
     return (slab, grip)
   }
 
-  spot = camera.to_bench(pixel)
-  top = try stacking(bench, chosen)
-    .last_where(it => polygon.encloses(bench.outline(fossil, it), spot))
-  (top, Grip.slide)
+  (try slab_on_top(fossil, bench, chosen, camera.to_bench(pixel)), Grip.slide)
+}
+
+pub fn slab_on_top(fossil: Fossil, bench: Bench, chosen: Int?, spot: Point) -> Int? {
+  stacking(bench, chosen).last_where(it => polygon.encloses(bench.outline(fossil, it), spot))
 }
 
 // `from` and `to` are pixels, under the camera as it was when the drag began.
