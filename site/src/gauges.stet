@@ -7,7 +7,13 @@ import ./rules/verdict { Measurement }
 // The pair of bones that's picked out on the bench.
 var pinned: Pair? = none
 var hovered: Pair? = none
-pub live marked = if @hovered is none { @pinned } else { @hovered }
+pub live marked = [@hovered, @pinned].filter_map(it => it).first_where(is_compared)
+
+// Whether the calipers compare more than the wings.
+live has_legs = game.fossil.find.quarry.has_bare_slabs()
+
+// A pair that was pressed in another quarry may have no button here to release it by.
+fn is_compared(pair: Pair) -> Bool { pairs.compared_in(game.fossil.find.quarry).has(pair) }
 
 pub view Checklist() {
   live count = game.fossil.slabs.size
@@ -15,10 +21,18 @@ pub view Checklist() {
   <section aria-label="Progress">
     <ul class="checklist">
       if game.has_guides {
-        <Goal label="Shells round" done={game.verdict.round_count()} total={@count}/>
+        <Goal
+          label="Shells round"
+          done={game.verdict.round_count()}
+          total={game.verdict.shell_count()}
+        />
       }
       <Goal label="Joins made" done={@count - game.verdict.group_count} total={@count - 1}/>
-      <Goal label="Wing bones matched" done={game.verdict.matched_count()} total={Pair.all.size}/>
+      <Goal
+        label={if @has_legs { "Pairs matched" } else { "Wing bones matched" }}
+        done={game.verdict.matched_count()}
+        total={game.verdict.pairs.size}
+      />
     </ul>
   </section>
 }
@@ -32,10 +46,11 @@ view Goal(label: Str, done: Int, total: Int) {
 }
 
 pub view Calipers() {
-  // A flight removes these buttons, and one that's removed never hears the mouse leave.
-  <section aria-label="Paired bones" class="calipers" on.mount={@hovered = none}>
-    <h2><small>"Left wing"</small> "Paired bones" <small>"Right wing"</small></h2>
-    for bones in game.verdict.wings key bones.pair.name {
+  // A flight or another quarry removes these buttons, and they then never hear the mouse leave.
+  <section aria-label="Paired bones" class="calipers" key={@has_legs} on.mount={@hovered = none}>
+    half = if @has_legs { "side" } else { "wing" }
+    <h2><small>"Left {half}"</small> "Paired bones" <small>"Right {half}"</small></h2>
+    for bones in game.verdict.pairs key bones.pair.name {
       <button
         class="plain pair"
         class.matched={bones.is_matched()}

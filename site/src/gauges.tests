@@ -3,23 +3,27 @@ import test_tabs { css }
 import ./player { Player, next_frame }
 import ./rules/bone { Part, Side }
 import ./rules/fossil { Find }
+import ./rules/fragments { BrokenBone }
+import ./rules/heading
 import ./rules/plane { Point, distance }
 import ./rules/strain { Strain }
 
 with test_tabs
 
 // The ends of every fragment of a bone, where they lie on the bench.
-fn pieces_of(me: Player, part: Part, side: Side) -> List<(Point, Point)> {
-  (bench, bones) =
-    (me.bench(), me.fossil.bones.filter(it => it.bone.part == part and it.bone.side == side))
-  bones.flat_map(
-    it => it.fragments.map(
-      fragment => (
-        bench.place(me.fossil, fragment.slab, it.bone.sections[fragment.from].center),
-        bench.place(me.fossil, fragment.slab, it.bone.sections[fragment.to].center),
-      )
+fn ends_of(me: Player, it: BrokenBone) -> List<(Point, Point)> {
+  bench = me.bench()
+  it.fragments.map(
+    fragment => (
+      bench.place(me.fossil, fragment.slab, it.bone.sections[fragment.from].center),
+      bench.place(me.fossil, fragment.slab, it.bone.sections[fragment.to].center),
     )
   )
+}
+
+fn pieces_of(me: Player, part: Part, side: Side) -> List<(Point, Point)> {
+  bones = me.fossil.bones.filter(it => it.bone.part == part and it.bone.side == side)
+  bones.flat_map(it => ends_of(me, it))
 }
 
 test "the calipers show each wing bone's length, as a ruler on the bench would find it" {
@@ -88,7 +92,7 @@ test "the hardest quarry doesn't say how round a shell is" {
 // The pairs whose left bone is pink on the bench.
 fn picked_out(me: Player) -> List<Part> {
   next_frame()
-  Pair.all.map(pair => pair.part).filter(part => {
+  pairs.compared_in(:lagoon).map(pair => pair.part).filter(part => {
     (from, to) =
       pieces_of(me, part, :left).max_by(((a, b)) => distance(a, b)) else panic("there's no bone")
     color = me.color_at(me.camera().to_screen(from.mix(to, 0.5)))
@@ -132,4 +136,48 @@ test "once the mouse has gone from a pair, however that was, nothing is picked o
   }
 
   expect picked_out(me).is_empty()
+}
+
+test "Bone Bed's calipers have nine pairs, each as long as a ruler would find it" {
+  me = Player(find: Find { quarry: :bed, number: 1 })
+  expect me.tab.texts(css("hgroup p")) == ["Bone Bed, find no. 1"]
+  expect me.tab.texts(css(".checklist li"))[..2] == ["Shells round 0 of 3", "Joins made 0 of 4"]
+  expect me.tab.texts(css(".checklist .number"))[2] == "{me.tab.count(css(".pair.matched"))} of 9"
+  expect me.tab.texts(css(".pair .name")).map(it => it.cut_last(' ').0) == [
+    "Upper arm", "Forearm", "Hand", "Wing finger 1", "Wing finger 2", "Wing finger 3",
+    "Wing finger 4", "Thigh", "Shin",
+  ]
+
+  shown = me.tab.texts(css(".pair .length")).map(it => it.cut(' ').0.to_float() else 0.0)
+  for j, side in [Side.left, Side.right] {
+    bones = [Part.upper_arm, :forearm, :hand, :wing_finger, :thigh, :shin].flat_map(
+      part => me.fossil.bones.filter(it => it.bone.part == part and it.bone.side == side)
+    )
+    for i, bone in bones {
+      // A broken bone is measured from end to end, once its slabs all face the same way.
+      var span = plane.point(0.0, 0.0)
+      for k, (from, to) in ends_of(me, bone) {
+        facing = me.bench().pose(bone.fragments[k].slab).heading
+        span += heading.rotation(facing).inverse().apply(to - from)
+      }
+
+      expect shown[2 * i + j].is_near(span.length(), 0.501)
+    }
+  }
+}
+
+test "a pair that was pressed in one quarry isn't picked out in one that has no such pair" {
+  set_time_limit(120s)
+  me = Player()
+  me.tab.click("New fossil")
+  me.tab.click("Bone Bed")
+  me.tab.press_in(css(".pair", showing: "Wing finger 2"), "enter")
+  me.tab.back()
+  next_frame()
+  (bench, camera) = (me.bench(), me.camera())
+  expect not me.fossil.bones.filter(it => it.bone.part == :wing_finger).any(it => {
+    middle = it.bone.middle_of_step(it.bone.step_count() / 2)
+    color = me.color_at(camera.to_screen(bench.place(me.fossil, me.fossil.slab_at(middle), middle)))
+    (color.r, color.g, color.b) == (240, 38, 127)
+  })
 }

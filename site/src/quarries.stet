@@ -7,6 +7,7 @@ table blurb(quarry: Quarry) -> Str {
   :lagoon   => "Gently squeezed. A good place to learn."
   :cliffs   => "More cracks, and a harder squeeze."
   :badlands => "Shattered, with shells twice as long as they're wide."
+  :bed      => "Two slabs have no shell. Match their bones to the other side's."
   :fold     => "No paint marks or roundness gauge. Trust your eye, and the wings."
 }
 

@@ -1,6 +1,6 @@
 import test_tabs { css }
 import ./player { Player }
-import ./rules/fossil { Find }
+import ./rules/fossil { Find, Fossil }
 import ./rules/strain { Strain }
 
 with test_tabs
@@ -52,6 +52,37 @@ test "the report gives each unmatched pair with the slabs that carry it, and no 
   expect me.tab.texts(css(".faults li"))[0] == "Under 95% round: the shells on slabs 1, 2 and 3."
   expect me.tab.texts(css(".faults li li"))
     == ["the forearm on slabs 1 and 2", "the wing finger on slabs 1, 2 and 3"]
+}
+
+test "Next leads from Chalk Badlands to Bone Bed, and on to Mountain Fold" {
+  set_time_limit(120s)
+  (quarry, next) = each((Quarry.badlands, "Bone Bed"), (Quarry.bed, "Mountain Fold"))
+  me = Player.with_joined(Strain {}, find: Find { quarry, number: 1 })
+  me.tab.click("Let it fly")
+  me.tab.click("Next: {next}")
+  expect me.tab.texts(css("hgroup p"))[0].starts_with(next)
+  me.tab.click("New fossil")
+  expect me.tab.texts(css(".quarry strong"))[2..] == ["Chalk Badlands", "Bone Bed", "Mountain Fold"]
+}
+
+test "a bare slab that's 20% out flies unaccepted, for its bones and not for any shell" {
+  set_time_limit(120s)
+  find = Find { quarry: :bed, number: 2 }
+  slabs = Fossil(find).slabs
+  bare = slabs.find_where(it => it.is_bare()) else panic("there are two")
+  var strains = List.filled(5, Strain {})
+  strains[bare] = Strain.along(each(0.0, 0.8, 1.6, 2.4), 1.2)
+  me = Player.with_strains(find, strains)
+  expect me.tab.texts(css(".checklist .number"))[..2] == ["3 of 3", "4 of 4"]
+  me.tab.click("Let it fly")
+  expect me.tab.texts(css(".stamp")) == ["Not accepted yet"]
+  expect me.tab.texts(css(".report dd"))[1] == "100%"
+    and not me.tab.has_text(css(".faults"), "shell")
+  faults = me.tab.texts(css(".faults li li"))
+  expect slabs[bare].clue_bones().any(clue => faults.any(it => {
+    it.starts_with("{clue.pair.phrase} on slabs")
+      and it.cut_text(" on ").1?.contains("{bare + 1}") == true
+  }))
 }
 
 test "a copied link gives a friend the same fossil, still in pieces" {

@@ -12,7 +12,7 @@ import ./studio
 pub view SlabTools() {
   <section aria-label="Chosen slab" class="slab-tools">
     <div class="loupe">
-      if game.chosen is some(slab) {
+      if game.chosen is some(slab) and not game.fossil.slabs[slab].is_bare() {
         <canvas
           id="loupe"
           key={slab}
@@ -53,11 +53,10 @@ view Reading() {
   <p class="reading" aria-live="polite">
     if game.chosen is some(slab) {
       <small>"Slab {slab + 1} of {game.fossil.slabs.size} "</small>
-      roundness = game.verdict.shells[slab]
-      if game.has_guides {
-        <strong class.success={roundness >= round_enough}>"{roundness}% round"</strong>
-      } else {
-        <strong>"By eye"</strong>
+      match game.verdict.shells[slab] {
+        none => <strong>"No shell"</strong>
+        some(roundness) if game.has_guides => <strong class.success={roundness >= round_enough}>"{roundness}% round"</strong>
+        some(_) => <strong>"By eye"</strong>
       }
     } else {
       <small>"{game.fossil.slabs.size} slabs "</small>

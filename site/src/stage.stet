@@ -33,7 +33,7 @@ fn keep_painted(canvas: HTMLCanvasElement) {
       chosen: game.chosen,
       drag: game.drag,
       meeting: game.meeting,
-      marked: gauges.marked?.part,
+      marked: gauges.marked,
       shows_numbers: not game.is_flying,
     }
 

@@ -1,9 +1,9 @@
 // Marks that help the player: paint across the cracks, true circles, and picked-out bones.
 import browser
 import ../rules/bench { Bench }
-import ../rules/bone { Part }
 import ../rules/cracks { Seam }
 import ../rules/fossil { Fossil }
+import ../rules/pairs { Pair }
 import ../rules/plane { Point, point }
 import ../rules/strain { Strain }
 import ../rules/verdict
@@ -57,12 +57,12 @@ fn paint_tick(pen: Pen, center: Point, radius: F64) {
   stroke(pen, line(tick.map(it => at + it)), "white", 1.8)
 }
 
-// Picks out this slab's fragments of one kind of bone. Draws in the true fossil's coordinates.
-pub fn paint_bones(pen: Pen, fossil: Fossil, slab: Int, part: Part) {
+// Picks out this slab's fragments of a pair. Draws in the true fossil's coordinates.
+pub fn paint_bones(pen: Pen, fossil: Fossil, slab: Int, pair: Pair) {
   path = Path2D()
   for it in fossil.bones {
     for fragment in it.fragments {
-      if it.bone.part != part or fragment.slab != slab { continue }
+      if not pair.includes(it.bone) or fragment.slab != slab { continue }
       add_line(
         path,
         it.bone.sections[fragment.from..fragment.to + 1].map(section => section.center),

@@ -12,6 +12,7 @@ table Weather | zenith: Str | haze: Str | glow: Str | sea: Str | far: Str | midd
   clear  | "#5fa8cf" | "#cfe6de" | "#ffe9b8" | "#1d7f8c" | "#b4c8b4" | "#679a94" | "#235c60"
   misty  | "#7d93c4" | "#e3cfd6" | "#ffe3c4" | "#41608a" | "#c4b6c0" | "#8285a6" | "#353f66"
   golden | "#62a0b8" | "#f3ddb0" | "#ffc57d" | "#2f7478" | "#e0ac7c" | "#ad8060" | "#5f4434"
+  cool   | "#5b8fb0" | "#d3e0e4" | "#f6efd6" | "#2d6177" | "#b3c2c6" | "#73909b" | "#2f4d5b"
   dusk   | "#7a6bb0" | "#f0a9a0" | "#ffd08a" | "#4a3f7c" | "#d49590" | "#8f6288" | "#3e2856"
 }
 
@@ -19,6 +20,7 @@ table weather(quarry: Quarry) -> Weather {
   :lagoon   => :clear
   :cliffs   => :misty
   :badlands => :golden
+  :bed      => :cool
   :fold     => :dusk
 }
 

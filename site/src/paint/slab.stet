@@ -36,7 +36,7 @@ pub fn Artwork.new(fossil: Fossil) -> Artwork {
     bones: Path2D(),
     gleams: Path2D(),
     joints: Path2D(),
-    shells: ([it.clue] + it.small_shells).map(shell => ShellArt(shell)),
+    shells: it.shells().map(shell => ShellArt(shell)),
   })
 
   for it in fossil.bones {

@@ -1,11 +1,11 @@
 // The bench, with the slabs on it.
 import browser
 import ../rules/bench { Bench }
-import ../rules/bone { Part }
 import ../rules/camera { Camera }
 import ../rules/drag { Drag, Handles }
 import ../rules/fossil { Fossil }
 import ../rules/joining { Meeting }
+import ../rules/pairs { Pair }
 import ../rules/plane { Matrix, Point, point }
 import ../rules/shells { clue_radius }
 import ./guides
@@ -22,7 +22,7 @@ pub data Scene {
   chosen: Int?,
   drag: Drag?,
   meeting: Meeting?,
-  marked: Part?,
+  marked: Pair?,
   shows_numbers: Bool,
 }
 
@@ -62,12 +62,15 @@ fn group(pen: Pen, fossil: Fossil, artwork: Artwork, scene: Scene, slabs: [Int])
 fn top(pen: Pen, fossil: Fossil, artwork: Artwork, scene: Scene, slab: Int) {
   (lens, pose, camera) = (lens_of(fossil, scene, slab), scene.bench.pose(slab), scene.camera)
   artwork.paint_top(pen, slab, lens)
-  if scene.marked is some(part) {
-    artwork.paint_on(pen, slab, lens, () => guides.paint_bones(pen, fossil, slab, part))
+  if scene.marked is some(pair) {
+    artwork.paint_on(pen, slab, lens, () => guides.paint_bones(pen, fossil, slab, pair))
   }
 
   if fossil.find.quarry.has_guides {
     artwork.paint_on(pen, slab, lens, () => guides.paint_marks(pen, fossil, scene.bench, slab))
+  }
+
+  if fossil.find.quarry.has_guides and not fossil.slabs[slab].is_bare() {
     (center, radius) = (camera.to_screen(pose.at), clue_radius * camera.scale)
     guides.paint_circle(pen, center, radius, pose.strain, is_chosen: scene.chosen == slab)
   }

@@ -2,7 +2,7 @@
 import ./fossil { Fossil }
 import ./joining { Meeting }
 import ./pairs { Pair }
-import ./verdict { Verdict, least_alike, round_enough }
+import ./verdict { Verdict, least_alike }
 import ./wording
 
 pub type Advice =
@@ -56,9 +56,9 @@ pub fn advise(verdict: Verdict, has_guides: Bool, chosen: Int?, meeting: Meeting
 
   if verdict.is_whole() {
     if not verdict.oval_slabs().is_empty() { return :mend_shells }
-    return if least_alike(verdict.wings) is some(it) { :fine_tune(it.pair) } else { :fly }
+    return if least_alike(verdict.pairs) is some(it) { :fine_tune(it.pair) } else { :fly }
   }
 
   slab = chosen else return if verdict.round_count() == 0 { :pick } else { :pick_another }
-  if verdict.shells[slab] < round_enough { :stretch } else { :place }
+  if verdict.is_oval(slab) { :stretch } else { :place }
 }

@@ -1,8 +1,8 @@
 import ./verdict { Measurement }
 
 fn advice_when_round(lefts: [F64]) -> Advice {
-  wings = List.filled_by(4, i => Measurement { pair: Pair.all[i], left: lefts[i], right: 100.0 })
-  advise(Verdict { group_count: 1, shells: [100], wings }, true, none, none)
+  pairs = List.filled_by(4, i => Measurement { pair: Pair.all[i], left: lefts[i], right: 100.0 })
+  advise(Verdict { group_count: 1, shells: [100], pairs }, true, none, none)
 }
 
 test "the least alike pair is named, and of two that show the same figure, the first" {

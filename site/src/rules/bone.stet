@@ -26,7 +26,9 @@ pub type Part =
 
 pub data Section { center: Point, radius: F64 }
 
-pub data Bone { part: Part, side: Side, sections: List<Section> } where sections.size >= 2
+// `ordinal` tells the wing finger's bones apart. It counts from the body outward.
+pub data Bone { part: Part, side: Side, sections: List<Section>, ordinal: Int = 1 }
+  where sections.size >= 2
 
 // A step is the bit of bone between one section and the next.
 pub fn Bone.step_count(self) -> Int { @sections.size - 1 }
@@ -35,10 +37,22 @@ pub fn Bone.middle_of_step(self, step: Int) -> Point {
   @sections[step].center.mix(@sections[step + 1].center, 0.5)
 }
 
+pub fn Bone.start(self) -> Point { @sections[0].center }
+pub fn Bone.end(self) -> Point { @sections[@step_count()].center }
+
+// The way from its start to its end, with a length of 1.
+pub fn Bone.line(self) -> Point { (@end() - @start()).normalize_or_zero() }
+
+// Points along both sides of a bone that's nearly straight.
+pub fn Bone.edge(self) -> List<Point> {
+  across = @line().perpendicular()
+  @sections.flat_map(it => [it.center + across * it.radius, it.center - across * it.radius])
+}
+
 // The left twin of a bone on the right. The backbone lies along x = 0.
 pub fn Bone.mirrored(self) -> Bone {
   sections = @sections.map(it => Section { ..it, center: point(-it.center.x, it.center.y) })
-  Bone { part: @part, side: :left, sections }
+  Bone { ..self, side: :left, sections }
 }
 
 // A bone that follows `path` and is as thick as `radius` says, as they both run from 0 to 1.

@@ -17,15 +17,25 @@ test "an unstrained animal is balanced, and has its fossil's own measurements" (
 test "the animal's wing bones are as long as the calipers say" (find: Find) {
   fossil = Fossil(find)
   shape = unpacking.unpack(fossil, 1.0).shape()
-  (animal, measured) = (Creature(fossil, shape.strains), verdict.judge(fossil, shape).wings)
+  (animal, measured) = (Creature(fossil, shape.strains), verdict.judge(fossil, shape).pairs)
   for (half, lengths) in [
     (animal.left, measured.map(it => it.left)),
     (animal.right, measured.map(it => it.right)),
   ] {
     // The shoulder comes first, and the wing finger is the last four.
     bones = List.filled_by(8, i => distance(half.wing[i], half.wing[i + 1]))
-    for i in 0..3 { expect bones[i + 1].is_near(lengths[i], 1e-6) }
-    expect math.sum(bones[4..]).is_near(lengths[3], 1e-6)
+    if find.quarry == :bed {
+      for i in 0..7 { expect bones[i + 1].is_near(lengths[i], 1e-6) }
+
+      // The hip comes before the thigh and the shin.
+      for i in 1..3 {
+        expect distance(half.leg[i], half.leg[i + 1]).is_near(lengths[6 + i], 1e-6)
+      }
+    } else {
+      for i in 0..3 { expect bones[i + 1].is_near(lengths[i], 1e-6) }
+      expect math.sum(bones[4..]).is_near(lengths[3], 1e-6)
+    }
+
     expect math.sum(bones).is_near(half.wing_length(), 1e-6)
   }
 }

@@ -14,7 +14,7 @@ pub fn cue(before: Verdict, after: Verdict, has_guides: Bool) -> Cue? {
 }
 
 test "a move sounds only when it achieves something" {
-  apart = Verdict { group_count: 2, shells: [60, 99], wings: [] }
+  apart = Verdict { group_count: 2, shells: [60, 99], pairs: [] }
   round = Verdict { ..apart, shells: [99, 99] }
   expect cue(apart, round, true) == some(Cue.rounded) and cue(round, apart, true) is none
   expect cue(apart, Verdict { ..apart, group_count: 1 }, true) == some(Cue.joined)

@@ -35,7 +35,9 @@ pub fn fingerprint(fossil: Fossil) -> u32 {
   digest.add(fossil.species.hue)
   for slab in fossil.slabs {
     for spot in slab.outline { digest.add_point(spot) }
-    for shell in [slab.clue] + slab.small_shells { digest.add_shell(shell) }
+    for shell in slab.shells() { digest.add_shell(shell) }
+    if slab.is_bare() { digest.add_point(slab.pivot()) }
+    for it in slab.clue_bones() { digest.bytes.extend("{it.side.name} {it.pair.name}") }
   }
 
   for seam in fossil.seams {

@@ -1,6 +1,8 @@
 // A fossil in its true shape, and how it broke. Nothing here changes while it's being restored.
 import math { tau }
 import random { Rng }
+import ./bone { Bone }
+import ./clues { Clue, PairedBone }
 import ./connection { connects, holds_together }
 import ./cracks { Cracks, Roughness, Seam }
 import ./fragments { BrokenBone }
@@ -20,12 +22,21 @@ pub type Number = Int where 1 <= it <= 99_999
 pub data Find { quarry: Quarry, number: Number }
 
 // Each use of a find's random numbers has its own stream, so that they don't disturb each other.
-pub fn Find.rng(self, stream: Int) -> Rng { random.stream(@number * 10 + Int(@quarry), stream) }
+pub fn Find.rng(self, stream: Int) -> Rng { random.stream(@number * 10 + @quarry.seed, stream) }
 
-// A slab turns and stretches about the center of its clue.
-pub data Slab { outline: List<Point>, clue: Shell, small_shells: List<Shell> }
+// A slab turns and stretches about its clue's pivot.
+pub data Slab { outline: List<Point>, clue: Clue, small_shells: List<Shell> }
 
-pub fn Slab.pivot(self) -> Point { @clue.center }
+pub fn Slab.pivot(self) -> Point { @clue.pivot() }
+pub fn Slab.is_bare(self) -> Bool { @clue is :bones(_, _) }
+
+pub fn Slab.shells(self) -> List<Shell> {
+  if @clue is :shell(it) { [it] + @small_shells } else { @small_shells }
+}
+
+pub fn Slab.clue_bones(self) -> List<PairedBone> {
+  if @clue is :bones(_, bones) { bones } else { [] }
+}
 
 pub type Fossil {
   pub readonly find: Find,
@@ -36,9 +47,9 @@ pub type Fossil {
   cracks: Cracks,
 }
   claim @slabs.size == @find.quarry.slab_count
-  // Every slab has a full-sized shell, and no crack runs through it.
+  // Every slab that isn't bare has a full-sized shell, and no crack runs through it.
   claim every i, slab in @slabs {
-    slab.clue.radius == clue_radius and slab.clue.lies_on(i, @cracks)
+    if slab.clue is :shell(it) { it.radius == clue_radius and it.lies_on(i, @cracks) }
   }
   // Joining along the seams can make it one piece.
   claim holds_together(@seams, @slabs.size)
@@ -58,12 +69,17 @@ pub fn Fossil.new(find: Find) -> Fossil {
   species = Species.draw(edit rng)
   bones = skeleton.bones(species)
   landmarks = shells.landmarks(bones)
-  (cracks, clues) = break_rock(edit rng, landmarks, find.quarry.slab_count)
+  (cracks, found) = break_rock(edit rng, bones, landmarks, find.quarry)
 
   var slabs = List<Slab>()
-  for i, clue in clues {
+  for i, clue in found {
     outline = cracks.outline(i)
-    small_shells = shells.strew(edit rng, clue, outline, landmarks)
+    small_shells: List<Shell> = if clue is :shell(it) {
+      shells.strew(edit rng, it, outline, landmarks)
+    } else {
+      []
+    }
+
     slabs.push(Slab { outline, clue, small_shells })
   }
 
@@ -72,6 +88,10 @@ pub fn Fossil.new(find: Find) -> Fossil {
 }
 
 pub fn Fossil.slab_at(self, spot: Point) -> Int { @cracks.slab_at(spot) }
+
+pub fn Fossil.bone(self, paired: PairedBone) -> read BrokenBone {
+  @bones.first_where(it => paired.names(it.bone)) else panic("a bone is missing")
+}
 
 // The slabs that carry any of a pair, on either side, in rising order.
 pub fn Fossil.slabs_of(self, pair: Pair) -> List<Int> {
@@ -86,11 +106,20 @@ pub fn Fossil.slabs_of(self, pair: Pair) -> List<Int> {
 }
 
 // The clues are laid first, and the rock is cracked between them. A few tries nearly always do.
-fn break_rock(edit rng: Rng, landmarks: [Point], count: Size) -> (Cracks, List<Shell>) {
-  claim result.0.slab_count() == count and result.1.size == count
-  claim every i, clue in result.1 { clue.radius == clue_radius and clue.lies_on(i, result.0) }
-  claim holds_together(result.0.seams(), count)
+fn break_rock(
+  edit rng: Rng,
+  bones: [Bone],
+  landmarks: [Point],
+  quarry: Quarry,
+) -> (Cracks, List<Clue>) {
+  claim result.0.slab_count() == quarry.slab_count and result.1.size == quarry.slab_count
+  claim every i, clue in result.1 {
+    if clue is :shell(it) { it.radius == clue_radius and it.lies_on(i, result.0) }
+  }
 
+  claim holds_together(result.0.seams(), quarry.slab_count)
+
+  count = quarry.slab_count
   for _ in 0..most_rocks {
     roughness = Roughness.draw(edit rng)
     border = cracks.border_round(edit rng, roughness, landmarks)
@@ -100,20 +129,23 @@ fn break_rock(edit rng: Rng, landmarks: [Point], count: Size) -> (Cracks, List<S
       if pivots.is_empty() or pivots.size != count { continue }
 
       cracked = Cracks(roughness, border, pivots)
-      clues = pivots.map(center => Shell { center, radius: clue_radius, twist: center.x % tau })
-      if are_whole(clues, cracked)
+      laid = pivots.map(center => Shell { center, radius: clue_radius, twist: center.x % tau })
+      if not (are_whole(laid, cracked)
           and shares_out(landmarks, cracked)
-          and connects(cracked.seams(), count) {
-        return (cracked, clues)
+          and connects(cracked.seams(), count)) {
+        continue
       }
+
+      if not quarry.has_bare_slabs() { return (cracked, laid.map(it => Clue.shell(it))) }
+      if clues.with_bare_slabs(edit rng, laid, bones, cracked) is some(it) { return (cracked, it) }
     }
   }
 
   panic("no way was found to crack this rock")
 }
 
-fn are_whole(clues: [Shell], cracked: Cracks) -> Bool {
-  for i, clue in clues {
+fn are_whole(laid: [Shell], cracked: Cracks) -> Bool {
+  for i, clue in laid {
     if not clue.lies_on(i, cracked) { return false }
   }
 

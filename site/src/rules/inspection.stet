@@ -8,13 +8,13 @@ import ./polygon { encloses }
 const corner_cut = 2.0
 
 pub fn are_shells_on_slabs(fossil: Fossil) -> Bool {
-  fossil.slabs.all(slab => ([slab.clue] + slab.small_shells).all(it => {
+  fossil.slabs.all(slab => slab.shells().all(it => {
     encloses(slab.outline, it.center) and gap_to_edge(slab.outline, it.center) > it.radius
   }))
 }
 
 pub fn are_shells_clear(fossil: Fossil) -> Bool {
-  shells = fossil.slabs.flat_map(slab => [slab.clue] + slab.small_shells)
+  shells = fossil.slabs.flat_map(slab => slab.shells())
   sections = fossil.bones.flat_map(it => it.bone.sections)
   shells.all(
     shell => sections.all(it => distance(it.center, shell.center) > it.radius + shell.radius)
@@ -43,6 +43,25 @@ pub fn has_bone_on_every_slab(fossil: Fossil) -> Bool {
   }
 
   steps.all(count => count >= 16)
+}
+
+// Bone Bed has two bare slabs, and no other quarry has any.
+pub fn are_bare_slabs_bare(fossil: Fossil) -> Bool {
+  bare = fossil.slabs.filter(it => it.shells().is_empty())
+  bare.size == (if fossil.find.quarry == :bed { 2 } else { 0 }) and bare.all(it => {
+    encloses(it.outline, it.pivot()) and gap_to_edge(it.outline, it.pivot()) > 38.0
+  })
+}
+
+pub fn are_clue_bones_placed(fossil: Fossil) -> Bool {
+  bare = fossil.slabs.filter(it => it.shells().is_empty())
+  bare.all(
+    slab => 2 <= slab.clue_bones().size <= 3 and slab.clue_bones().all(clue => {
+      (own, twin) = (fossil.bone(clue).bone.sections, fossil.bone(clue.twin()).bone.sections)
+      own.all(it => encloses(slab.outline, it.center))
+        and twin.all(it => not bare.any(other => encloses(other.outline, it.center)))
+    })
+  )
 }
 
 fn gap_to_edge(outline: [Point], spot: Point) -> F64 {

@@ -18,8 +18,9 @@ pub data Badge { number: Int, center: Point, radius: F64 }
 
 pub fn Label.new(fossil: Fossil, slab: Int) -> Label {
   it = fossil.slabs[slab]
-  all_shells = [it.clue] + it.small_shells
+  all_shells = it.shells()
   keep_off = all_shells.flat_map(shell => shell.rim())
+    + it.clue_bones().flat_map(clue => fossil.bone(clue).bone.edge())
   scenery = bones_on(fossil, slab) + fossil.seams.map(seam => seam.middle)
 
   // Room beside the clues counts most. Other bones and paint marks are avoided if there's space.

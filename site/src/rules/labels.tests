@@ -37,11 +37,13 @@ test "a number is on its slab and off its clues, at any stretch, heading and zoo
   camera = Camera { origin: point(0.3, 0.7), scale: 0.08 * F64(1.0143).pow(F64(zoom)) }
   for i, badge in badges(fossil, bench, camera) {
     slab = fossil.slabs[i]
+    sections = slab.clue_bones().flat_map(it => fossil.bone(it).bone.sections)
     expect encloses(bench.outline(fossil, i), camera.to_bench(badge.center))
     for step in 0..40 {
       pixel = badge.center + plane.direction(tau * F64(step) / 40.0) * badge.radius
       spot = slab.pivot() + bench.pose(i).offset_under(camera.to_bench(pixel))
-      expect ([slab.clue] + slab.small_shells).all(it => distance(it.center, spot) > it.radius)
+      expect slab.shells().all(it => distance(it.center, spot) > it.radius)
+      expect sections.all(it => distance(it.center, spot) > 0.8 * it.radius)
     }
   }
 }

@@ -109,7 +109,7 @@ test "any strain is saved exactly, even one at the limit" (angle: u8, tenths: u8
 test "each accepted fossil is counted once, at its best, under its own quarry" {
   var notebook = Notebook {}
   for (number, roundness) in [(1, 98), (1, 96), (2, 97), (3, 60)] {
-    verdict = Verdict { group_count: 1, shells: [roundness], wings: [] }
+    verdict = Verdict { group_count: 1, shells: [roundness], pairs: [] }
     notebook.note_flight(dig(number).find, verdict)
   }
 

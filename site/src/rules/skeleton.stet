@@ -45,7 +45,8 @@ fn wing(species: Species) -> List<Bone> {
   for i, share in [0.32, 0.27, 0.23, 0.18] {
     degrees = 8.0 + 14.0 * fold + F64(i) * (13.0 + 4.0 * fold)
     length = share * species.finger_length
-    bones.push(grow(edit joint, :wing_finger, degrees, length, 4.6 - 0.85 * F64(i)))
+    bone = grow(edit joint, :wing_finger, degrees, length, 4.6 - 0.85 * F64(i))
+    bones.push(Bone { ..bone, ordinal: i + 1 })
   }
 
   bones

@@ -46,31 +46,36 @@ pub fn least_alike(pairs: [Measurement]) -> Measurement? {
   if worst.is_matched() { none } else { worst }
 }
 
-pub data Verdict { group_count: Int, shells: List<Percent>, wings: List<Measurement> }
+// `shells` has each slab's roundness. A bare slab has none, so nothing that reads this can tell it.
+pub data Verdict { group_count: Int, shells: List<Percent?>, pairs: List<Measurement> }
 
 pub fn Verdict.is_whole(self) -> Bool { @group_count == 1 }
-pub fn Verdict.round_count(self) -> Int { @shells.count(it => it >= round_enough) }
-pub fn Verdict.matched_count(self) -> Int { @wings.count(it => it.is_matched()) }
+pub fn Verdict.shell_count(self) -> Int { @shells.count(it => it is not none) }
+pub fn Verdict.round_count(self) -> Int { @shell_count() - @oval_slabs().size }
+pub fn Verdict.is_oval(self, slab: Int) -> Bool { @shells[slab] is some(it) and it < round_enough }
+pub fn Verdict.matched_count(self) -> Int { @pairs.count(it => it.is_matched()) }
 
 pub fn Verdict.is_accepted(self) -> Bool {
   claim result
     == (@group_count == 1
-      and (every shell in @shells { shell >= 95 })
-      and (every bones in @wings { bones.likeness() >= 97 }))
+      and (every shell in @shells {
+        if shell is some(it) { it >= 95 }
+      })
+      and (every bones in @pairs { bones.likeness() >= 97 }))
 
-  @is_whole() and @round_count() == @shells.size and @matched_count() == @wings.size
+  @is_whole() and @oval_slabs().is_empty() and @matched_count() == @pairs.size
 }
 
 pub fn Verdict.oval_slabs(self) -> List<Int> {
-  List.filled_by(@shells.size, slab => slab).filter(slab => @shells[slab] < round_enough)
+  List.filled_by(@shells.size, slab => slab).filter(slab => @is_oval(slab))
 }
 
 pub fn Verdict.unmatched_pairs(self) -> List<Pair> {
-  @wings.filter(it => not it.is_matched()).map(it => it.pair)
+  @pairs.filter(it => not it.is_matched()).map(it => it.pair)
 }
 
 // The average roundness of the shells, rounded down.
-pub fn Verdict.accuracy(self) -> Int { @shells.sum() / max(@shells.size, 1) }
+pub fn Verdict.accuracy(self) -> Int { @shells.filter_map(it => it).sum() / max(@shell_count(), 1) }
 
 fn percent(share: F64) -> Percent {
   claim if 0.0 <= share <= 1.001 { (F64(result) - 100.0 * share).abs() <= 0.500001 }
@@ -85,28 +90,43 @@ pub fn roundness(strain: Strain) -> Percent {
 }
 
 pub fn judge(fossil: Fossil, shape: Shape) -> Verdict {
-  claim result.shells.size == shape.strains.size and result.wings.size == 4
+  claim result.shells.size == shape.strains.size
 
   claim result.group_count == count_groups(shape.groups)
   claim result.is_whole()
     == (shape.groups.size > 0 and every group in shape.groups { group == shape.groups[0] })
-  claim every slab, strain in shape.strains { result.shells[slab] == roundness(strain) }
-  claim every i, part in [Part.upper_arm, Part.forearm, Part.hand, Part.wing_finger] {
-    result.wings[i].pair.part == part
-      and identical(
-        result.wings[i].left,
-        length_of(fossil, shape.strains, result.wings[i].pair, :left),
-      )
-      and identical(
-        result.wings[i].right,
-        length_of(fossil, shape.strains, result.wings[i].pair, :right),
-      )
+  claim every slab, strain in shape.strains {
+    result.shells[slab] == if fossil.slabs[slab].is_bare() { none } else { some(roundness(strain)) }
+  }
+
+  claim result.pairs.map(it => it.pair)
+    == if fossil.find.quarry == :bed {
+      [
+        Pair.upper_arm,
+        :forearm,
+        :hand,
+        :finger_1,
+        :finger_2,
+        :finger_3,
+        :finger_4,
+        :thigh,
+        :shin,
+      ].list()
+    } else {
+      [Pair.upper_arm, :forearm, :hand, :wing_finger].list()
+    }
+
+  claim every it in result.pairs {
+    identical(it.left, length_of(fossil, shape.strains, it.pair, :left))
+      and identical(it.right, length_of(fossil, shape.strains, it.pair, :right))
   }
 
   Verdict {
     group_count: count_groups(shape.groups),
-    shells: shape.strains.map(it => roundness(it)),
-    wings: Pair.all.map(pair => Measurement {
+    shells: List.filled_by(shape.strains.size, slab => {
+      if fossil.slabs[slab].is_bare() { none } else { some(roundness(shape.strains[slab])) }
+    }),
+    pairs: pairs.compared_in(fossil.find.quarry).map(pair => Measurement {
       pair,
       left: length_of(fossil, shape.strains, pair, :left),
       right: length_of(fossil, shape.strains, pair, :right),
@@ -135,11 +155,16 @@ pub proof fn what_is_accepted(fossil: Fossil, bench: Bench) {
 
   claim if judge(fossil, bench.shape()) returns verdict {
     verdict.is_whole() == bench.is_in_one_piece()
-      and (every slab, it in bench.pieces { verdict.shells[slab] == roundness(it.pose.strain) })
+      and (every slab, it in bench.pieces {
+        verdict.shells[slab]
+          == if fossil.slabs[slab].is_bare() { none } else { some(roundness(it.pose.strain)) }
+      })
       and verdict.is_accepted()
         == (bench.is_in_one_piece()
-          and (every it in bench.pieces { roundness(it.pose.strain) >= 95 })
-          and (every bones in verdict.wings { bones.likeness() >= 97 }))
+          and (every slab, it in bench.pieces {
+            fossil.slabs[slab].is_bare() or roundness(it.pose.strain) >= 95
+          })
+          and (every bones in verdict.pairs { bones.likeness() >= 97 }))
   }
 }
 

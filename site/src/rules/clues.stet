@@ -1,0 +1,101 @@
+// What shows how a slab was squeezed: a shell, or else bones whose twins lie beside shells.
+import random { Rng }
+import ./bone { Bone, Side }
+import ./cracks { Cracks }
+import ./pairs { Pair }
+import ./pinning { pin_down }
+import ./plane { Point, point }
+import ./shells { Shell, clue_radius }
+
+// One of the two bones of a pair.
+pub data PairedBone { pair: Pair, side: Side }
+
+pub fn PairedBone.twin(self) -> PairedBone {
+  PairedBone { pair: @pair, side: if @side == :left { :right } else { :left } }
+}
+
+pub fn PairedBone.names(self, bone: Bone) -> Bool { @pair.includes(bone) and bone.side == @side }
+
+// A bare slab's pivot is where a shell could have been.
+pub type Clue = shell(Shell) | bones(pivot: Point, bones: List<PairedBone>)
+
+pub fn Clue.pivot(self) -> Point {
+  match self {
+    :shell(it) => it.center
+    :bones(pivot, _) => pivot
+  }
+}
+
+// Takes the shells off two slabs whose bones can stand in for them, if there are two.
+pub fn with_bare_slabs(
+  edit rng: Rng,
+  shells: [Shell],
+  bones: [Bone],
+  cracks: Cracks,
+) -> List<Clue>? {
+  lying = pairs.compared_in(:bed).flat_map(pair => [Side.left, Side.right].map(side => {
+    paired = PairedBone { pair, side }
+    bone = bones.first_where(it => paired.names(it)) else panic("a bone is missing")
+    Lying { paired, line: bone.line(), slabs: slabs_under(bone, cracks) }
+  }))
+
+  var choices = List<List<Clue>>()
+  for second in 0..shells.size {
+    for first in 0..second {
+      first_bones = clue_bones(lying, first, second) else continue
+      second_bones = clue_bones(lying, second, first) else continue
+      var clues = shells.map(it => Clue.shell(it))
+      clues[first] = :bones(shells[first].center, first_bones)
+      clues[second] = :bones(shells[second].center, second_bones)
+      choices.push(clues)
+    }
+  }
+
+  rng.choice(choices)
+}
+
+type Lying { paired: PairedBone, line: Point, slabs: Set<Int> }
+
+// This goes by a bone's edges too, so that one with a crack along its side isn't called whole.
+fn slabs_under(bone: Bone, cracks: Cracks) -> Set<Int> {
+  Set.of(bone.edge().map(it => cracks.slab_at(it)))
+}
+
+// Three bones of this slab that pin its stretch down, or two if it has no more that could.
+fn clue_bones(lying: [Lying], slab: Int, other_bare: Int) -> List<PairedBone>? {
+  usable = lying.filter(
+    it => it.slabs.size == 1
+      and it.slabs.has(slab)
+      and lying.all(
+        twin => twin.paired != it.paired.twin()
+          or not (twin.slabs.has(slab) or twin.slabs.has(other_bare))
+      )
+  )
+
+  if usable.size < 2 { return none }
+  tried: List<List<Lying>> = if usable.size == 2 {
+    [usable]
+  } else {
+    triples(usable).sorted_by(it => -variety(it))
+  }
+
+  found = try tried.first_where(bones => pin_down(bones.map(it => it.line)))
+  found.map(it => it.paired)
+}
+
+fn triples(bones: [Lying]) -> List<List<Lying>> {
+  var all = List<List<Lying>>()
+  for a in 0..bones.size {
+    for b in a + 1..bones.size {
+      for c in b + 1..bones.size { all.push([bones[a], bones[b], bones[c]]) }
+    }
+  }
+
+  all
+}
+
+// How differently three bones point. It's rounded, so that a tie is a tie on every machine.
+fn variety(three: [Lying]) -> Int {
+  (a, b, c) = (three[0].line, three[1].line, three[2].line)
+  (1000.0 * (a.cross(b) * b.cross(c) * c.cross(a)).abs()).round().to_int_clamped(0, 1000)
+}
