@@ -13,6 +13,7 @@ import ./rules/notebook { Dig, Tally }
 import ./rules/nudge { Nudge }
 import ./rules/plane { Point }
 import ./rules/quarry { Quarry }
+import ./rules/readings { Reading }
 import ./rules/unpacking
 import ./rules/verdict { judge }
 import ./saving
@@ -40,6 +41,7 @@ pub var resting = bench_for(@fossil)
 pub live bench = with_drag()
 pub live meeting = chosen_meeting()
 pub live verdict = judge(@fossil, @bench.shape())
+pub live clue_readings = chosen_readings()
 pub live animal = Creature(@fossil, @bench.shape().strains)
 pub live has_guides = @fossil.find.quarry.has_guides
 
@@ -62,6 +64,11 @@ fn with_drag() -> Bench {
 fn chosen_meeting() -> Meeting? {
   found = try joining.meeting(@fossil, @bench, try @chosen)
   if found.is_lined_up and @drag is none { none } else { found }
+}
+
+fn chosen_readings() -> List<Reading> {
+  slab = @chosen else return []
+  readings.clue_readings(@fossil, @verdict, slab)
 }
 
 fn find_in_address() -> Find? {

@@ -103,6 +103,24 @@ pub fn Player.unsquash(self, slab: Int) {
   @drag(from, from + outward * pixels)
 }
 
+// Pulls a picked slab's ring along a line of the true fossil, and doesn't let go.
+pub fn Player.hold_pull(self, slab: Int, line: Point, factor: F64) {
+  (handles, outward) = (@handles(slab), @bench().pose(slab).matrix().apply(line).normalize_or_zero())
+  from = handles.center + outward * handles.radius
+  @hold(from, from + outward * (100.0 * factor.ln() / F64(1.5).ln()))
+}
+
+pub fn Player.pull(self, slab: Int, line: Point, factor: F64) {
+  @choose(slab)
+  @hold_pull(slab, line, factor)
+  @tab.pointer_up()
+  @show_all()
+}
+
+pub fn bare_slabs(fossil: Fossil) -> List<Int> {
+  List.filled_by(fossil.slabs.size, slab => slab).filter(slab => fossil.slabs[slab].is_bare())
+}
+
 pub fn Player.turn_to(self, slab: Int, facing: Heading) {
   @choose(slab)
   handles = @handles(slab)

@@ -30,6 +30,12 @@
 .nudges :global(button) { min-width: 0; padding-inline: 0; touch-action: manipulation; }
 .nudges :global(button:nth-child(n + 5)) { grid-column: span 2; }
 
+/* The clue bones need the room, so the title and the buttons take one line each. */
+.bare .controls { gap: 4px; }
+.bare .reading small { display: inline; margin-inline-end: 6px; }
+.bare .nudges { grid-template-columns: repeat(6, 1fr); }
+.bare .nudges :global(button:nth-child(n + 5)) { grid-column: auto; }
+
 @media (max-width: 760px) and (orientation: portrait) {
   .slab-tools { --loupe-size: 88px; }
   .nudges { grid-template-columns: repeat(6, 1fr); }

@@ -1,6 +1,7 @@
-// The chosen slab under the loupe, with buttons for fine work.
+// The chosen slab under the loupe, or its clue bones if it's bare, with buttons for fine work.
 import browser
 import icons { Icon }
+import ./clue_list { ClueList }
 import ./commands
 import ./game
 import ./paint/loupe
@@ -10,20 +11,10 @@ import ./rules/verdict { round_enough }
 import ./studio
 
 pub view SlabTools() {
-  <section aria-label="Chosen slab" class="slab-tools">
-    <div class="loupe">
-      if game.chosen is some(slab) and not game.fossil.slabs[slab].is_bare() {
-        <canvas
-          id="loupe"
-          key={slab}
-          role="img"
-          aria-label="Its shell"
-          on.mount={await keep_painted(element)}
-        ></canvas>
-      } else {
-        <Icon name={icons.shell}/>
-      }
-    </div>
+  live is_bare = game.chosen is some(slab) and game.fossil.slabs[slab].is_bare()
+
+  <section aria-label="Chosen slab" class="slab-tools" class.bare={@is_bare}>
+    if not @is_bare { <Loupe/> }
     <div class="controls">
       <div class="title">
         <Reading/>
@@ -37,6 +28,7 @@ pub view SlabTools() {
           <Icon name={icons.chevron_right}/>
         </button>
       </div>
+      if @is_bare { <ClueList readings={game.clue_readings}/> }
       <div class="nudges">
         <NudgeButton step={:widen}><Icon name={icons.move_horizontal}/></NudgeButton>
         <NudgeButton step={:rise}><Icon name={icons.move_diagonal}/></NudgeButton>
@@ -47,6 +39,22 @@ pub view SlabTools() {
       </div>
     </div>
   </section>
+}
+
+view Loupe() {
+  <div class="loupe">
+    if game.chosen is some(slab) {
+      <canvas
+        id="loupe"
+        key={slab}
+        role="img"
+        aria-label="Its shell"
+        on.mount={await keep_painted(element)}
+      ></canvas>
+    } else {
+      <Icon name={icons.shell}/>
+    }
+  </div>
 }
 
 view Reading() {

@@ -1,0 +1,30 @@
+// What a bare slab shows in place of a roundness: how its clue bones compare with their twins.
+import ./clues { PairedBone }
+import ./fossil { Fossil }
+import ./verdict { Measurement, Verdict }
+
+pub table Fit | text: Str {
+  too_long    | "too long"
+  too_short   | "too short"
+  matched     | "matched"
+}
+
+pub data Reading { bone: PairedBone, both: Measurement }
+
+pub fn Reading.length(self) -> F64 { if @bone.side == :left { @both.left } else { @both.right } }
+
+pub fn Reading.twin_length(self) -> F64 {
+  if @bone.side == :left { @both.right } else { @both.left }
+}
+
+pub fn Reading.fit(self) -> Fit {
+  claim (result == :matched) == (@both.likeness() >= 97)
+
+  if @both.is_matched() { :matched } else if @length() > @twin_length() { :too_long } else { :too_short }
+}
+
+// These are the calipers' own figures, in their order. A slab with a shell has none.
+pub fn clue_readings(fossil: Fossil, verdict: Verdict, slab: Int) -> List<Reading> {
+  bones = fossil.slabs[slab].clue_bones()
+  verdict.pairs.filter_map(both => Reading { bone: try bones.first_where(it => it.pair == both.pair), both })
+}
