@@ -37,7 +37,8 @@ fn faults_of(fossil: Fossil) -> List<Fault> {
     :shell_on_bone => not inspection.are_shells_clear(fossil)
     :bone_off_slab => not inspection.are_bones_on_slabs(fossil)
     :bare_slab => not inspection.has_bone_on_every_slab(fossil)
-    :arrives_round => judge(fossil, arrived.shape()).shells.any(it => it is some(roundness) and roundness > 70)
+    :arrives_round =>
+      judge(fossil, arrived.shape()).shells.any(it => it is some(roundness) and roundness > 70)
     :cannot_be_finished =>
       not judge(fossil, Walkthrough(fossil, copy arrived).bench.shape()).is_accepted()
   })

@@ -105,7 +105,8 @@ pub fn Player.unsquash(self, slab: Int) {
 
 // Pulls a picked slab's ring along a line of the true fossil, and doesn't let go.
 pub fn Player.hold_pull(self, slab: Int, line: Point, factor: F64) {
-  (handles, outward) = (@handles(slab), @bench().pose(slab).matrix().apply(line).normalize_or_zero())
+  (handles, outward) =
+    (@handles(slab), @bench().pose(slab).matrix().apply(line).normalize_or_zero())
   from = handles.center + outward * handles.radius
   @hold(from, from + outward * (100.0 * factor.ln() / F64(1.5).ln()))
 }

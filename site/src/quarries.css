@@ -31,5 +31,5 @@
 .slab-count small { color: inherit; font: 0.7rem var(--font-sans); }
 .quarry-cliffs .slab-count { background: #c3c4b8; }
 .quarry-badlands .slab-count { background: #eee4cf; }
-.quarry-bed .slab-count { background: #b9c9d6; }
+.quarry-bed .slab-count { background: #b0c4d8; }
 .quarry-fold .slab-count { background: #dcb08c; }

@@ -31,7 +31,7 @@
 .nudges :global(button:nth-child(n + 5)) { grid-column: span 2; }
 
 /* The clue bones need the room, so the title and the buttons take one line each. */
-.bare .controls { gap: 4px; }
+.bare .controls { gap: 4px; min-height: var(--loupe-size, 132px); }
 .bare .reading small { display: inline; margin-inline-end: 6px; }
 .bare .nudges { grid-template-columns: repeat(6, 1fr); }
 .bare .nudges :global(button:nth-child(n + 5)) { grid-column: auto; }

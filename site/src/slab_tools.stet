@@ -63,7 +63,9 @@ view Reading() {
       <small>"Slab {slab + 1} of {game.fossil.slabs.size} "</small>
       match game.verdict.shells[slab] {
         none => <strong>"No shell"</strong>
-        some(roundness) if game.has_guides => <strong class.success={roundness >= round_enough}>"{roundness}% round"</strong>
+        some(roundness) if game.has_guides => <strong class.success={roundness >= round_enough}>
+          "{roundness}% round"
+        </strong>
         some(_) => <strong>"By eye"</strong>
       }
     } else {

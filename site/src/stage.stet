@@ -34,6 +34,7 @@ fn keep_painted(canvas: HTMLCanvasElement) {
       drag: game.drag,
       meeting: game.meeting,
       marked: gauges.marked,
+      clue_readings: game.clue_readings,
       shows_numbers: not game.is_flying,
     }
 

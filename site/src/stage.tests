@@ -1,9 +1,11 @@
 import math { pi }
 import test_tabs { css }
 import ./player { Player, next_frame }
+import ./rules/clues { PairedBone }
 import ./rules/fossil { Find, Fossil }
 import ./rules/heading
 import ./rules/labels { Label }
+import ./rules/plane { Point }
 import ./rules/strain { Strain }
 
 with test_tabs
@@ -110,4 +112,74 @@ test "each slab shows its own number, upright however it's turned, and not in fl
   me.tab.click("Back to the bench")
   next_frame()
   expect number_on(me, 2) == upright[2]
+}
+
+const tints = [(255, 210, 31), (53, 224, 232), (195, 155, 255)]
+
+// Which clue's color this pixel has, if any.
+fn tint_at(me: Player, pixel: Point) -> Int? {
+  color = me.color_at(pixel)
+  tints.find_where(
+    ((r, g, b)) => (color.r - r).abs() + (color.g - g).abs() + (color.b - b).abs() < 40
+  )
+}
+
+// The handles may cover part of a bone, so this looks all along it.
+fn tints_on(me: Player, paired: PairedBone) -> Set<Int> {
+  (bone, bench, camera) = (me.fossil.bone(paired).bone, me.bench(), me.camera())
+  Set.of([2, 3, 4, 5].filter_map(sevenths => {
+    spot = bone.middle_of_step(sevenths * bone.step_count() / 7)
+    tint_at(me, camera.to_screen(bench.place(me.fossil, me.fossil.slab_at(spot), spot)))
+  }))
+}
+
+test "a picked bare slab's clue bones and their twins are picked out, each pair in its color" {
+  set_time_limit(180s)
+  me = Player.with_joined(Strain {}, find: Find { quarry: :bed, number: 1 })
+  [picked, other] = player.bare_slabs(me.fossil) else panic("two slabs are bare")
+  me.choose(picked)
+  next_frame()
+  for i, clue in me.fossil.slabs[picked].clue_bones() {
+    for bone in [clue, clue.twin()] { expect tints_on(me, bone) == Set.of([i]) }
+  }
+
+  expect tints_on(me, me.fossil.slabs[other].clue_bones()[0]).is_empty()
+  me.tab.press("escape")
+  next_frame()
+  expect tints_on(me, me.fossil.slabs[picked].clue_bones()[0]).is_empty()
+}
+
+// Whether the first clue's mark is this many of the bone's present lengths from its start.
+fn has_mark(me: Player, slab: Int, lengths: F64) -> Bool {
+  next_frame()
+  bone = me.fossil.bone(me.fossil.slabs[slab].clue_bones()[0]).bone
+  start = me.camera().to_screen(me.bench().place(me.fossil, slab, bone.start()))
+  span = me.camera().to_screen(me.bench().place(me.fossil, slab, bone.end())) - start
+  beside = span.normalize_or_zero().perpendicular() * 7.0
+  [beside, -beside].all(it => tint_at(me, start + span * lengths + it) == 0)
+}
+
+test "a clue bone's mark is at its twin's present length, and the bone can be pulled to it" {
+  set_time_limit(180s)
+  me = Player.with_joined(Strain {}, facing: 500, find: Find { quarry: :bed, number: 2 })
+  slab = player.bare_slabs(me.fossil)[0]
+  clue = me.fossil.slabs[slab].clue_bones()[0]
+  me.choose(slab)
+  expect has_mark(me, slab, 1.0) and not has_mark(me, slab, 1.3)
+
+  twin = me.fossil.bone(clue.twin())
+  for fragment in twin.fragments { me.pull(fragment.slab, twin.bone.line(), 1.3) }
+  me.choose(slab)
+  expect has_mark(me, slab, 1.3) and not has_mark(me, slab, 1.0)
+
+  me.pull(slab, me.fossil.bone(clue).bone.line(), 1.3)
+  expect has_mark(me, slab, 1.0) and me.tab.texts(css(".clues .fit"))[0] == "matched"
+}
+
+test "a slab in its true shape gets a tick, unless it's bare" {
+  me = Player.with_joined(Strain {}, find: Find { quarry: :bed, number: 1 })
+  for slab, it in me.fossil.slabs {
+    color = me.color_at(me.shell(slab) + plane.point(-38.0 * me.camera().scale - 1.5, 0.0))
+    expect (color.g > color.r + 60) == not it.is_bare()
+  }
 }

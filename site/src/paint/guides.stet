@@ -59,6 +59,12 @@ fn paint_tick(pen: Pen, center: Point, radius: F64) {
 
 // Picks out this slab's fragments of a pair. Draws in the true fossil's coordinates.
 pub fn paint_bones(pen: Pen, fossil: Fossil, slab: Int, pair: Pair) {
+  path = path_of(fossil, slab, pair)
+  stroke(pen, path, "rgb(255 60 150 / 0.3)", 26.0)
+  stroke(pen, path, "#f0267f", 8.0)
+}
+
+pub fn path_of(fossil: Fossil, slab: Int, pair: Pair) -> Path2D {
   path = Path2D()
   for it in fossil.bones {
     for fragment in it.fragments {
@@ -70,6 +76,5 @@ pub fn paint_bones(pen: Pen, fossil: Fossil, slab: Int, pair: Pair) {
     }
   }
 
-  stroke(pen, path, "rgb(255 60 150 / 0.3)", 26.0)
-  stroke(pen, path, "#f0267f", 8.0)
+  path
 }

@@ -17,7 +17,7 @@ table stone_color(quarry: Quarry) -> Str {
   :lagoon   => "#e6d2a6"
   :cliffs   => "#c3c4b8"
   :badlands => "#eee4cf"
-  :bed      => "#b9c9d6"
+  :bed      => "#b0c4d8"
   :fold     => "#dcb08c"
 }
 

@@ -7,7 +7,9 @@ import ../rules/fossil { Fossil }
 import ../rules/joining { Meeting }
 import ../rules/pairs { Pair }
 import ../rules/plane { Matrix, Point, point }
+import ../rules/readings { Reading }
 import ../rules/shells { clue_radius }
+import ./clue_marks
 import ./guides
 import ./handles
 import ./ink { Pen, add_line, line, shape, stroke }
@@ -23,6 +25,7 @@ pub data Scene {
   drag: Drag?,
   meeting: Meeting?,
   marked: Pair?,
+  clue_readings: List<Reading>,
   shows_numbers: Bool,
 }
 
@@ -41,11 +44,17 @@ pub fn paint(pen: Pen, fossil: Fossil, artwork: Artwork, scene: Scene) {
     handles.paint(pen, Handles.round(scene.bench, slab, scene.camera), scene.drag)
   }
 
-  if not scene.shows_numbers { return }
-  for label in artwork.labels {
-    if label.badge(fossil, scene.bench, scene.camera, scene.chosen) is some(badge) {
-      numbers.paint(pen, badge)
+  if scene.shows_numbers {
+    for label in artwork.labels {
+      if label.badge(fossil, scene.bench, scene.camera, scene.chosen) is some(badge) {
+        numbers.paint(pen, badge)
+      }
     }
+  }
+
+  // The marks go last, since on a phone the handles cover much of a slab.
+  if scene.chosen is some(slab) {
+    clue_marks.paint_marks(pen, fossil, scene.bench, scene.camera, slab, scene.clue_readings)
   }
 }
 
@@ -62,6 +71,15 @@ fn group(pen: Pen, fossil: Fossil, artwork: Artwork, scene: Scene, slabs: [Int])
 fn top(pen: Pen, fossil: Fossil, artwork: Artwork, scene: Scene, slab: Int) {
   (lens, pose, camera) = (lens_of(fossil, scene, slab), scene.bench.pose(slab), scene.camera)
   artwork.paint_top(pen, slab, lens)
+  if not scene.clue_readings.is_empty() {
+    artwork.paint_on(
+      pen,
+      slab,
+      lens,
+      () => clue_marks.paint_bones(pen, fossil, slab, scene.clue_readings),
+    )
+  }
+
   if scene.marked is some(pair) {
     artwork.paint_on(pen, slab, lens, () => guides.paint_bones(pen, fossil, slab, pair))
   }

@@ -11,7 +11,9 @@ pub table Fit | text: Str {
 
 pub data Reading { bone: PairedBone, both: Measurement }
 
-pub fn Reading.length(self) -> F64 { if @bone.side == :left { @both.left } else { @both.right } }
+pub fn Reading.length(self) -> F64 {
+  if @bone.side == :left { @both.left } else { @both.right }
+}
 
 pub fn Reading.twin_length(self) -> F64 {
   if @bone.side == :left { @both.right } else { @both.left }
@@ -20,11 +22,20 @@ pub fn Reading.twin_length(self) -> F64 {
 pub fn Reading.fit(self) -> Fit {
   claim (result == :matched) == (@both.likeness() >= 97)
 
-  if @both.is_matched() { :matched } else if @length() > @twin_length() { :too_long } else { :too_short }
+  if @both.is_matched() {
+    :matched
+  } else if @length() > @twin_length() {
+    :too_long
+  } else {
+    :too_short
+  }
 }
 
 // These are the calipers' own figures, in their order. A slab with a shell has none.
 pub fn clue_readings(fossil: Fossil, verdict: Verdict, slab: Int) -> List<Reading> {
   bones = fossil.slabs[slab].clue_bones()
-  verdict.pairs.filter_map(both => Reading { bone: try bones.first_where(it => it.pair == both.pair), both })
+  verdict.pairs.filter_map(both => Reading {
+    bone: try bones.first_where(it => it.pair == both.pair),
+    both,
+  })
 }
