@@ -23,10 +23,18 @@ pub view HelpDialog(on.close) {
       <li>
         <strong>"Let it fly. "</strong>
         "It flies with whatever shape you gave it. It's accepted if every shell is at least "
-        "{round_enough}% round and each pair of wing bones is at least {alike_enough}% alike, "
+        "{round_enough}% round and each pair of bones is at least {alike_enough}% alike, "
         "whichever way it faces."
       </li>
     </ol>
+    <p>
+      <strong>"Bare slabs. "</strong>
+      "In Bone Bed two slabs have no shell, but the animal's two sides were once alike. Pick a bare "
+      "slab to see its clue bones, and their twins on other slabs. Make those slabs round first. "
+      "Then pull along a bone that's too short, or across one that's too long, until each meets "
+      "its mark. Go a little at a time. If the slab stops stretching before they match, it was "
+      "pulled too far the wrong way, so undo that."
+    </p>
     <details>
       <summary>"Keys"</summary>
       <shortcuts.Sheet commands={commands.all}/>

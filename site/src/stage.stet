@@ -47,7 +47,7 @@ fn keep_painted(canvas: HTMLCanvasElement) {
 }
 
 pub view Stage() {
-  live next_step = advice.advise(game.verdict, game.has_guides, game.chosen, game.meeting)
+  live next_step = advice.advise(game.fossil, game.verdict, game.chosen, game.meeting)
 
   <div class="stage">
     <p class="advice" class.done={@next_step == :fly} role="status">

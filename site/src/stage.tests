@@ -183,3 +183,57 @@ test "a slab in its true shape gets a tick, unless it's bare" {
     expect (color.g > color.r + 60) == not it.is_bare()
   }
 }
+
+test "the advice for a bare slab sends the player to its twins' slab first" {
+  me = Player(find: Find { quarry: :bed, number: 1 })
+  for (slab, lowest) in [(2, 2), (4, 4)] {
+    me.choose(slab)
+    expect says(me, "Do slab {lowest} first.")
+  }
+
+  me.tab.click("How to play")
+  expect me.tab.has_text(css("dialog"), "Bare slabs.")
+}
+
+// Pulls as the advice says, a little at a time, until it has no more to say of the clue bones.
+fn follow_advice(me: Player, slab: Int) {
+  me.choose(slab)
+  (handles, clues) = (me.handles(slab), me.fossil.slabs[slab].clue_bones())
+  for _ in 0..40 {
+    advice = me.tab.texts(css(".advice"))[0]
+    clue = clues.first_where(it => advice.contains("{it.pair.phrase}, which")) else break
+    along =
+      me.bench().pose(slab).matrix().apply(me.fossil.bone(clue).bone.line()).normalize_or_zero()
+    outward = if advice.contains("outward along") { along } else { along.perpendicular() }
+    me.hold(
+      handles.center + outward * handles.radius,
+      handles.center + outward * (handles.radius + 12.0),
+    )
+    me.tab.pointer_up()
+  }
+
+  me.show_all()
+}
+
+test "Bone Bed 1 is restored by following the advice, and is counted in its own tally" {
+  set_time_limit(400s)
+  me = Player(find: Find { quarry: :bed, number: 1 })
+  for slab, it in me.fossil.slabs {
+    if not it.is_bare() { me.unsquash(slab) }
+  }
+
+  for slab in player.bare_slabs(me.fossil) {
+    follow_advice(me, slab)
+    expect says(me, "The bones match! Turn the slab")
+    expect [0.97, 0.985, 1.0, 1.015, 1.03].any(lengths => has_mark(me, slab, lengths))
+    expect me.tab.texts(css(".clues .fit")).all(it => it == "matched")
+  }
+
+  me.assemble()
+  me.tab.click("Let it fly")
+  expect me.tab.texts(css(".stamp")) == ["Accepted"] and me.tab.is_visible("Next: Mountain Fold")
+  me.tab.reload()
+  me.tab.click("New fossil")
+  expect me.tab.texts(css(".quarry .success")) == ["1 restored, at best 100% round"]
+  expect me.tab.count(css(".quarry-bed .success")) == 1
+}

@@ -2,6 +2,7 @@
 import ./fossil { Fossil }
 import ./joining { Meeting }
 import ./pairs { Pair }
+import ./readings { clue_readings }
 import ./verdict { Verdict, least_alike }
 import ./wording
 
@@ -10,6 +11,10 @@ pub type Advice =
   | pick_another
   | stretch
   | place
+  | twin_first(slab: Int)
+  | pull_along(Pair)
+  | pull_across(Pair)
+  | place_bare
   | by_eye
   | turn
   | let_go
@@ -26,6 +31,12 @@ pub fn Advice.text(self, fossil: Fossil) -> Text {
     :stretch =>
       "Pull the blue ring outward, across the shell's narrow width, until the shell is round."
     :place => "That's round! Turn the slab by its knob, and drag it until the paint marks meet."
+    :twin_first(slab) =>
+      "Do slab {slab + 1} first. It carries a twin of a bone here, and its shell isn't round yet."
+    :pull_along(pair) => "Pull the blue ring outward along {pair.phrase}, which is too short."
+    :pull_across(pair) => "Pull the blue ring outward across {pair.phrase}, which is too long."
+    :place_bare =>
+      "The bones match! Turn the slab by its knob, and drag it until the paint marks meet."
     :by_eye => "Stretch by the ring, turn by the knob, and drag each slab against its neighbor."
     :turn => "These edges belong together. Turn the slab to line them up, then bring them close."
     :let_go => "They fit. Let go to join them."
@@ -40,25 +51,39 @@ pub fn Advice.text(self, fossil: Fossil) -> Text {
   }
 }
 
-pub fn advise(verdict: Verdict, has_guides: Bool, chosen: Int?, meeting: Meeting?) -> Advice {
+pub fn advise(fossil: Fossil, verdict: Verdict, chosen: Int?, meeting: Meeting?) -> Advice {
   claim if result == :fly { verdict.is_accepted() }
 
   // Without guides, the advice never gives away which shells are round.
-  claim has_guides or result is :pick | :by_eye | :turn | :let_go | :check_by_eye
+  claim fossil.find.quarry.has_guides or result is :pick | :by_eye | :turn | :let_go | :check_by_eye
 
   if meeting is some(it) {
     return if it.is_lined_up { :let_go } else { :turn }
   }
 
-  if not has_guides {
+  if not fossil.find.quarry.has_guides {
     return if verdict.is_whole() { :check_by_eye } else if chosen is none { :pick } else { :by_eye }
   }
 
+  if chosen is some(slab) and about_clue_bones(fossil, verdict, slab) is some(it) { return it }
   if verdict.is_whole() {
     if not verdict.oval_slabs().is_empty() { return :mend_shells }
     return if least_alike(verdict.pairs) is some(it) { :fine_tune(it.pair) } else { :fly }
   }
 
   slab = chosen else return if verdict.round_count() == 0 { :pick } else { :pick_another }
+  if fossil.slabs[slab].is_bare() { return :place_bare }
   if verdict.is_oval(slab) { :stretch } else { :place }
+}
+
+// A twin's length means nothing until its slab is round, so that comes first.
+fn about_clue_bones(fossil: Fossil, verdict: Verdict, slab: Int) -> Advice? {
+  readings = clue_readings(fossil, verdict, slab)
+  waiting = verdict.oval_slabs()
+    .first_where(oval => readings.any(it => fossil.bone(it.bone.twin()).touches(oval)))
+  if waiting is some(oval) { return :twin_first(oval) }
+
+  worst = try least_alike(readings.map(it => it.both))
+  is_short = readings.any(it => it.bone.pair == worst.pair and it.fit() == :too_short)
+  if is_short { :pull_along(worst.pair) } else { :pull_across(worst.pair) }
 }
