@@ -1,10 +1,12 @@
 import math { pi }
 import test_tabs { css }
 import ./player { Player, next_frame }
+import ./rules/bone { Side }
 import ./rules/clues { PairedBone }
 import ./rules/fossil { Find, Fossil }
 import ./rules/heading
 import ./rules/labels { Label }
+import ./rules/pairs { Pair }
 import ./rules/plane { Point }
 import ./rules/strain { Strain }
 
@@ -186,7 +188,7 @@ test "a slab in its true shape gets a tick, unless it's bare" {
 
 test "the advice for a bare slab sends the player to its twins' slab first" {
   me = Player(find: Find { quarry: :bed, number: 1 })
-  for (slab, lowest) in [(2, 2), (4, 4)] {
+  for (slab, lowest) in [(2, 2), (3, 1)] {
     me.choose(slab)
     expect says(me, "Do slab {lowest} first.")
   }
@@ -215,6 +217,26 @@ fn follow_advice(me: Player, slab: Int) {
   me.show_all()
 }
 
+// Pulls the bare slab that has the most of the named pair, as the calipers suggest.
+fn fine_tune(me: Player, pair: Pair) {
+  lengths =
+    me.tab.texts(css(".pair", showing: pair.title))[0].words().list().filter_map(it => it.to_int())
+  short_side = if lengths[0] < lengths[lengths.size - 1] { Side.left } else { Side.right }
+  parts = me.fossil.bones
+    .filter(it => pair.includes(it.bone))
+    .flat_map(it => it.fragments.map(part => (it.bone, part)))
+  (bone, part) = parts
+      .filter(it => me.fossil.slabs[it.1.slab].is_bare())
+      .max_by(it => it.1.to - it.1.from)
+    else panic("its slabs are all round")
+  me.pull(
+    part.slab,
+    if bone.side == short_side { bone.line() } else { bone.line().perpendicular() },
+    1.04,
+  )
+  me.tab.press("escape")
+}
+
 test "Bone Bed 1 is restored by following the advice, and is counted in its own tally" {
   set_time_limit(400s)
   me = Player(find: Find { quarry: :bed, number: 1 })
@@ -230,6 +252,10 @@ test "Bone Bed 1 is restored by following the advice, and is counted in its own 
   }
 
   me.assemble()
+  for _ in 0..8 {
+    fine_tune(me, Pair.all.first_where(it => says(me, "but {it.phrase} doesn't match")) else break)
+  }
+
   me.tab.click("Let it fly")
   expect me.tab.texts(css(".stamp")) == ["Accepted"] and me.tab.is_visible("Next: Mountain Fold")
   me.tab.reload()

@@ -46,12 +46,12 @@ test "for a bare slab a join comes first, and then the lowest oval slab that has
   }
 }
 
-// Slab 3 of Bone Bed 1 has the left wing finger's last three bones. Their twins are 100 mm here.
+// Slab 3 of Bone Bed 1 has the right wing finger's last three bones. Their twins are 100 mm here.
 fn advice_for_fingers(lengths: [F64], groups: List<Int>) -> Advice {
   fossil = bone_bed(1)
   var verdict = in_true_shape(fossil, groups)
-  for i, left in lengths {
-    verdict.pairs[4 + i] = Measurement { ..verdict.pairs[4 + i], left, right: 100.0 }
+  for i, right in lengths {
+    verdict.pairs[4 + i] = Measurement { ..verdict.pairs[4 + i], left: 100.0, right }
   }
 
   verdict.pairs[7].left *= 2.0

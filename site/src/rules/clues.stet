@@ -58,7 +58,7 @@ type Lying { paired: PairedBone, line: Point, slabs: Set<Int> }
 
 // This goes by a bone's edges too, so that one with a crack along its side isn't called whole.
 fn slabs_under(bone: Bone, cracks: Cracks) -> Set<Int> {
-  Set.of(bone.edge().map(it => cracks.slab_at(it)))
+  Set.of((bone.sections.map(it => it.center) + bone.edge()).map(it => cracks.slab_at(it)))
 }
 
 // Three bones of this slab that pin its stretch down, or two if it has no more that could.
@@ -76,7 +76,7 @@ fn clue_bones(lying: [Lying], slab: Int, other_bare: Int) -> List<PairedBone>? {
   tried: List<List<Lying>> = if usable.size == 2 {
     [usable]
   } else {
-    triples(usable).sorted_by(it => -variety(it))
+    triples(usable).filter(is_fair).sorted_by(it => -variety(it))
   }
 
   found = try tried.first_where(bones => pin_down(bones.map(it => it.line)))
@@ -94,7 +94,15 @@ fn triples(bones: [Lying]) -> List<List<Lying>> {
   all
 }
 
-// How differently three bones point. It's rounded, so that a tie is a tie on every machine.
+// A third bone that lies nearly along another can rule out a false match, and still leave one so
+// nearly right that the advice leads there. So three need to be well spread, unless two would do.
+fn is_fair(three: [Lying]) -> Bool {
+  variety(three) >= 300
+    or [(0, 1), (0, 2), (1, 2)].any(((a, b)) => pin_down([three[a].line, three[b].line]))
+}
+
+// How differently three bones point, from 0 to 650. It's rounded, so that a tie is a tie on every
+// machine.
 fn variety(three: [Lying]) -> Int {
   (a, b, c) = (three[0].line, three[1].line, three[2].line)
   (1000.0 * (a.cross(b) * b.cross(c) * c.cross(a)).abs()).round().to_int_clamped(0, 1000)

@@ -1,5 +1,5 @@
 // Links and saves hold only a find's number, so what a number gives must never change. These
-// figures came from the generator as it was first released. If one fails, mend the generator: new
+// figures came from each quarry's first release. If one fails, mend the generator: new
 // figures would mean that every shared link and saved bench now opens a different fossil.
 import ./fossil { Find, Number }
 import ./quarry { Quarry }
@@ -14,6 +14,7 @@ test of_first_fifty {
   :lagoon   => 2801791730
   :cliffs   => 2775715910
   :badlands => 4105080144
+  :bed      => 1313318507
   :fold     => 2957121575
 }
 
@@ -25,6 +26,8 @@ test of_find {
   :cliffs, 63_747   => 3769415506
   :badlands, 99_999 => 66229582
   :badlands, 65_267 => 3510435871
+  :bed, 99_999      => 3582954023
+  :bed, 36_379      => 1868298465
   :fold, 99_999     => 339135137
   :fold, 35_457     => 2238300244
 }

@@ -35,6 +35,7 @@ fn bone_bed(number: Number) -> Fossil { Fossil(Find { quarry: :bed, number }) }
 test "a bare slab has whole clue bones, whose twins are all on slabs with shells" (number: Number) {
   fossil = bone_bed(number)
   expect are_bare_slabs_bare(fossil) and are_clue_bones_placed(fossil)
+  expect inspection.are_twins_nearly_true(fossil)
 }
 
 test "which slabs are bare, and which bones they carry, varies from find to find" {
@@ -47,4 +48,8 @@ test "which slabs are bare, and which bones they carry, varies from find to find
 test "no two quarries share a seed, so no two finds do" {
   expect Set.of(Quarry.all.map(it => it.seed)).size == Quarry.all.size
   expect Quarry.all.all(it => 0 <= it.seed <= 9)
+}
+
+test "a bone whose tip is nipped by a jag of a crack is no clue, and nor is its twin" {
+  expect are_clue_bones_placed(bone_bed(4570)) and are_clue_bones_placed(bone_bed(6435))
 }

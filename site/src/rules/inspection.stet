@@ -1,8 +1,12 @@
 // Checks a fossil against its outlines. The tests use it on some finds, and slow/every_find.stet on
 // them all.
+import math
+import ./camera { Camera }
 import ./fossil { Fossil }
+import ./labels { Label }
 import ./plane { Point, distance }
 import ./polygon { encloses }
+import ./unpacking
 
 // An outline cuts the finest corners of its cracks, by less than this.
 const corner_cut = 2.0
@@ -62,6 +66,26 @@ pub fn are_clue_bones_placed(fossil: Fossil) -> Bool {
         and twin.all(it => not bare.any(other => encloses(other.outline, it.center)))
     })
   )
+}
+
+// Round slabs move the end of each fragment by at most 2.87% of its length. So a twin on them is
+// within 3% of its true length, as long as its fragments are nearly in line.
+pub fn are_twins_nearly_true(fossil: Fossil) -> Bool {
+  fossil.slabs.flat_map(slab => slab.clue_bones()).all(clue => {
+    (own, twin) = (fossil.bone(clue).bone, fossil.bone(clue.twin()))
+    length = distance(own.start(), own.end())
+    distance(twin.bone.start(), twin.bone.end()).is_near(length, 1e-9)
+      and math.sum(twin.fragments.map(it => twin.span(it).length())) <= 1.01 * length
+  })
+}
+
+// As a fossil arrives on a phone, each slab's number shows, in type of 7 pixels or more.
+pub fn are_numbers_readable(fossil: Fossil) -> Bool {
+  bench = unpacking.unpack(fossil, unpacking.tall_aspect)
+  camera = Camera.showing(bench.bounds(fossil), plane.point(360.0, 350.0))
+  List
+    .filled_by(fossil.slabs.size, slab => Label(fossil, slab).badge(fossil, bench, camera, none))
+    .all(badge => badge is some(it) and 1.5 * it.radius >= 7.0)
 }
 
 fn gap_to_edge(outline: [Point], spot: Point) -> F64 {

@@ -1,4 +1,4 @@
-import ./fossil { Find }
+import ./fossil { Find, Number }
 import ./pose { Pose }
 import ./strain { Strain }
 import ./unpacking
@@ -26,4 +26,19 @@ test "and they still can after any slabs were pulled to the limit and joined" (
   var game = Walkthrough { presses: [], bench }
   for seam in fossil.seams[..Int(joins) % (fossil.seams.size + 1)] { game.close(fossil, seam) }
   expect can_finish(fossil, game.bench)
+}
+
+fn can_finish_by_clues(number: Number) -> Bool {
+  fossil = Fossil(Find { quarry: :bed, number })
+  game = Walkthrough.by_the_clues(fossil, unpacking.unpack(fossil, 1.3))
+  judge(fossil, game.bench.shape()).is_accepted()
+}
+
+test "keys finish a Bone Bed find with only its shells and bones to go by" (number: Number) {
+  expect can_finish_by_clues(number)
+}
+
+// These rocks can crack so as to leave three arm bones that nearly match in a false shape.
+test "the advice doesn't lead a slab away from its true shape" {
+  expect can_finish_by_clues(each(70_907, 15_892))
 }
