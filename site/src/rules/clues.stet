@@ -26,6 +26,15 @@ pub fn Clue.pivot(self) -> Point {
   }
 }
 
+// Whether these are two or three bones whose lengths give away their slab's stretch.
+pub fn are_enough(paired: [PairedBone], bones: [Bone]) -> Bool {
+  2 <= paired.size <= 3 and pin_down(lines_of(paired, bones))
+}
+
+fn lines_of(paired: [PairedBone], bones: [Bone]) -> List<Point> {
+  paired.filter_map(clue => bones.first_where(it => clue.names(it))?.line())
+}
+
 // Takes the shells off two slabs whose bones can stand in for them, if there are two.
 pub fn with_bare_slabs(
   edit rng: Rng,

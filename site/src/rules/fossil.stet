@@ -51,6 +51,8 @@ pub type Fossil {
   claim every i, slab in @slabs {
     if slab.clue is :shell(it) { it.radius == clue_radius and it.lies_on(i, @cracks) }
   }
+  // Only Bone Bed has bare slabs.
+  claim @find.quarry == :bed or every slab in @slabs { not slab.is_bare() }
   // Joining along the seams can make it one piece.
   claim holds_together(@seams, @slabs.size)
   // Every fragment is on one of these slabs.
@@ -64,6 +66,11 @@ pub fn Fossil.new(find: Find) -> Fossil {
 
   // No bone of the skeleton is left out.
   claim identical(result.bones.map(it => it.bone), skeleton.bones(result.species))
+
+  // A bare slab's bones are clue enough.
+  claim every slab in result.slabs {
+    if slab.clue is :bones(_, paired) { clues.are_enough(paired, skeleton.bones(result.species)) }
+  }
 
   var rng = find.rng(0)
   species = Species.draw(edit rng)
@@ -117,6 +124,10 @@ fn break_rock(
     if clue is :shell(it) { it.radius == clue_radius and it.lies_on(i, result.0) }
   }
 
+  claim every clue in result.1 {
+    if clue is :bones(_, paired) { quarry == :bed and clues.are_enough(paired, bones) }
+  }
+
   claim holds_together(result.0.seams(), quarry.slab_count)
 
   count = quarry.slab_count
@@ -137,7 +148,9 @@ fn break_rock(
       }
 
       if not quarry.has_bare_slabs() { return (cracked, laid.map(it => Clue.shell(it))) }
-      if clues.with_bare_slabs(edit rng, laid, bones, cracked) is some(it) { return (cracked, it) }
+
+      found = clues.with_bare_slabs(edit rng, laid, bones, cracked) else continue
+      if found.size == count and are_sound(found, bones, cracked) { return (cracked, found) }
     }
   }
 
@@ -147,6 +160,34 @@ fn break_rock(
 fn are_whole(laid: [Shell], cracked: Cracks) -> Bool {
   for i, clue in laid {
     if not clue.lies_on(i, cracked) { return false }
+  }
+
+  true
+}
+
+fn are_sound(found: [Clue], bones: [Bone], cracked: Cracks) -> Bool {
+  claim if result {
+    every i, clue in found {
+      if clue is :shell(it) { it.radius == clue_radius and it.lies_on(i, cracked) }
+    }
+  }
+
+  claim if result {
+    every clue in found {
+      if clue is :bones(_, paired) { clues.are_enough(paired, bones) }
+    }
+  }
+
+  for i, clue in found {
+    invariant every it in found[..i] {
+      if it is :bones(_, paired) { clues.are_enough(paired, bones) }
+    }
+
+    if clue is :shell(it) and not (it.radius == clue_radius and it.lies_on(i, cracked)) {
+      return false
+    }
+
+    if clue is :bones(_, paired) and not clues.are_enough(paired, bones) { return false }
   }
 
   true
