@@ -49,6 +49,7 @@ pub proof fn lengths_are_limited(matrix: Matrix, line: Point) {
 
   claim 0.25 - 1e-6 <= matrix.apply(line).length_squared() <= 4.0 + 1e-6
   claim if matrix.spread() <= 2.0034 { 0.941 <= matrix.apply(line).length_squared() <= 1.0605 }
+  claim if matrix.spread() <= 2.0781 { 0.75 <= matrix.apply(line).length_squared() <= 1.322 }
 
   // The line and the one across it become the sides of a parallelogram, whose area is still 1.
   along = matrix.apply(line)
@@ -83,6 +84,7 @@ proof fn shares_are_limited(a: F64, b: F64) {
 
   claim 0.25 - 1e-6 <= a <= 4.0 + 1e-6
   claim if a + b <= 2.00341 { 0.941 <= a <= 1.0605 }
+  claim if a + b <= 2.07811 { 0.75 <= a <= 1.322 }
 }
 
 // The nearest number that's no further from 0 than `limit`. Unlike `clamp`, it's never NaN.
