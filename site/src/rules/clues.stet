@@ -70,7 +70,7 @@ fn slabs_under(bone: Bone, cracks: Cracks) -> Set<Int> {
   Set.of((bone.sections.map(it => it.center) + bone.edge()).map(it => cracks.slab_at(it)))
 }
 
-// Three bones of this slab that pin its stretch down, or two if it has no more that could.
+// Three bones of this slab that pin its stretch down, or two if it has only two that can be used.
 fn clue_bones(lying: [Lying], slab: Int, other_bare: Int) -> List<PairedBone>? {
   usable = lying.filter(
     it => it.slabs.size == 1

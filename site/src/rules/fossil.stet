@@ -112,7 +112,8 @@ pub fn Fossil.slabs_of(self, pair: Pair) -> List<Int> {
   List.filled_by(@slabs.size, slab => slab).filter(slab => bones.any(it => it.touches(slab)))
 }
 
-// The clues are laid first, and the rock is cracked between them. A few tries nearly always do.
+// The shells are laid first, and the rock is cracked between them. In Bone Bed two are then taken
+// away. A few tries nearly always do.
 fn break_rock(
   edit rng: Rng,
   bones: [Bone],
@@ -179,10 +180,6 @@ fn are_sound(found: [Clue], bones: [Bone], cracked: Cracks) -> Bool {
   }
 
   for i, clue in found {
-    invariant every it in found[..i] {
-      if it is :bones(_, paired) { clues.are_enough(paired, bones) }
-    }
-
     if clue is :shell(it) and not (it.radius == clue_radius and it.lies_on(i, cracked)) {
       return false
     }

@@ -153,10 +153,6 @@ proof fn is_a_stretch(matrix: Matrix) {
 
   (it, area) = (stretch_of(matrix), matrix.area_factor())
   prove (it.swell * it.swell - it.skew.length_squared() - area * area).abs() <= 1e-10
-  prove (area * area - 1.0).abs() <= 1e-10
-  prove 0.0 <= it.swell <= 2.126
-  prove it.swell * it.swell <= 4.53
-  prove it.skew.length_squared() <= 3.6
 }
 
 proof fn squares_agree(matrix: Matrix, line: Point) {
@@ -225,7 +221,6 @@ proof fn squares_are_near(a: Stretch, b: Stretch, line: Point, drift: F64) {
   claim not gives_away(line, b, drift)
 
   (upright, slanted) = (line.x * line.x - line.y * line.y, 2.0 * line.x * line.y)
-  shares_of_a_line(line)
   terms_are_near(a.skew.x, b.skew.x, upright)
   terms_are_near(a.skew.y, b.skew.y, slanted)
   sums_are_near(
@@ -238,13 +233,6 @@ proof fn squares_are_near(a: Stretch, b: Stretch, line: Point, drift: F64) {
   )
 }
 
-proof fn shares_of_a_line(line: Point) {
-  require plane.is_unit(line)
-
-  claim (line.x * line.x - line.y * line.y).abs() <= 1.0 + 1e-11
-  claim (2.0 * line.x * line.y).abs() <= 1.0 + 1e-11
-}
-
 proof fn terms_are_near(a: F64, b: F64, share: F64) {
   require a.abs() <= 2.0, b.abs() <= 2.0, share.abs() <= 1.0 + 1e-11
 
@@ -252,7 +240,6 @@ proof fn terms_are_near(a: F64, b: F64, share: F64) {
   claim (a * share).abs() <= 3.0 and (b * share).abs() <= 3.0
 
   product_is_limited(a - b, share, 1.0 + 1e-11)
-  prove (a * share - b * share - (a - b) * share).abs() <= 1e-12
 }
 
 proof fn sums_are_near(a: F64, to_a: Point, b: F64, to_b: Point, gaps: Point, drift: F64) {

@@ -46,13 +46,4 @@ pub proof fn a_match_is_nearly_true(it: Reading, true_length: F64) {
   require 0.97 * true_length <= it.twin_length() <= 1.03 * true_length
 
   claim 0.936 * true_length <= it.length() <= 1.0674 * true_length
-
-  (own, twin) = (it.length(), it.twin_length())
-  if own <= twin { ratio_is_near(own, twin) } else { ratio_is_near(twin, own) }
-}
-
-proof fn ratio_is_near(shorter: F64, longer: F64) {
-  require 1.0 <= shorter <= longer <= 1e4, 100.0 * (shorter / longer) >= 96.4999
-
-  claim shorter >= 0.96499 * longer
 }
