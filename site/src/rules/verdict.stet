@@ -116,6 +116,10 @@ pub fn judge(fossil: Fossil, shape: Shape) -> Verdict {
       [Pair.upper_arm, :forearm, :hand, :wing_finger].list()
     }
 
+  claim every i, part in [Part.upper_arm, Part.forearm, Part.hand, Part.wing_finger] {
+    result.pairs[i].pair.part == part
+  }
+
   claim every it in result.pairs {
     identical(it.left, length_of(fossil, shape.strains, it.pair, :left))
       and identical(it.right, length_of(fossil, shape.strains, it.pair, :right))
