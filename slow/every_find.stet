@@ -1,5 +1,5 @@
 // There are only 499,995 fossils, so this makes them all and plays each one to the end. It takes
-// about 7 minutes, so the gate leaves it out. Run it after changing the rules or the toolchain:
+// about 9 minutes, so the gate leaves it out. Run it after changing the rules or the toolchain:
 //
 //     stet build slow/every_find.stet && tmp/every_find
 import parallel
