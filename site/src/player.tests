@@ -9,7 +9,6 @@ import ./rules/drag { Handles }
 import ./rules/fossil { Find, Fossil }
 import ./rules/heading { Heading }
 import ./rules/helpers
-import ./rules/joining
 import ./rules/notebook { Dig, Notebook }
 import ./rules/plane { Point, point }
 import ./rules/strain { Strain }
@@ -169,10 +168,7 @@ pub fn Player.with_joined(
 
 pub fn Player.with_strains(find: Find, strains: [Strain], facing: Heading = 0) -> Player {
   fossil = Fossil(find)
-  var bench = helpers.laid_out(fossil, facing: facing)
-  _ = joining.join(fossil, edit bench, 0)
-  for slab, strain in strains { bench.stretch(fossil, slab, strain) }
-
+  bench = helpers.joined(fossil, strains, facing: facing)
   tab = open_blank_tab()
   tab.store(:local, "notebook", json.encode(Notebook { digs: [Dig { find, bench }] }))
   tab.visit("/")

@@ -33,6 +33,19 @@ pub fn Bench.loose(poses: [Pose]) -> Bench {
   Bench { pieces: List.filled_by(poses.size, i => Piece { pose: poses[i], group: i }) }
 }
 
+// A skeleton that was joined up on another bench. Its seams decide where its slabs lie.
+pub fn Bench.whole(fossil: Fossil, strains: [Strain], facing: Heading) -> Bench {
+  claim result.is_in_one_piece() and identical(result.shape().strains[..], strains)
+  claim every it in result.pieces { it.pose.heading == facing }
+
+  var bench = Bench {
+    pieces: strains.map(strain => Piece { pose: Pose { strain, heading: facing }, group: 0 }),
+  }
+
+  bench.settle(fossil, 0)
+  bench
+}
+
 pub fn Bench.shape(self) -> Shape {
   claim result.strains.size == @pieces.size and result.groups.size == @pieces.size
   claim every slab, it in @pieces {
@@ -135,7 +148,7 @@ fn is_loose(pieces: [Piece], slab: Int) -> Bool {
 
 // Makes one group of two. The first turns to face as the second does.
 pub fn Bench.merge(edit self, fossil: Fossil, moving: Int, staying: Int) {
-  // Nothing else joins slabs, so this holds for every join on the page.
+  // No other move joins slabs, so this holds for every join that's made on the page.
   proved require joining.can_join(fossil, self, moving, staying)
 
   claim identical(@shape().strains, old @shape().strains)

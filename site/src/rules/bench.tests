@@ -1,4 +1,5 @@
-import ./helpers { five_slabs, laid_out }
+import ./fossil { Find }
+import ./helpers { five_slabs, joined, laid_out }
 import ./plane { distance, point }
 
 fn gap(bench: Bench, fossil: Fossil, seam: Int) -> F64 {
@@ -49,5 +50,19 @@ test "the least move, or a join that moves nothing, makes a bench look different
     }
 
     expect not bench.looks_like(still) and bench.looks_like(bench)
+  }
+}
+
+test "stretches and a heading are enough to lay every slab where a player had it" (
+  find: Find,
+  pulls: [Strain; 9],
+  facing: Heading,
+) {
+  fossil = Fossil(find)
+  played = joined(fossil, pulls[..fossil.slabs.size], facing: facing)
+  var rebuilt = Bench.whole(fossil, played.shape().strains, facing)
+  rebuilt.slide(0, played.pose(0).at - rebuilt.pose(0).at)
+  for slab in 0..fossil.slabs.size {
+    expect rebuilt.are_joined(0, slab) and rebuilt.pose(slab).looks_like(played.pose(slab))
   }
 }
