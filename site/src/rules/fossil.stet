@@ -21,8 +21,11 @@ pub type Number = Int where 1 <= it <= 99_999
 // The same find always gives the same fossil, so it can be saved or shared.
 pub data Find { quarry: Quarry, number: Number }
 
+// No two finds have the same seed.
+pub fn Find.seed(self) -> Int { @number * 10 + @quarry.seed }
+
 // Each use of a find's random numbers has its own stream, so that they don't disturb each other.
-pub fn Find.rng(self, stream: Int) -> Rng { random.stream(@number * 10 + @quarry.seed, stream) }
+pub fn Find.rng(self, stream: Int) -> Rng { random.stream(@seed(), stream) }
 
 // A slab turns and stretches about its clue's pivot.
 pub data Slab { outline: List<Point>, clue: Clue, small_shells: List<Shell> }

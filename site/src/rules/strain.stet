@@ -35,6 +35,15 @@ fn is_allowed(upright: F64, slanted: F64) -> Bool {
   upright * upright + slanted * slanted <= most * most + rounding
 }
 
+// The strain with these parts, if it's allowed.
+pub fn Strain.exactly(upright: F64, slanted: F64) -> Strain? {
+  if upright.abs() <= most and slanted.abs() <= most and is_allowed(upright, slanted) {
+    Strain { upright, slanted }
+  } else {
+    none
+  }
+}
+
 // The strain with these parts, or the strongest that's allowed in the same direction.
 pub fn Strain.nearest(upright: F64, slanted: F64) -> Strain {
   // A strain that's allowed is left as it is.
