@@ -1,6 +1,7 @@
 // The fossil that's being restored, and how it lies on the bench.
 //
-// The address names the fossil, so a link shares it and Back returns to the one before.
+// The address names the fossil, so a link shares it and Back returns to the one before. An
+// animal's link also has a restoration, which lies on the bench unsaved until the first move.
 import router
 import extra/undo { History }
 import ./rules/bench { Bench }
@@ -14,6 +15,7 @@ import ./rules/nudge { Nudge }
 import ./rules/plane { Point }
 import ./rules/quarry { Quarry }
 import ./rules/readings { Reading }
+import ./rules/restoration { Restoration }
 import ./rules/unpacking
 import ./rules/verdict { judge }
 import ./saving
@@ -22,16 +24,24 @@ import ./warning
 
 const first_find = Find { quarry: :lagoon, number: 1 }
 
+table LinkFault | warning: Str {
+  no_fossil     | "That link was broken, so this may not be the fossil that it meant."
+  no_animal     | "That link was broken, so here's its fossil without the animal."
+}
+
 live linked_find = find_in_address()
+live linked_animal = animal_in_address()
 
 // This lasts while the fossil that opened in the link's place is open.
-var is_link_broken =
-  @linked_find is none and ["quarry", "find"].any(it => router.query(it) is not none)
+var link_fault = fault_in_address()
+
+// The restoration that came by link, for as long as it hasn't been moved.
+var borrowed = @linked_animal
 
 pub var fossil = Fossil(@linked_find else (saving.latest_find() else first_find))
 pub var chosen: Int? = none
 pub var drag: Drag? = none
-pub var is_flying = false
+pub var is_flying = @borrowed is not none
 
 // What this tab last saw in the notebook for its fossil. One that's only been looked at has none.
 var entry = saving.notebook.dig_for(@fossil.find)
@@ -77,9 +87,29 @@ fn find_in_address() -> Find? {
   Find { quarry, number }
 }
 
+fn animal_in_address() -> Restoration? {
+  Restoration.from_code(try router.query("animal"), try @linked_find)
+}
+
+fn fault_in_address() -> LinkFault? {
+  if @linked_find is none {
+    return if ["quarry", "find"].any(it => router.query(it) is not none) {
+      :no_fossil
+    } else {
+      none
+    }
+  }
+
+  // A link can be cut short even in the middle of the word.
+  is_meant = router.query("animal") is not none
+    or ["&a", "&an", "&ani", "&anim", "&anima"].any(it => router.url.ends_with(it))
+  if is_meant and @linked_animal is none { :no_animal } else { none }
+}
+
 fn address_of(find: Find) -> Href { "?quarry={find.quarry.name}&find={find.number}" }
 
 fn bench_for(opened: Fossil) -> Bench {
+  if @borrowed is some(it) { return it.bench(opened) }
   saving.notebook.bench_for(opened.find) else as_it_arrives(opened)
 }
 
@@ -92,23 +122,29 @@ fn bench_aspect() -> F64 {
 }
 
 task follow_address {
-  restart on @linked_find
+  restart on @linked_find, @linked_animal
 
-  find = @linked_find else return router.replace(address_of(@fossil.find))
-  if find != @fossil.find { open(find) }
+  if @linked_find is some(find) and (find != @fossil.find or @linked_animal != @borrowed) {
+    open(find)
+  }
+
+  if @linked_find is none or fault_in_address() is not none { make_address_plain() }
 }
 
-task warn_of_broken_link {
-  run while @is_link_broken
+fn make_address_plain() { router.replace(address_of(@fossil.find)) }
 
-  await warning.show("That link was broken, so this may not be the fossil that it meant.")
+task warn_of_broken_link {
+  run while @link_fault is not none
+
+  if @link_fault is some(fault) { await warning.show(fault.warning) }
 }
 
 fn open(find: Find) {
   note_visit()
-  @is_link_broken = false
+  @link_fault = none
   choose(none)
-  @is_flying = false
+  @borrowed = @linked_animal
+  @is_flying = @borrowed is not none
   @fossil = Fossil(find)
   @entry = none
   @resting = bench_for(@fossil)
@@ -132,10 +168,11 @@ fn note_visit() {
 }
 
 // If another tab works on the same fossil, this one follows, so that it can't save over that work.
+// But a borrowed animal stays as it was sent.
 pub fn catch_up() {
   theirs = saving.notebook.dig_for(@fossil.find) else return
   @entry = theirs
-  if theirs.bench == @resting { return }
+  if theirs.bench == @resting or @borrowed is not none { return }
 
   cancel_drag()
   @is_flying = false
@@ -203,9 +240,16 @@ fn put_down(slab: Int, take moved: Bench, is_same_step: Bool = false) {
 fn make_move(take moved: Bench, is_same_step: Bool = false) {
   if moved.looks_like(@resting) { return }
 
+  if @borrowed is not none { adopt() }
   if not is_same_step { @history.record(@resting) }
   @resting = moved
   save()
+}
+
+// The bench is now the player's own, so a reload mustn't bring back the sender's.
+fn adopt() {
+  @borrowed = none
+  make_address_plain()
 }
 
 pub fn tidy(aspect: F64) {

@@ -36,9 +36,11 @@ pub fn Player.bench(self) -> Bench {
 }
 
 // The page's camera, as long as it has just framed the whole bench.
-pub fn Player.camera(self) -> Camera {
+pub fn Player.camera(self) -> Camera { Camera.showing(@bench().bounds(@fossil), @canvas_size()) }
+
+fn Player.canvas_size(self) -> Point {
   box = @tab.bounding_box(canvas())
-  Camera.showing(@bench().bounds(@fossil), point(box.width.round(), box.height.round()))
+  point(box.width.round(), box.height.round())
 }
 
 pub fn Player.shell(self, slab: Int) -> Point { @camera().to_screen(@bench().pose(slab).at) }
@@ -58,6 +60,21 @@ pub fn Player.sees_shell_at(self, pixel: Point, zoom: F64 = 1.0) -> Bool {
     colors = probes.map(((x, y)) => @color_at(pixel + point(x, y) * (side * scale)))
     colors.any(it => it.r > 190 and it.r - it.b > 100)
   })
+}
+
+// Whether the canvas shows this bench, whole and framed, though the page may not have saved it. On a
+// phone the shells are too small to probe, so this looks for rock at the far end of each slab.
+pub fn Player.sees_all_of(self, bench: Bench) -> Bool {
+  bounds = bench.bounds(@fossil)
+  framing = Camera.showing(bounds, @canvas_size())
+  for slab in 0..@fossil.slabs.size {
+    tip = bench.outline(@fossil, slab).max_by(it => plane.distance(it, bounds.center()))
+      else panic("it has no outline")
+    (inside, outside) = (tip.mix(bench.pose(slab).at, 0.1), bounds.center().mix(tip, 1.12))
+    if @color_at(framing.to_screen(inside)).a < 255 or @color_at(framing.to_screen(outside)).a == 255 { return false }
+  }
+
+  framing.shows(bounds, @canvas_size())
 }
 
 pub fn Player.hold(self, from: Point, to: Point) {

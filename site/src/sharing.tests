@@ -1,0 +1,156 @@
+// Animals' links, from the sender's report to the friend's bench.
+import test_tabs { BrowserTab, css, open_blank_tab }
+import ./player { Player, next_frame }
+import ./rules/fossil { Find, Fossil }
+import ./rules/helpers
+import ./rules/restoration { Restoration }
+import ./rules/strain { Strain }
+import ./rules/unpacking
+
+with test_tabs
+
+const lagoon_7 = Find { quarry: :lagoon, number: 7 }
+const plain_link = "/?quarry=lagoon&find=7"
+
+fn link_to(find: Find, sent: Restoration) -> Text {
+  "/?quarry={find.quarry.name}&find={find.number}&animal={sent.code(find)}"
+}
+
+fn squashed(find: Find) -> Restoration { Restoration.on(unpacking.unpack(Fossil(find), 1.3)) }
+
+fn squashed_link() -> Text { link_to(lagoon_7, squashed(lagoon_7)) }
+
+fn open_link(link: Str, browser: Str = "friend", size: (Int, Int) = (800, 500)) -> BrowserTab {
+  tab = open_blank_tab(browser: browser)
+  tab.resize(size.0, size.1)
+  tab.set_frame_rate(4)
+  tab.visit(link)
+  next_frame()
+  tab
+}
+
+fn is_flying(tab: BrowserTab) -> Bool { tab.is_visible(css("#sky")) }
+fn joins(tab: BrowserTab) -> Text { tab.texts(css(".checklist .number"))[1] }
+fn messages(tab: BrowserTab) -> List<Text> { tab.texts(css(".toast")) }
+
+fn report(tab: BrowserTab) -> List<Text> {
+  tab.texts(css(".stamp, .report h2, .report dd, .faults > li"))
+}
+
+// The three gauges of a Lagoon find, and then its calipers.
+fn readings(tab: BrowserTab) -> List<Text> {
+  var seen = List<Text>()
+  tab.press("escape")
+  for _ in 0..3 {
+    tab.press("n")
+    seen.append(tab.texts(css(".reading")))
+  }
+
+  tab.press("escape")
+  seen + tab.texts(css(".pair"))
+}
+
+const limping: List<Text> = [
+  "Not accepted yet",
+  "Lithovenator claudicans",
+  "1.11 m",
+  "58%",
+  "673 mm",
+  "738 mm",
+  "Under 95% round: the shells on slabs 1, 2 and 3.",
+  "Under 97% alike: the forearm on slabs 1 and 2 the wing finger on slabs 1, 2 and 3",
+]
+
+test "a link opens in flight until the first move, and then on the bench with that move kept" {
+  set_time_limit(120s)
+  tab = open_link(squashed_link())
+  expect is_flying(tab) and report(tab) == limping and messages(tab).is_empty()
+  tab.click("Back to the bench")
+  as_sent = readings(tab)
+  expect joins(tab) == "2 of 2" and tab.is_disabled("Undo")
+  expect as_sent[..3] == ["Slab 1 of 3 61% round", "Slab 2 of 3 57% round", "Slab 3 of 3 56% round"]
+  expect as_sent[6] == "320 mm Wing finger 80% 401 mm"
+
+  tab.reload()
+  expect report(tab) == limping and tab.stored(:local, "notebook") is none
+  for key in ["escape", "n", "1"] { tab.press(key) }
+  stretched = readings(tab)
+  expect stretched != as_sent and tab.address() == plain_link
+  tab.press("ctrl+z")
+  expect readings(tab) == as_sent and tab.is_disabled("Undo")
+  tab.press("ctrl+shift+z")
+
+  tab.reload()
+  expect not is_flying(tab) and joins(tab) == "2 of 2" and readings(tab) == stretched
+}
+
+fn tallies(tab: BrowserTab) -> List<Text> {
+  tab.click("New fossil")
+  shown = tab.texts(css(".quarry .success"))
+  tab.click("Cancel")
+  shown
+}
+
+test "an accepted animal opens on a phone, all in view, and counts only when the friend flies it" {
+  set_time_limit(120s)
+  find = Find { quarry: :bed, number: 2 }
+  sent = Restoration { strains: List.filled(5, Strain {}), facing: 900 }
+  tab = open_link(link_to(find, sent), size: (360, 700))
+  expect report(tab) == ["Accepted", "Heliovenator verus", "1.31 m", "100%", "731 mm", "731 mm"]
+  expect tallies(tab).is_empty()
+  tab.click("Back to the bench")
+  next_frame()
+  expect tallies(tab).is_empty()
+
+  friend = Player { tab, fossil: Fossil(find) }
+  for facing in [0, 900, 1800, 2700] {
+    expect friend.sees_all_of(helpers.joined(friend.fossil, [], facing: facing)) == (facing == 900)
+  }
+
+  tab.click("Let it fly")
+  expect tallies(tab) == ["1 restored, at best 100% round"]
+}
+
+test "Back returns to an animal that wasn't moved, and to the bench of one that was" {
+  set_time_limit(120s)
+  tab = open_link(squashed_link())
+  for has_moved in [false, true] {
+    if has_moved {
+      for key in ["escape", "n", "e"] { tab.press(key) }
+    }
+
+    tab.click("New fossil")
+    tab.click("Shale Cliffs")
+    expect not is_flying(tab) and joins(tab) == "0 of 4"
+    tab.back()
+    expect if has_moved {
+      not is_flying(tab) and joins(tab) == "2 of 2"
+    } else {
+      report(tab) == limping
+    }
+  }
+}
+
+test "a link that's cut short or can't be read opens as its plain link would, and says so" {
+  set_time_limit(180s)
+  link = squashed_link()
+  broken = each(
+    link.first_bytes(link.size - 1),
+    link.first_bytes(link.size - 10),
+    "{plain_link}&animal=",
+    "{plain_link}&animal",
+    "{plain_link}&ani",
+    "{plain_link}&animal=%ff%",
+    link_to(Find { quarry: :lagoon, number: 8 }, squashed(lagoon_7)).replace("find=8", "find=7"),
+  )
+
+  tab = open_link(broken)
+  expect not is_flying(tab) and joins(tab) == "0 of 2" and tab.address() == plain_link
+  expect messages(tab).size == 1 and messages(tab)[0].starts_with("That link was broken")
+  expect readings(tab) == readings(open_link(plain_link, browser: "another"))
+}
+
+test "what a mail program adds to a link does it no harm" {
+  tab = open_link("{squashed_link()}&from=mail#top")
+  expect report(tab) == limping and messages(tab).is_empty()
+}
