@@ -60,9 +60,13 @@ h1 {
   .toasts { --toasts-inset: auto 1rem 5rem auto; }
 }
 
+/* In flight, a notice goes over the sky, where it hides none of the report's buttons. */
+.flying .toasts { --toasts-inset: auto calc(340px + 1rem) 1rem auto; }
+
 /* On a phone the bench stays put, and the panel scrolls beneath it. */
 @media (max-width: 760px) and (orientation: portrait) {
   .game > main { grid-template: 62% minmax(0, 1fr) / minmax(0, 1fr); }
   .game aside { border-inline-start: 0; }
   .game aside > section { padding: 12px 16px; }
+  .flying .toasts { --toasts-inset: auto 1rem 38% auto; }
 }

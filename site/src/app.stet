@@ -8,15 +8,18 @@ import ./help { HelpDialog }
 import ./launch { Launch, Sketch }
 import ./quarries { QuarryDialog }
 import ./report { Report }
+import ./sharing { BrowserCopier, Copier }
 import ./slab_tools { SlabTools }
 import ./sound
 import ./stage { Stage }
+
+with Copier = BrowserCopier {}
 
 var is_choosing = false
 var shows_help = false
 
 view Page() {
-  <div class="game dark" on.keydown={commands.press(event)}>
+  <div class="game dark" class.flying={game.is_flying} on.keydown={commands.press(event)}>
     <Header/>
     <main>
       <Stage/>

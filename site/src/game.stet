@@ -108,6 +108,13 @@ fn fault_in_address() -> LinkFault? {
 
 fn address_of(find: Find) -> Href { "?quarry={find.quarry.name}&find={find.number}" }
 
+// These follow the page's own address.
+pub fn puzzle_query() -> Text { "{address_of(@fossil.find)}" }
+
+pub fn animal_query() -> Text {
+  "{puzzle_query()}&animal={Restoration.on(@resting).code(@fossil.find)}"
+}
+
 fn bench_for(opened: Fossil) -> Bench {
   if @borrowed is some(it) { return it.bench(opened) }
   saving.notebook.bench_for(opened.find) else as_it_arrives(opened)

@@ -62,8 +62,8 @@ pub fn Player.sees_shell_at(self, pixel: Point, zoom: F64 = 1.0) -> Bool {
   })
 }
 
-// Whether the canvas shows this bench, whole and framed, though the page may not have saved it. On a
-// phone the shells are too small to probe, so this looks for rock at the far end of each slab.
+// Whether the canvas shows this bench, whole and framed, though the page may not have saved it. On
+// a phone the shells are too small to probe, so this looks for rock at the far end of each slab.
 pub fn Player.sees_all_of(self, bench: Bench) -> Bool {
   bounds = bench.bounds(@fossil)
   framing = Camera.showing(bounds, @canvas_size())
@@ -71,7 +71,10 @@ pub fn Player.sees_all_of(self, bench: Bench) -> Bool {
     tip = bench.outline(@fossil, slab).max_by(it => plane.distance(it, bounds.center()))
       else panic("it has no outline")
     (inside, outside) = (tip.mix(bench.pose(slab).at, 0.1), bounds.center().mix(tip, 1.12))
-    if @color_at(framing.to_screen(inside)).a < 255 or @color_at(framing.to_screen(outside)).a == 255 { return false }
+    if @color_at(framing.to_screen(inside)).a < 255
+        or @color_at(framing.to_screen(outside)).a == 255 {
+      return false
+    }
   }
 
   framing.shows(bounds, @canvas_size())

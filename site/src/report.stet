@@ -1,7 +1,5 @@
 // What the museum makes of the animal, shown while it flies.
-import browser
 import icons { Icon }
-import widgets/toasts
 import ./game
 import ./launch { Sketch }
 import ./rules/creature { Creature }
@@ -9,6 +7,7 @@ import ./rules/naming
 import ./rules/quarry { Quarry }
 import ./rules/verdict { Verdict, alike_enough, round_enough }
 import ./rules/wording
+import ./sharing { Links }
 
 pub view Report() {
   live is_accepted = game.verdict.is_accepted()
@@ -32,6 +31,7 @@ pub view Report() {
     if not @is_accepted { <Faults verdict={game.verdict}/> }
     <div class="wide-only"><Sketch/></div>
     <Choices is_accepted={@is_accepted}/>
+    <Links/>
   </section>
 }
 
@@ -75,16 +75,4 @@ view Choices(is_accepted: Bool) {
       "Back to the bench"
     </button>
   </div>
-  <button class="ghost" on.click={await copy_link()}>
-    <Icon name={icons.link}/>
-    "Copy this puzzle's link"
-  </button>
-}
-
-fn copy_link() {
-  if await Clipboard.write(window.location.href) {
-    toasts.show("Copied. Your friend will get it still squashed.", kind: :success)
-  } else {
-    toasts.show("This browser wouldn't copy it. The page's address is the link.", kind: :warning)
-  }
 }

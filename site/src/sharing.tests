@@ -30,7 +30,7 @@ fn open_link(link: Str, browser: Str = "friend", size: (Int, Int) = (800, 500)) 
 }
 
 fn is_flying(tab: BrowserTab) -> Bool { tab.is_visible(css("#sky")) }
-fn joins(tab: BrowserTab) -> Text { tab.texts(css(".checklist .number"))[1] }
+fn joins(tab: BrowserTab) -> Text { tab.texts(css(".checklist .number")).reversed()[1] }
 fn messages(tab: BrowserTab) -> List<Text> { tab.texts(css(".toast")) }
 
 fn report(tab: BrowserTab) -> List<Text> {
@@ -153,4 +153,99 @@ test "a link that's cut short or can't be read opens as its plain link would, an
 test "what a mail program adds to a link does it no harm" {
   tab = open_link("{squashed_link()}&from=mail#top")
   expect report(tab) == limping and messages(tab).is_empty()
+}
+
+// What follows the site's address in the link that a button copies.
+fn copied_by(tab: BrowserTab, button: Str) -> Text {
+  tab.click(button)
+  expect messages(tab).any(it => it.starts_with("Copied."))
+  expect not tab.bounding_box(css(".toasts")).overlaps(tab.bounding_box(css("aside")))
+  link = tab.copied() else panic("nothing was copied")
+  "{link.strip_prefix(site) else panic("it's on another site")}"
+}
+
+const site = "https://page.test"
+
+fn fly_and_copy(me: Player) -> Text {
+  me.tab.click("Let it fly")
+  copied_by(me.tab, "Copy this animal's link")
+}
+
+test "an animal that's joined by hand and sent limps just the same for a friend" {
+  set_time_limit(180s)
+  me = Player(find: lagoon_7)
+  me.assemble()
+  friend = open_link(fly_and_copy(me))
+  expect is_flying(friend) and report(friend) == limping and report(me.tab) == limping
+  friend.click("Back to the bench")
+  next_frame()
+  expect Player { tab: friend, fossil: me.fossil }.sees_all_of(me.bench())
+}
+
+test "a shell that's a hair either side of round gets the same stamp for a friend" {
+  set_time_limit(120s)
+  (roundness, stamp, faults) = each(
+    (0.9451, "Accepted", ""),
+    (0.9449, "Not accepted yet", "Under 95% round: the shells on slab 3."),
+  )
+
+  pull = Strain.along(0.0, 1.0 / F64(roundness).sqrt())
+  me = Player.with_strains(lagoon_7, [Strain {}, Strain {}, pull])
+  friend = open_link(fly_and_copy(me))
+  expect report(friend) == report(me.tab) and report(friend)[0] == stamp
+  expect friend.texts(css(".faults li")).join("|") == faults
+}
+
+test "the largest animal's link is within a thousand characters" {
+  set_time_limit(180s)
+  find = Find { quarry: :fold, number: 12 }
+  link = fly_and_copy(Player.with_strains(find, squashed(find).strains))
+  friend = open_link(link)
+  figures = friend.texts(css(".report h2, .report dd"))
+  expect link.size <= 1000 and figures[..2] == ["Aurognathus nasutus", "0.93 m"]
+  expect figures[3..] == ["687 mm", "656 mm"]
+  friend.click("Back to the bench")
+  expect joins(friend) == "8 of 8"
+    and friend.texts(css(".pair"))[0] == "108 mm Upper arm 95% 103 mm"
+}
+
+test "while a friend's animal flies, the puzzle's link is plain, and the animal's can be passed on" {
+  set_time_limit(120s)
+  tab = open_link("{squashed_link()}&from=mail#top")
+  expect copied_by(tab, "Copy this animal's link") == squashed_link()
+  link = copied_by(tab, "Copy this puzzle's link")
+  third = open_link(link, browser: "third")
+  expect link == plain_link and joins(third) == "0 of 2" and messages(third).is_empty()
+  expect third.texts(css(".checklist .number"))[0] == "0 of 3"
+}
+
+test "a friend who stretches the animal sends their own, and not the one that came" {
+  set_time_limit(120s)
+  tab = open_link(squashed_link())
+  for key in ["escape", "n", "1", "1"] { tab.press(key) }
+  tab.click("Let it fly")
+  reply = open_link(copied_by(tab, "Copy this animal's link"), browser: "third")
+  expect report(reply) == report(tab) and report(reply) != limping
+}
+
+type StubbornCopier {}
+
+StubbornCopier is Copier {
+  fn write(self, _link: Str) -> Copier.write { :refused }
+}
+
+test "a link that the browser won't copy is shown, ready to be copied by hand"
+    with Copier = StubbornCopier {} {
+  set_time_limit(120s)
+  tab = open_link(squashed_link(), size: (360, 700))
+  for (button, link) in [
+    ("Copy this animal's link", squashed_link()),
+    ("Copy this puzzle's link", "{plain_link}"),
+  ] {
+    tab.click(button)
+    expect tab.value(css("textarea")) == site + link and tab.is_focused(css("textarea"))
+    expect messages(tab).is_empty() and not tab.overflows_horizontally(css("dialog"))
+    tab.press("escape")
+    expect is_flying(tab) and tab.count(css("textarea")) == 0
+  }
 }

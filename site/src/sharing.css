@@ -1,0 +1,2 @@
+.links { display: grid; }
+textarea { word-break: break-all; }
