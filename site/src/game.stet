@@ -61,6 +61,9 @@ var history = History<Bench>.new()
 pub live can_undo = @history.can_undo()
 pub live can_redo = @history.can_redo()
 
+// The player's own work on this fossil, if a move on the borrowed bench would replace it.
+live at_stake = work_at_stake()
+
 // The bench as the chosen slab's latest nudge left it.
 var last_nudged: Bench? = none
 
@@ -79,6 +82,13 @@ fn chosen_meeting() -> Meeting? {
 fn chosen_readings() -> List<Reading> {
   slab = @chosen else return []
   readings.clue_readings(@fossil, @verdict, slab)
+}
+
+fn work_at_stake() -> Bench? {
+  sent = try @borrowed
+  own = try saving.notebook.dig_for(@fossil.find)
+  is_the_same = judge(@fossil, own.bench.shape()).is_whole() and Restoration.on(own.bench) == sent
+  if own.is_worked_on() and not is_the_same { own.bench } else { none }
 }
 
 fn find_in_address() -> Find? {
@@ -144,6 +154,12 @@ task warn_of_broken_link {
   run while @link_fault is not none
 
   if @link_fault is some(fault) { await warning.show(fault.warning) }
+}
+
+task warn_of_work_at_stake {
+  run while @at_stake is not none and not @is_flying
+
+  await warning.show("A move here replaces your own work on this fossil. Undo can bring it back.")
 }
 
 fn open(find: Find) {
@@ -255,6 +271,7 @@ fn make_move(take moved: Bench, is_same_step: Bool = false) {
 
 // The bench is now the player's own, so a reload mustn't bring back the sender's.
 fn adopt() {
+  if @at_stake is some(own) { @history.record(own) }
   @borrowed = none
   make_address_plain()
 }

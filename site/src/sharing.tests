@@ -37,7 +37,7 @@ fn report(tab: BrowserTab) -> List<Text> {
   tab.texts(css(".stamp, .report h2, .report dd, .faults > li"))
 }
 
-// The three gauges of a Lagoon find, and then its calipers.
+// The three gauges of a Lagoon find, its calipers and its joins.
 fn readings(tab: BrowserTab) -> List<Text> {
   var seen = List<Text>()
   tab.press("escape")
@@ -47,7 +47,7 @@ fn readings(tab: BrowserTab) -> List<Text> {
   }
 
   tab.press("escape")
-  seen + tab.texts(css(".pair"))
+  seen + tab.texts(css(".pair")) + [joins(tab)]
 }
 
 const limping: List<Text> = [
@@ -248,4 +248,74 @@ test "a link that the browser won't copy is shown, ready to be copied by hand"
     tab.press("escape")
     expect is_flying(tab) and tab.count(css("textarea")) == 0
   }
+}
+
+// The friend has begun Lagoon 7 for themselves, and stretched its first slab.
+fn begin_own_work() -> BrowserTab {
+  tab = open_link(plain_link)
+  for key in ["n", "3", "3"] { tab.press(key) }
+  tab
+}
+
+test "watching an animal loses none of your own work on its fossil, and nor does a broken link" {
+  set_time_limit(120s)
+  tab = begin_own_work()
+  (own, saved) = (readings(tab), tab.stored(:local, "notebook"))
+  tab.visit(squashed_link())
+  tab.hide()
+  tab.show()
+  expect report(tab) == limping and messages(tab).is_empty()
+  for key in ["escape", "n", "+", "ctrl+z"] { tab.press(key) }
+  tab.click("Let it fly")
+  expect report(tab) == limping
+
+  for link in ["{plain_link}", "{squashed_link()}0"] {
+    tab.visit(link)
+    expect readings(tab) == own and tab.stored(:local, "notebook") == saved
+  }
+}
+
+test "a move that replaces your own work is warned of, and Undo brings that work back" {
+  set_time_limit(120s)
+  tab = begin_own_work()
+  own = readings(tab)
+  tab.visit(squashed_link())
+  tab.click("Back to the bench")
+  as_sent = readings(tab)
+  expect messages(tab).size == 1 and messages(tab)[0].starts_with("A move here replaces")
+
+  for key in each(["n", "1"].list(), ["shift+r"].list()) { tab.press(key) }
+  expect messages(tab).is_empty() and readings(tab) != as_sent
+  tab.press("ctrl+z")
+  expect readings(tab) == as_sent
+  tab.press("ctrl+z")
+  expect tab.is_disabled("Undo")
+  tab.reload()
+  expect joins(tab) == "0 of 2" and readings(tab) == own
+}
+
+test "your own animal's link puts nothing at stake" {
+  set_time_limit(120s)
+  me = Player.with_joined(Strain.along(0.785, 1.4))
+  me.tab.visit(fly_and_copy(me))
+  me.tab.click("Back to the bench")
+  expect messages(me.tab).is_empty()
+  for key in ["n", "1", "ctrl+z"] { me.tab.press(key) }
+  expect me.tab.is_disabled("Undo")
+}
+
+test "another tab's moves leave a borrowed animal alone, until it's moved and the tabs share a bench" {
+  set_time_limit(120s)
+  watching = open_link(squashed_link())
+  working = begin_own_work()
+  own = readings(working)
+  expect report(watching) == limping
+
+  for key in ["escape", "n", "1"] { watching.press(key) }
+  expect joins(working) == "2 of 2" and readings(working) == readings(watching)
+  for _ in 0..2 { watching.press("ctrl+z") }
+  expect readings(working) == own
+
+  for key in ["n", "1"] { working.press(key) }
+  expect readings(watching) == readings(working) and readings(watching) != own
 }

@@ -14,7 +14,7 @@ pub data Dig { find: Find, bench: Bench, was_moved: Bool = false }
 pub Dig is Json
 
 // Older saves have no `was_moved`, and also hold fossils that were only looked at.
-fn Dig.is_worked_on(self) -> Bool {
+pub fn Dig.is_worked_on(self) -> Bool {
   @was_moved or not unpacking.is_untouched(Fossil(@find), @bench)
 }
 
