@@ -107,10 +107,7 @@ pub proof fn a_changed_byte_is_refused(bytes: [u8], changed: [u8], at: Int, find
 
   end = bytes.size - 4
   if at < end {
-    prove changed[..end] == bytes[..end].with_item_at(at, changed[at])
     crc.crc32_shows_change(u32(find.seed()), bytes[..end], at, changed[at])
-  } else if end >= 0 {
-    prove changed[..end] == bytes[..end]
   }
 }
 
