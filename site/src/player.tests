@@ -16,6 +16,10 @@ import ./rules/unpacking
 
 pub type Player { pub tab: BrowserTab, pub fossil: Fossil }
 
+// Lagoon 7 in one piece, with its first slab 67% round.
+pub const friends_link = "/?quarry=lagoon&find=7&animal=03843fc999999999999a00000000000000000000000"
+  + "0000000003fc999999999999abfc999999999999a0000000000000000accb73bb"
+
 pub fn canvas() -> Text { css("#bench") }
 
 // The tests run at four frames a second, since painting without a GPU is slow.

@@ -1,6 +1,7 @@
 // Animals' links, from the sender's report to the friend's bench.
 import test_tabs { BrowserTab, css, open_blank_tab }
-import ./player { Player, next_frame }
+import ./player { Player, friends_link, next_frame }
+import ./rules/bench { Bench }
 import ./rules/fossil { Find, Fossil }
 import ./rules/helpers
 import ./rules/restoration { Restoration }
@@ -318,4 +319,85 @@ test "another tab's moves leave a borrowed animal alone, until it's moved and th
 
   for key in ["n", "1"] { working.press(key) }
   expect readings(watching) == readings(working) and readings(watching) != own
+}
+
+const bring_back = "Bring back my work"
+
+fn offers(tab: BrowserTab) -> Int { tab.count(css("button", showing: bring_back)) }
+
+fn saved_bench(tab: BrowserTab) -> Bench { Player { tab, fossil: Fossil(lagoon_7) }.bench() }
+
+fn make_my_work() -> BrowserTab {
+  tab = open_link(plain_link)
+  for key in ["n", "3", "3", "3"] { tab.press(key) }
+  expect joins(tab) == "0 of 2" and tab.texts(css(".reading")) == ["Slab 1 of 3 55% round"]
+  tab
+}
+
+fn move_friends_animal(keys: [Str]) -> BrowserTab {
+  tab = open_link(friends_link)
+  tab.click("Back to the bench")
+  for key in keys { tab.press(key) }
+  tab
+}
+
+test "replaced work can be brought back in either tab after both have moved, and that's a move" {
+  set_time_limit(120s)
+  first = make_my_work()
+  (own, own_readings) = (saved_bench(first), readings(first))
+  second = move_friends_animal(["n", "1"])
+  for key in ["n", "e"] { first.press(key) }
+
+  for tab in [first, second] {
+    before = saved_bench(tab)
+    tab.click(css("button", showing: bring_back))
+    expect saved_bench(tab) == own and readings(first) == own_readings
+    expect readings(second) == own_readings
+    tab.press("ctrl+z")
+    expect saved_bench(tab) == before and joins(tab) == "2 of 2"
+  }
+}
+
+test "replaced work outlasts a reload, another fossil, and more moves than Undo keeps" {
+  set_time_limit(300s)
+  tab = make_my_work()
+  own = saved_bench(tab)
+  tab.visit(friends_link)
+  tab.click("Back to the bench")
+  expect messages(tab).size == 1 and messages(tab)[0].contains(bring_back) and offers(tab) == 0
+
+  tab.press("t")
+  tab.reload()
+  tab.visit("/?quarry=lagoon&find=8")
+  expect offers(tab) == 0
+  tab.visit(plain_link)
+  expect offers(tab) == 1
+
+  tab.press("n")
+  for _ in 0..1001 { tab.press("e") }
+  tab.click(css("button", showing: bring_back))
+  expect saved_bench(tab) == own and joins(tab) == "0 of 2"
+}
+
+test "with no work of your own, there's no warning and nothing to bring back" {
+  set_time_limit(120s)
+  tab = move_friends_animal([])
+  expect messages(tab).is_empty()
+  tab.press("t")
+  tab.reload()
+  for link in ["/?quarry=lagoon&find=8", plain_link] { tab.visit(link) }
+  expect joins(tab) == "2 of 2" and messages(tab).is_empty() and offers(tab) == 0
+}
+
+test "your work outlasts a move on the same link in each of two tabs" {
+  set_time_limit(120s)
+  own = saved_bench(make_my_work())
+  tabs = [open_link(friends_link), open_link(friends_link)]
+  for tab in tabs {
+    tab.click("Back to the bench")
+    for key in ["n", "e"] { tab.press(key) }
+  }
+
+  tabs[1].click(css("button", showing: "0 of 2 joins"))
+  expect saved_bench(tabs[1]) == own and joins(tabs[0]) == "0 of 2"
 }
