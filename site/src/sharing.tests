@@ -1,9 +1,12 @@
 // Animals' links, from the sender's report to the friend's bench.
+import json
+import random
 import test_tabs { BrowserTab, css, open_blank_tab }
 import ./player { Player, friends_link, next_frame }
 import ./rules/bench { Bench }
 import ./rules/fossil { Find, Fossil }
 import ./rules/helpers
+import ./rules/notebook { Dig, Notebook }
 import ./rules/restoration { Restoration }
 import ./rules/strain { Strain }
 import ./rules/unpacking
@@ -400,4 +403,74 @@ test "your work outlasts a move on the same link in each of two tabs" {
 
   tabs[1].click(css("button", showing: "0 of 2 joins"))
   expect saved_bench(tabs[1]) == own and joins(tabs[0]) == "0 of 2"
+}
+
+fn is_kept(tab: BrowserTab, work: Bench) -> Bool {
+  (tab.stored(:local, "notebook") else "").contains(json.encode(work))
+}
+
+// The benches that the page's offers bring back, in order.
+fn offered(tab: BrowserTab) -> List<Bench> {
+  List.filled_by(offers(tab), i => {
+    for key in ["escape", "n", "left"] { tab.press(key) }
+    tab.click(css(".replaced li:nth-child({i + 1}) button"))
+    saved_bench(tab)
+  })
+}
+
+type Deed = take_animal | move | start_over | undo | redo | reload | look_away | bring_back
+
+test "whatever two tabs do, each bench that a friend's animal replaced is kept and offered" {
+  set_time_limit(300s)
+  var rng = random.new(each(1, 2)), replaced = List<Bench>()
+  tabs = [make_my_work(), open_link(plain_link)]
+  for deed in [Deed.take_animal] + List.filled_by(20, _ => Deed.all[rng.below(Deed.all.size)]) {
+    tab = tabs[rng.below(2)]
+    match deed {
+      :take_animal => {
+        // This makes sure that the player's bench isn't just the friend's.
+        for key in ["escape", "n", "4"] { tab.press(key) }
+        if not replaced.has(saved_bench(tab)) { replaced.push(saved_bench(tab)) }
+        tab.visit(if rng.below(2) == 0 { friends_link } else { squashed_link() })
+        for key in ["escape", "n", "e"] { tab.press(key) }
+      }
+      :move => for key in ["n", "2"] { tab.press(key) }
+      :start_over => tab.press("shift+r")
+      :undo => for _ in 0..2 { tab.press("ctrl+z") }
+      :redo => tab.press("ctrl+shift+z")
+      :reload => tab.reload()
+      :look_away => {
+        tab.visit("/?quarry=lagoon&find=8")
+        for key in ["n", "e"] { tab.press(key) }
+        tab.visit(plain_link)
+      }
+      :bring_back => expect offered(tab) == replaced
+    }
+
+    expect replaced.all(it => is_kept(tab, it)) and tabs.all(it => offers(it) == replaced.size)
+  }
+
+  expect offered(tabs[0]) == replaced
+}
+
+// Ways in which the work may not be in the notebook that the friend's tab has read.
+type Mishap = saved_unheard | forgotten_before_link | forgotten_after_link
+
+test "work that the friend's tab didn't see saved is kept too" {
+  set_time_limit(180s)
+  mishap = each(Mishap.all)
+  working = make_my_work()
+  var own = saved_bench(working)
+  if mishap == :forgotten_before_link { working.store(:local, "notebook", "\{}") }
+  watching = move_friends_animal([])
+  if mishap != :forgotten_before_link { working.close() }
+  if mishap == :forgotten_after_link { watching.store(:local, "notebook", "\{}") }
+  if mishap == :saved_unheard {
+    own.turn(0, 100)
+    newer = Notebook { digs: [Dig { find: lagoon_7, bench: own, was_moved: true }] }
+    watching.store(:local, "notebook", json.encode(newer), is_heard: false)
+  }
+
+  for key in ["n", "1"] { watching.press(key) }
+  expect joins(watching) == "2 of 2" and is_kept(watching, own) and offered(watching) == [own]
 }
