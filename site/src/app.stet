@@ -7,6 +7,7 @@ import ./gauges { Calipers, Checklist }
 import ./help { HelpDialog }
 import ./launch { Launch, Sketch }
 import ./quarries { QuarryDialog }
+import ./replaced_work { ReplacedWork }
 import ./report { Report }
 import ./sharing { BrowserCopier, Copier }
 import ./slab_tools { SlabTools }
@@ -28,6 +29,7 @@ view Page() {
           <Report/>
         } else {
           <SlabTools/>
+          if not game.replaced_work.is_empty() { <ReplacedWork/> }
           <Checklist/>
           <Calipers/>
           <Sketch/>

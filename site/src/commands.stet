@@ -1,6 +1,7 @@
 // The keyboard's commands. One list feeds the keys and the help sheet.
 import widgets/shortcuts { Command }
 import ./game
+import ./rules/bench { Bench }
 import ./rules/nudge { Nudge }
 import ./viewport
 
@@ -72,5 +73,10 @@ pub fn tidy() {
 
 pub fn start_over() {
   game.start_over()
+  viewport.show_all()
+}
+
+pub fn bring_back(work: Bench) {
+  game.bring_back(work)
   viewport.show_all()
 }

@@ -64,6 +64,9 @@ pub live can_redo = @history.can_redo()
 // The player's own work on this fossil, if a move on the borrowed bench would replace it.
 live at_stake = work_at_stake()
 
+// The player's own benches that friends' animals have replaced.
+pub live replaced_work = @entry?.replaced_work() else []
+
 // The bench as the chosen slab's latest nudge left it.
 var last_nudged: Bench? = none
 
@@ -87,8 +90,7 @@ fn chosen_readings() -> List<Reading> {
 fn work_at_stake() -> Bench? {
   sent = try @borrowed
   own = try saving.notebook.dig_for(@fossil.find)
-  is_the_same = judge(@fossil, own.bench.shape()).is_whole() and Restoration.on(own.bench) == sent
-  if own.is_worked_on() and not is_the_same { own.bench } else { none }
+  if own.is_at_stake(sent) { own.bench } else { none }
 }
 
 fn find_in_address() -> Find? {
@@ -159,7 +161,9 @@ task warn_of_broken_link {
 task warn_of_work_at_stake {
   run while @at_stake is not none and not @is_flying
 
-  await warning.show("A move here replaces your own work on this fossil. Undo can bring it back.")
+  await warning.show(
+    "A move here replaces your own work on this fossil. “Bring back my work” will restore it."
+  )
 }
 
 fn open(find: Find) {
@@ -193,6 +197,7 @@ fn note_visit() {
 // If another tab works on the same fossil, this one follows, so that it can't save over that work.
 // But a borrowed animal stays as it was sent.
 pub fn catch_up() {
+  rescue_forgotten_work()
   theirs = saving.notebook.dig_for(@fossil.find) else return
   @entry = theirs
   if theirs.bench == @resting or @borrowed is not none { return }
@@ -203,14 +208,27 @@ pub fn catch_up() {
   @history.clear()
 }
 
+// If the notebook forgot this tab's work, a friend's animal may have taken its place with no
+// warning.
+fn rescue_forgotten_work() {
+  own = copy @entry else return
+  borrowed_at = saving.notebook.dig_for(own.find)?.borrowed_at else return
+  if own.borrowed_at == borrowed_at or not own.is_worked_on() { return }
+
+  @entry = none
+  saving.set_aside(own)
+}
+
 pub fn dig_in(quarry: Quarry) {
   router.push(address_of(Find { quarry, number: 1 + Random.below(99_999) }))
 }
 
 pub fn tally(quarry: Quarry) -> Tally? { saving.notebook.tally(quarry) }
 
-fn save() {
-  saving.note_move(Dig { find: @fossil.find, bench: @resting })
+fn save(sent: Restoration? = none) {
+  borrowed_at = sent.map(_ => Clock.now())
+  dig = @entry else Dig { find: @fossil.find, bench: @resting, borrowed_at }
+  saving.note_move(Dig { ..dig, bench: @resting }, sent)
   @entry = saving.notebook.dig_for(@fossil.find)
 }
 
@@ -263,14 +281,17 @@ fn put_down(slab: Int, take moved: Bench, is_same_step: Bool = false) {
 fn make_move(take moved: Bench, is_same_step: Bool = false) {
   if moved.looks_like(@resting) { return }
 
-  if @borrowed is not none { adopt() }
+  sent = copy @borrowed
+  if sent is not none { adopt() }
   if not is_same_step { @history.record(@resting) }
   @resting = moved
-  save()
+  save(sent: sent)
 }
 
 // The bench is now the player's own, so a reload mustn't bring back the sender's.
 fn adopt() {
+  // The work at stake may have been saved or forgotten since this tab last looked.
+  note_visit()
   if @at_stake is some(own) { @history.record(own) }
   @borrowed = none
   make_address_plain()
@@ -287,6 +308,12 @@ pub fn start_over() {
   cancel_drag()
   @last_nudged = none
   make_move(as_it_arrives(@fossil))
+}
+
+pub fn bring_back(work: Bench) {
+  cancel_drag()
+  @last_nudged = none
+  make_move(work)
 }
 
 pub fn undo() {

@@ -3,6 +3,7 @@ import storage
 import ./game
 import ./rules/fossil { Find }
 import ./rules/notebook { Dig, Notebook, Visits, read_whole, salvage }
+import ./rules/restoration { Restoration }
 import ./rules/verdict { Verdict }
 import ./warning
 
@@ -74,10 +75,13 @@ pub fn note_visit(find: Find, entry: Dig?) {
   make_latest(find)
 }
 
-pub fn note_move(dig: Dig) {
+// `sent` is the friend's animal that the move was made on, if it was.
+pub fn note_move(dig: Dig, sent: Restoration?) {
   make_latest(dig.find)
   order = @visits.value
-  write(it => it.keep(dig, order))
+  write(it => if sent is some(animal) { it.adopt(dig, animal, order) } else { it.keep(dig, order) })
 }
+
+pub fn set_aside(own: Dig) { write(it => it.set_aside(own)) }
 
 pub fn note_flight(find: Find, verdict: Verdict) { write(it => it.note_flight(find, verdict)) }

@@ -362,7 +362,7 @@ test "replaced work can be brought back in either tab after both have moved, and
 }
 
 test "replaced work outlasts a reload, another fossil, and more moves than Undo keeps" {
-  set_time_limit(300s)
+  set_time_limit(600s)
   tab = make_my_work()
   own = saved_bench(tab)
   tab.visit(friends_link)

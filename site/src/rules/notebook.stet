@@ -3,19 +3,38 @@ import json { Json }
 import ./bench { Bench }
 import ./fossil { Find, Fossil }
 import ./quarry { Quarry }
+import ./restoration { Restoration }
 import ./unpacking
 import ./verdict { Verdict }
 
 const most_digs = 12
 
-pub data Dig { find: Find, bench: Bench, was_moved: Bool = false }
+// `replaced` is none until there's something in it, so that other entries are saved without it.
+// `borrowed_at` is when the entry was begun, if that was by a move on a friend's animal.
+pub data Dig {
+  find: Find,
+  bench: Bench,
+  was_moved: Bool = false,
+  replaced: List<Bench>? = none,
+  borrowed_at: Moment? = none,
+}
   where bench.pieces.size == find.quarry.slab_count
+    and (replaced else []).all(it => it.pieces.size == find.quarry.slab_count)
 
 pub Dig is Json
 
 // Older saves have no `was_moved`, and also hold fossils that were only looked at.
 pub fn Dig.is_worked_on(self) -> Bool {
   @was_moved or not unpacking.is_untouched(Fossil(@find), @bench)
+}
+
+// The player's own benches that friends' animals have replaced, with the earliest first.
+pub fn Dig.replaced_work(self) -> List<Bench> { @replaced else [] }
+
+// Whether this is work that a move on the animal that was sent would replace.
+pub fn Dig.is_at_stake(self, sent: Restoration) -> Bool {
+  is_whole = @bench.pieces.all(it => it.group == @bench.pieces[0].group)
+  @is_worked_on() and not (is_whole and Restoration.on(@bench) == sent)
 }
 
 // The best that a player has done with a fossil that was accepted.
@@ -66,10 +85,19 @@ pub fn Notebook.dig_for(self, find: Find) -> Dig? { @digs.last_where(it => it.fi
 
 pub fn Notebook.bench_for(self, find: Find) -> Bench? { @dig_for(find)?.bench }
 
+// Whether this bench can be brought back.
+spec fn Notebook.offers(self, find: Find, work: Bench) -> Bool {
+  @dig_for(find) is some(dig)
+    and any it in dig.replaced_work() { identical(it, work) or it == work }
+}
+
 // Saves a move. Nothing else forgets a fossil.
 pub fn Notebook.keep(edit self, dig: Dig, visits: Visits) {
   claim identical(@bench_for(dig.find), some(dig.bench))
   claim identical(@successes, old @successes)
+  claim if old @dig_for(dig.find) is some(before) {
+    @dig_for(dig.find) is some(after) and identical(after.replaced, before.replaced)
+  }
 
   // Other work is lost only to a first move, and only if that leaves twelve fossils.
   spec was_worked_on = any it in old @digs { it.find == dig.find and it.is_worked_on() }
@@ -81,6 +109,7 @@ pub fn Notebook.keep(edit self, dig: Dig, visits: Visits) {
     }
   }
 
+  earlier = @dig_for(dig.find) else dig
   is_first_move = not @digs.any(it => it.find == dig.find and it.is_worked_on())
   @digs.retain(it => it.find != dig.find)
   if is_first_move and @digs.size >= most_digs {
@@ -89,7 +118,36 @@ pub fn Notebook.keep(edit self, dig: Dig, visits: Visits) {
     while @digs.size >= most_digs { _ = @digs.remove(0) }
   }
 
-  @digs.push(Dig { ..dig, was_moved: true })
+  @digs.push(Dig { ..earlier, bench: dig.bench, was_moved: true })
+}
+
+// Saves the first move on a friend's animal.
+pub fn Notebook.adopt(edit self, dig: Dig, sent: Restoration, visits: Visits) {
+  claim identical(@bench_for(dig.find), some(dig.bench))
+
+  // The player's own work can be brought back, unless it's that very animal. So can earlier work.
+  claim if old @dig_for(dig.find) is some(own) and own.is_worked_on() {
+    @offers(dig.find, own.bench)
+      or (own.bench.is_in_one_piece() and Restoration.on(own.bench) == sent)
+  }
+
+  claim if old @dig_for(dig.find) is some(own) {
+    every it in own.replaced_work() { @offers(dig.find, it) }
+  }
+
+  before = @dig_for(dig.find)
+  @keep(dig, visits)
+  if before is some(own) and own.is_at_stake(sent) { @set_aside(own) }
+}
+
+// Keeps an entry's benches with the one that has replaced it.
+pub fn Notebook.set_aside(edit self, own: Dig) {
+  at = @digs.find_last_where(it => it.find == own.find) else return
+  kept = @digs[at].replaced_work()
+  added = (own.replaced_work() + [own.bench]).filter(it => not kept.has(it))
+
+  // allow(slow-guard): this runs only when a friend's animal replaces work.
+  @digs[at].replaced = kept + added
 }
 
 // Brings back a fossil that was forgotten while a tab still had it open. That isn't a move, so it

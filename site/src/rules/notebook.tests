@@ -161,3 +161,35 @@ test "a notebook that's whole is never taken for damaged" (finds: List<Find>, ha
 
   expect read_whole(json.pretty(json.encode(notebook))) == notebook
 }
+
+fn sent_animal() -> Restoration {
+  Restoration { strains: List.filled(3, Strain {}), facing: 900 }
+}
+
+fn replaced(notebook: Notebook, number: Number) -> List<Bench> {
+  notebook.dig_for(dig(number).find)?.replaced_work() else []
+}
+
+test "replaced work takes none of the twelve places, and is forgotten with its fossil" {
+  var notebook = Notebook {}
+  for number in 1..=12 { notebook.keep(dig(number), Visits {}) }
+  for facing in [10, 0, 20] {
+    notebook.adopt(dig(1, facing: facing), sent_animal(), Visits {})
+  }
+
+  expect notebook.digs.size == 12
+  expect replaced(notebook, 1) == [dig(1).bench, dig(1, facing: 10).bench]
+  expect read_whole(json.encode(notebook)) == notebook
+    and salvage(json.encode(notebook)) == notebook
+
+  for number in 13..=24 { notebook.keep(dig(number), Visits {}) }
+  notebook.keep(dig(1), Visits {})
+  expect replaced(notebook, 1).is_empty()
+}
+
+test "saved text is refused if replaced work has the wrong number of slabs" {
+  text = json.encode(Dig { ..dig(1), replaced: [dig(1, facing: 50).bench] })
+  one_slab = json.encode(Bench.loose([Pose {}]))
+  expect json.try_decode<Dig>(text) is not none
+  expect json.try_decode<Dig>(text.replace(json.encode(dig(1, facing: 50).bench), one_slab)) is none
+}
