@@ -304,3 +304,31 @@ test "every key that the help lists does something, as it's typed on a US keyboa
 
   expect idle == []
 }
+
+// Opens Lagoon 6, picks its third slab, and then turns and slides it.
+fn bring_up_slab_3(turns: Int, lefts: Int, ups: Int) -> Player {
+  me = Player(find: Find { quarry: :lagoon, number: 6 })
+  me.tab.resize(1280, 800)
+  for (key, count) in [("n", 3), ("e", turns), ("left", lefts), ("up", ups)] {
+    for _ in 0..count { me.tab.press(key) }
+  }
+
+  me
+}
+
+test "squashed slabs join if their edges or their headings are in line, and stay squashed" {
+  set_time_limit(180s)
+  (turns, lefts, ups) = each((4, 7, 45), (0, 13, 50))
+  me = bring_up_slab_3(turns, lefts, ups)
+  expect progress(me)[1] == "1 of 2"
+  for slab, roundness in [57, 58, 56] {
+    me.tab.press("n")
+    expect me.tab.texts(css(".reading")) == ["Slab {slab + 1} of 3 {roundness}% round"]
+  }
+}
+
+test "squashed slabs with neither their edges nor their headings in line have to be turned" {
+  set_time_limit(120s)
+  me = bring_up_slab_3(8, 4, 38)
+  expect progress(me)[1] == "0 of 2" and me.tab.has_text(css(".advice"), "Turn the slab to line")
+}
