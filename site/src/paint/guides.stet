@@ -26,7 +26,7 @@ pub fn paint_marks(pen: Pen, fossil: Fossil, bench: Bench, slab: Int) {
 
 // Marks differ in their number of strokes as well as their color.
 fn tally(seam: Seam, count: Int) -> Path2D {
-  along = (seam.line[seam.line.size - 1] - seam.line[0]).normalize_or_zero()
+  along = seam.span().normalize_or_zero()
   across = along.perpendicular() * 26.0
   strokes = Path2D()
   for i in 0..count {

@@ -34,6 +34,9 @@ pub fn Roughness.smooth(self, spot: Point) -> Point {
 // The crack between two slabs, of which `first` has the lower number.
 pub data Seam { first: Int, second: Int, line: List<Point>, middle: Point, length: F64 }
 
+// From one end to the other.
+pub fn Seam.span(self) -> Point { @line[@line.size - 1] - @line[0] }
+
 // The slab on the other side, or none if the seam isn't one of this slab's.
 pub fn Seam.across_from(self, slab: Int) -> Int? {
   if slab == @first { @second } else if slab == @second { @first } else { none }

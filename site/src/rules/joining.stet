@@ -6,12 +6,13 @@ import ./cracks { Seam }
 import ./fossil { Fossil }
 import ./heading { degree }
 import ./plane { distance }
+import ./pose { Pose }
 
 const reach = 70.0
 const most_twist = 24 * degree
 
 // The rule, in README.md's figures: the two share a seam, the middles of its two edges are within
-// 70 mm, and their headings are within 24°.
+// 70 mm, and either their headings or those edges are within 24°.
 pub spec fn fits(fossil: Fossil, bench: Bench, seam: Seam, moving: Int, staying: Int) -> Bool {
   (seam.first == moving and seam.second == staying
       or seam.first == staying and seam.second == moving)
@@ -24,7 +25,17 @@ pub spec fn fits(fossil: Fossil, bench: Bench, seam: Seam, moving: Int, staying:
       bench.place(fossil, moving, seam.middle),
       bench.place(fossil, staying, seam.middle),
     ) <= 70.0
-    and heading.between(bench.pose(moving).heading, bench.pose(staying).heading) <= 240
+    and (heading.between(bench.pose(moving).heading, bench.pose(staying).heading) <= 240
+      or edge_angle(seam, bench.pose(seam.first), bench.pose(seam.second)) <= 24.0)
+}
+
+// How many degrees apart a seam's two edges run, on its first slab and its second. It's measured as
+// the second slab sees it, so turning both can't change it even by a rounding error.
+pub fn edge_angle(seam: Seam, first: Pose, second: Pose) -> F64 {
+  twist = heading.rotation(heading.turned(first.heading, -second.heading))
+  a = twist.apply(first.strain.matrix().apply(seam.span()))
+  b = second.strain.matrix().apply(seam.span())
+  a.cross(b).atan2(a.dot(b)).abs().to_degrees()
 }
 
 pub spec fn can_join(fossil: Fossil, bench: Bench, moving: Int, staying: Int) -> Bool {

@@ -4,6 +4,7 @@ import ./helpers { five_slabs, laid_out }
 import ./plane { point }
 import ./pose { Pose }
 import ./strain { Strain }
+import ./unpacking
 
 // Only the two slabs of the first seam are left in place.
 fn one_pair(fossil: Fossil, facing: Heading) -> Bench {
@@ -87,6 +88,49 @@ test "squeezed slabs have the same limits at every one of the 3,600 headings" {
       target = bench.place(fossil, seam.second, seam.middle) + plane.direction(F64(facing)) * gap
       bench.slide(seam.first, target - bench.place(fossil, seam.first, seam.middle))
       expect join(fossil, edit bench, seam.first) == should_join
+    }
+  }
+}
+
+// Which way a slab's side of a seam runs on the bench, as a player sees it.
+fn bearing(fossil: Fossil, bench: Bench, slab: Int, seam: Seam) -> Heading {
+  ends = [seam.line[0], seam.line[seam.line.size - 1]].map(it => bench.place(fossil, slab, it))
+  heading.from_radians(plane.angle_of(ends[1] - ends[0]))
+}
+
+// Lays the moving slab's edge across the other's, middle to middle and at this angle.
+fn lay_edge(fossil: Fossil, edit bench: Bench, seam: Seam, moving: Int, angle: Int) {
+  staying = seam.across_from(moving) else panic("that isn't its seam")
+  wanted = bearing(fossil, bench, staying, seam) + angle
+  bench.turn(moving, wanted - bearing(fossil, bench, moving, seam))
+  target = bench.place(fossil, staying, seam.middle)
+  bench.slide(moving, target - bench.place(fossil, moving, seam.middle))
+}
+
+test "edges that a player has lined up join, however the slabs face and are squeezed" (
+  find: Find,
+  facing: Heading,
+  pull: u8,
+) {
+  fossil = Fossil(find)
+  arrived = unpacking.unpack(fossil, 1.3)
+  var apart = Bench.loose(List.filled_by(fossil.slabs.size, slab => Pose {
+    strain: arrived.pose(slab).strain,
+    heading: facing,
+    at: point(5e3 * F64(slab), 0.0),
+  }))
+
+  apart.stretch(fossil, 0, Strain.along(F64(pull), 1.0 + F64(pull) / 128.0))
+  for seam in fossil.seams {
+    for moving in [seam.first, seam.second] {
+      for angle in [0, 238, -238, 242, -242, 900, 1800] {
+        var bench = copy apart
+        lay_edge(fossil, edit bench, seam, moving, angle)
+        twist = heading.between(bench.pose(seam.first).heading, bench.pose(seam.second).heading)
+        _ = join(fossil, edit bench, moving)
+        expect bench.are_joined(seam.first, seam.second) == (angle.abs() < 240 or twist <= 240)
+        expect bench.shape().strains == apart.shape().strains
+      }
     }
   }
 }
