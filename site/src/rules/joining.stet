@@ -1,5 +1,5 @@
-// When two slabs are near enough to join. Their shapes don't come into it, so a player is free to
-// build a lopsided animal.
+// When two slabs are near enough to join. They needn't be in their true shapes, so a player is free
+// to build a lopsided animal.
 import ./bench { Bench }
 import ./connection
 import ./cracks { Seam }
@@ -10,6 +10,7 @@ import ./pose { Pose }
 
 const reach = 70.0
 const most_twist = 24 * degree
+const most_edge_angle = 24.0
 
 // The rule, in README.md's figures: the two share a seam, the middles of its two edges are within
 // 70 mm, and either their headings or those edges are within 24°.
@@ -52,7 +53,13 @@ pub spec fn group_fits(fossil: Fossil, bench: Bench, slab: Int, seam: Seam) -> B
 }
 
 // A seam whose two sides have been brought together.
-pub data Meeting { seam: Seam, moving: Int, staying: Int, is_lined_up: Bool }
+pub data Meeting {
+  seam: Seam,
+  moving: Int,
+  staying: Int,
+  is_lined_up: Bool,
+  faces_alike: Bool = false,
+}
 
 // The best meeting between this slab's group and any other.
 pub fn meeting(fossil: Fossil, bench: Bench, slab: Int) -> Meeting? {
@@ -72,8 +79,10 @@ pub fn meeting(fossil: Fossil, bench: Bench, slab: Int) -> Meeting? {
   best
 }
 
+// Slabs that face alike join first. Any other join turns a slab further, and could spoil theirs.
 fn Meeting.is_better_than(self, other: Meeting) -> Bool {
-  if @is_lined_up == other.is_lined_up { @seam.length > other.seam.length } else { @is_lined_up }
+  if @is_lined_up != other.is_lined_up { return @is_lined_up }
+  if @faces_alike == other.faces_alike { @seam.length > other.seam.length } else { @faces_alike }
 }
 
 fn meeting_at(fossil: Fossil, bench: Bench, slab: Int, seam: Seam) -> Meeting? {
@@ -97,8 +106,10 @@ fn meeting_at(fossil: Fossil, bench: Bench, slab: Int, seam: Seam) -> Meeting? {
   )
   if gap.is_nan() or gap > reach { return none }
 
-  twist = heading.between(bench.pose(moving).heading, bench.pose(staying).heading)
-  Meeting { seam, moving, staying, is_lined_up: twist <= most_twist }
+  (first, second) = (bench.pose(seam.first), bench.pose(seam.second))
+  faces_alike = heading.between(first.heading, second.heading) <= most_twist
+  is_lined_up = faces_alike or edge_angle(seam, first, second) <= most_edge_angle
+  Meeting { seam, moving, staying, is_lined_up, faces_alike }
 }
 
 // Nothing has come apart, and every new join is to this slab's group.

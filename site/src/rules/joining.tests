@@ -107,19 +107,23 @@ fn lay_edge(fossil: Fossil, edit bench: Bench, seam: Seam, moving: Int, angle: I
   bench.slide(moving, target - bench.place(fossil, moving, seam.middle))
 }
 
+// The slabs are squeezed as they arrive, but face one way and lie far apart.
+fn arrived_apart(fossil: Fossil, facing: Heading) -> Bench {
+  arrived = unpacking.unpack(fossil, 1.3)
+  Bench.loose(List.filled_by(fossil.slabs.size, slab => Pose {
+    strain: arrived.pose(slab).strain,
+    heading: facing,
+    at: point(5e3 * F64(slab), 0.0),
+  }))
+}
+
 test "edges that a player has lined up join, however the slabs face and are squeezed" (
   find: Find,
   facing: Heading,
   pull: u8,
 ) {
   fossil = Fossil(find)
-  arrived = unpacking.unpack(fossil, 1.3)
-  var apart = Bench.loose(List.filled_by(fossil.slabs.size, slab => Pose {
-    strain: arrived.pose(slab).strain,
-    heading: facing,
-    at: point(5e3 * F64(slab), 0.0),
-  }))
-
+  var apart = arrived_apart(fossil, facing)
   apart.stretch(fossil, 0, Strain.along(F64(pull), 1.0 + F64(pull) / 128.0))
   for seam in fossil.seams {
     for moving in [seam.first, seam.second] {
@@ -131,6 +135,27 @@ test "edges that a player has lined up join, however the slabs face and are sque
         expect bench.are_joined(seam.first, seam.second) == (angle.abs() < 240 or twist <= 240)
         expect bench.shape().strains == apart.shape().strains
       }
+    }
+  }
+}
+
+test "a fit by headings still joins when another edge of the slab is lined up too" (find: Find) {
+  fossil = Fossil(find)
+  apart = arrived_apart(fossil, 0)
+  for seam in fossil.seams {
+    for other in fossil.seams {
+      rival = other.across_from(seam.first) else continue
+      if rival == seam.second { continue }
+
+      var bench = copy apart
+      bench.turn(seam.second, 230)
+      target = bench.place(fossil, seam.first, seam.middle)
+      bench.slide(seam.second, target - bench.place(fossil, seam.second, seam.middle))
+      lay_edge(fossil, edit bench, other, rival, 0)
+      if heading.between(bench.pose(rival).heading, 0) <= 240 { continue }
+
+      _ = join(fossil, edit bench, seam.first)
+      expect bench.are_joined(seam.first, seam.second)
     }
   }
 }
