@@ -42,7 +42,7 @@ pub fn Player.bench(self) -> Bench {
 // The page's camera, as long as it has just framed the whole bench.
 pub fn Player.camera(self) -> Camera { Camera.showing(@bench().bounds(@fossil), @canvas_size()) }
 
-fn Player.canvas_size(self) -> Point {
+pub fn Player.canvas_size(self) -> Point {
   box = @tab.bounding_box(canvas())
   point(box.width.round(), box.height.round())
 }

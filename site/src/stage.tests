@@ -2,12 +2,14 @@ import math { pi }
 import test_tabs { css }
 import ./player { Player, next_frame }
 import ./rules/bone { Side }
+import ./rules/camera { Camera }
 import ./rules/clues { PairedBone }
 import ./rules/fossil { Find, Fossil }
 import ./rules/heading
 import ./rules/labels { Label }
 import ./rules/pairs { Pair }
 import ./rules/plane { Point }
+import ./rules/restoration { Restoration }
 import ./rules/strain { Strain }
 
 with test_tabs
@@ -114,6 +116,31 @@ test "each slab shows its own number, upright however it's turned, and not in fl
   me.tab.click("Back to the bench")
   next_frame()
   expect number_on(me, 2) == upright[2]
+}
+
+const squashed_bed =
+  "/?quarry=bed&find=2&animal=00003fd17bb35c20f012bfbc35e828908c943fc46c13d20f54fe"
+    + "3fc85d72e15a8057bfc214a868d64b313fcce6778cc55ad7bfd307a3a5491916bfb305c62dafe04c"
+    + "bf9168056a29da96bfcf5c178eeff2c2b213c4d2"
+
+test "where joined slabs overlap, every number shows, and a click on it picks its own slab" {
+  set_time_limit(120s)
+  me = Player(find: Find { quarry: :bed, number: 2 })
+  me.tab.resize(1280, 800)
+  me.tab.visit(squashed_bed)
+  me.tab.click("Back to the bench")
+  sent = Restoration.from_code(squashed_bed.cut_last('=').1 else "", me.fossil.find)
+  bench = (sent else panic("the link is broken")).bench(me.fossil)
+  camera = Camera.showing(bench.bounds(me.fossil), me.canvas_size())
+  for slab in 0..5 {
+    me.tab.press("escape")
+    next_frame()
+    badge = Label(me.fossil, slab).badge(me.fossil, bench, camera, none) else panic("it's hidden")
+    expect me.color_at(badge.center + plane.point(0.7 * badge.radius, 0.0)).b >= 240
+    me.hold(badge.center, badge.center)
+    me.tab.pointer_up()
+    expect me.tab.has_text(css(".reading"), "Slab {slab + 1} of 5")
+  }
 }
 
 const tints = [(255, 210, 31), (53, 224, 232), (195, 155, 255)]

@@ -56,3 +56,13 @@ test "a number doesn't show through a slab that lies on it" {
     badges(fossil, bench, Camera { origin: point(0.0, 0.0), scale: 1.0 }).map(it => it.number)
   expect numbers.has(5) and not numbers.has(1)
 }
+
+test "Lagoon 6's third slab, turned a little, doesn't have its number on the knob" {
+  fossil = Fossil(Find { quarry: :lagoon, number: 6 })
+  var bench = unpacking.unpack(fossil, unpacking.wide_aspect)
+  camera = Camera.showing(bench.bounds(fossil), point(940.0, 699.0))
+  bench.turn(2, 400)
+  bench.slide(2, point(-140.0, -900.0))
+  badge = Label(fossil, 2).badge(fossil, bench, camera, 2) else panic("it's hidden")
+  expect distance(badge.center, drag.Handles.round(bench, 2, camera).knob) >= badge.radius + 15.5
+}
