@@ -1,4 +1,5 @@
 import math { tau }
+import random
 import ./fossil { Find }
 import ./heading { Heading }
 import ./helpers { five_slabs, laid_out }
@@ -65,4 +66,67 @@ test "Lagoon 6's third slab, turned a little, doesn't have its number on the kno
   bench.slide(2, point(-140.0, -900.0))
   badge = Label(fossil, 2).badge(fossil, bench, camera, 2) else panic("it's hidden")
   expect distance(badge.center, drag.Handles.round(bench, 2, camera).knob) >= badge.radius + 15.5
+}
+
+// The middle of a disc, and points round its edge.
+fn disc(center: Point, radius: F64) -> List<Point> {
+  [center] + List.filled_by(16, i => center + plane.direction(tau * F64(i) / 16.0) * radius)
+}
+
+// A bench as it's drawn.
+type Sight { fossil: Fossil, bench: Bench, camera: Camera, chosen: Int? }
+
+// Whether a disc is all on this slab as a click finds it, and hides neither a clue nor the knob.
+fn Sight.has_room(self, slab: Int, center: Point, radius: F64) -> Bool {
+  if @chosen is some(held)
+      and distance(center, drag.Handles.round(@bench, held, @camera).knob) < radius + 15.5 {
+    return false
+  }
+
+  own = @fossil.slabs[slab]
+  sections = own.clue_bones().flat_map(it => @fossil.bone(it).bone.sections)
+  disc(center, radius).map(it => @camera.to_bench(it)).all(at => {
+    spot = own.pivot() + @bench.pose(slab).offset_under(at)
+    drag.slab_on_top(@fossil, @bench, @chosen, at) == slab
+      and own.shells().all(it => distance(it.center, spot) > it.radius)
+      and sections.all(it => distance(it.center, spot) > 0.8 * it.radius)
+  })
+}
+
+type Layout = joined | heaped
+
+test "however slabs overlap, a number is on what shows of its own, unless there's no room" (
+  find: Find,
+  layout: Layout,
+  seed: u8,
+  zoom: u8,
+) {
+  set_time_limit(120s)
+  fossil = Fossil(find)
+  var rng = random.new(seed), bench = unpacking.unpack(fossil, 1.3)
+  count = fossil.slabs.size
+  if layout == :joined {
+    bench = Bench.whole(fossil, bench.shape().strains, rng.below(3600))
+  } else {
+    for slab in 0..count {
+      bench.slide(slab, point(rng.float(), rng.float()) * 400.0 - bench.pose(slab).at)
+    }
+  }
+
+  camera = Camera { origin: point(0.3, 300.7), scale: 0.08 * F64(1.0143).pow(F64(zoom)) }
+  chosen: Int? = if seed % 2 == 0 { none } else { rng.below(count) }
+  sight = Sight { fossil, bench, camera, chosen }
+  for slab in 0..count {
+    if Label(fossil, slab).badge(fossil, bench, camera, chosen) is some(badge) {
+      expect badge.radius > 0.0 and sight.has_room(slab, badge.center, 0.999 * badge.radius)
+      continue
+    }
+
+    // This has room for the smallest number, and for the margin that's left round a clue.
+    ample = min(6.0, 16.0 * camera.scale) + 12.0 * camera.scale
+    for spot in grid_over(Bounds.round(bench.outline(fossil, slab))) {
+      is_covered = drag.slab_on_top(fossil, bench, chosen, spot) != slab
+      expect is_covered or not sight.has_room(slab, camera.to_screen(spot), ample)
+    }
+  }
 }
