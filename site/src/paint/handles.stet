@@ -1,12 +1,13 @@
 // The ring that stretches the chosen slab, and the knob that turns it.
 import browser
 import math { tau }
-import ../rules/drag { Drag, Handles }
+import ../rules/drag { Drag, Handles, knob_radius }
 import ../rules/plane { Point, angle_of, direction }
 import ./ink { Pen, add_line, circle, fill, line, stroke }
 
 const blue = "#1587b8"
 const pale = "#f4fcff"
+const rim = 1.5
 
 pub fn paint(pen: Pen, handles: Handles, drag: Drag?) {
   if drag is some(it) and it.grip == :stretch { return pull(pen, handles, it) }
@@ -27,7 +28,7 @@ fn outlined(pen: Pen, path: Path2D) {
 }
 
 fn button(pen: Pen, at: Point, radius: F64) {
-  fill(pen, circle(at, radius + 1.5), pale)
+  fill(pen, circle(at, radius + rim), pale)
   fill(pen, circle(at, radius), blue)
 }
 
@@ -60,7 +61,7 @@ fn knob(pen: Pen, handles: Handles, at: Point) {
     handles.center + direction(angle_of(at - handles.center)) * handles.radius,
     at,
   ]))
-  button(pen, at, 14.0)
+  button(pen, at, knob_radius - rim)
   arrow = Path2D()
   arrow.arc(at.x, at.y, 7, 0.6, tau - 0.4)
   add_arrowhead(arrow, at + direction(-0.2) * 7.0, direction(1.0))

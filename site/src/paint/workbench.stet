@@ -46,9 +46,8 @@ pub fn paint(pen: Pen, fossil: Fossil, artwork: Artwork, scene: Scene) {
 
   if scene.shows_numbers {
     for label in artwork.labels {
-      if label.badge(fossil, scene.bench, scene.camera, scene.chosen) is some(badge) {
-        numbers.paint(pen, badge)
-      }
+      badge = label.badge(fossil, scene.bench, scene.camera, scene.chosen, dragging: scene.drag)
+      if badge is some(it) { numbers.paint(pen, it) }
     }
   }
 

@@ -12,6 +12,9 @@ import ./strain { Strain }
 // last few percent need a fine touch.
 const pixels_for_half_again = 100.0
 
+// In pixels, with its rim.
+pub const knob_radius = 15.5
+
 pub type Grip = slide | turn | stretch
 
 // The ring round the chosen slab's shell, and the knob that turns it, in pixels.

@@ -4,8 +4,8 @@ import math
 import ./camera { Camera }
 import ./fossil { Fossil }
 import ./labels { Label }
-import ./plane { Point, distance }
-import ./polygon { encloses }
+import ./plane { distance }
+import ./polygon { encloses, gap_to_edge }
 import ./unpacking
 
 // An outline cuts the finest corners of its cracks, by less than this.
@@ -86,21 +86,4 @@ pub fn are_numbers_readable(fossil: Fossil) -> Bool {
   List
     .filled_by(fossil.slabs.size, slab => Label(fossil, slab).badge(fossil, bench, camera, none))
     .all(badge => badge is some(it) and 1.5 * it.radius >= 7.0)
-}
-
-fn gap_to_edge(outline: [Point], spot: Point) -> F64 {
-  var least = F64.infinity()
-  for i, from in outline {
-    edge = outline[(i + 1) % outline.size] - from
-    along = ((spot - from).dot(edge) / max(edge.length_squared(), 1e-18)).clamp(0.0, 1.0)
-    least = min(least, distance(from + edge * along, spot))
-  }
-
-  least
-}
-
-test "a gap is measured to the nearest edge, or to a corner beyond its end" {
-  square = polygon.Polygon.square(10.0).edges.map(it => it.start)
-  expect gap_to_edge(square, plane.point(-11.0, 0.0)) == 1.0
-  expect gap_to_edge(square, plane.point(13.0, 14.0)) == 5.0
 }

@@ -7,6 +7,8 @@ import ./pose { Pose }
 import ./strain { Strain }
 import ./unpacking
 
+const life_size = Camera { origin: point(0.0, 0.0), scale: 1.0 }
+
 fn badges(fossil: Fossil, bench: Bench, camera: Camera) -> List<Badge> {
   List
     .filled_by(fossil.slabs.size, slab => slab)
@@ -53,9 +55,26 @@ test "a number doesn't show through a slab that lies on it" {
   fossil = five_slabs()
   var bench = laid_out(fossil)
   bench.slide(4, Label(fossil, 0).spot - bench.pose(4).at)
-  numbers =
-    badges(fossil, bench, Camera { origin: point(0.0, 0.0), scale: 1.0 }).map(it => it.number)
-  expect numbers.has(5) and not numbers.has(1)
+  shown = badges(fossil, bench, life_size)
+  expect shown.size == 5
+    and shown.filter(it => encloses(bench.outline(fossil, 4), it.center)).map(it => it.number)
+      == [5]
+}
+
+test "a slab that's buried has no number" {
+  fossil = Fossil(Find { quarry: :fold, number: 1 })
+  var bench = laid_out(fossil)
+  for slab in 0..9 { bench.slide(slab, -bench.pose(slab).at) }
+  numbers = badges(fossil, bench, life_size).map(it => it.number)
+  expect numbers.has(9) and not numbers.has(1)
+}
+
+test "a number makes way for the knob wherever that's dragged" {
+  fossil = five_slabs()
+  (bench, label) = (laid_out(fossil), Label(fossil, 0))
+  turning = Drag { slab: 1, grip: :turn, camera: life_size, from: point(0.0, 0.0), to: label.spot }
+  badge = label.badge(fossil, bench, life_size, 1, dragging: turning) else panic("it's hidden")
+  expect distance(badge.center, label.spot) >= badge.radius + 15.5
 }
 
 test "Lagoon 6's third slab, turned a little, doesn't have its number on the knob" {

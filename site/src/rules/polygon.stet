@@ -41,6 +41,28 @@ pub fn encloses(outline: [Point], spot: Point) -> Bool {
   is_inside
 }
 
+pub fn gap_to_edge(outline: [Point], spot: Point) -> F64 {
+  var least = F64.infinity()
+  for i, from in outline {
+    edge = outline[(i + 1) % outline.size] - from
+    along = ((spot - from).dot(edge) / max(edge.length_squared(), 1e-18)).clamp(0.0, 1.0)
+    least = min(least, (from + edge * along - spot).length_squared())
+  }
+
+  least.sqrt()
+}
+
+// How far inside an outline a point is. It's negative outside.
+pub fn depth_in(outline: [Point], spot: Point) -> F64 {
+  if encloses(outline, spot) { gap_to_edge(outline, spot) } else { -gap_to_edge(outline, spot) }
+}
+
+test "a gap is measured to the nearest edge, or to a corner beyond its end" {
+  square = Polygon.square(10.0).edges.map(it => it.start)
+  expect gap_to_edge(square, point(-11.0, 0.0)) == 1.0
+  expect gap_to_edge(square, point(13.0, 14.0)) == 5.0
+}
+
 test "a cut through a square leaves a triangle, whose long edge faces the neighbor" {
   half = Polygon.square(2.0).cut(point(1.0, 1.0), -1.0, neighbor: 7)
   expect half.edges.map(it => it.start) == [point(-2.0, -2.0), point(1.0, -2.0), point(-2.0, 1.0)]
