@@ -1,8 +1,10 @@
 // The page in windows of every shape, down to 320 by 300.
-import test_tabs { BrowserTab, css, open_blank_tab, wait }
+import random
+import test_tabs { BoundingBox, BrowserTab, css, open_blank_tab, wait }
 import ./player { Player, friends_link, next_frame }
 import ./rules/fossil { Find, Fossil }
 import ./rules/restoration { Restoration }
+import ./rules/strain { Strain }
 
 with test_tabs
 
@@ -33,4 +35,51 @@ test "in a small window, the animal flies, its slabs are all in view, and Start 
   expect me.sees_all_of((sent else panic("the link is broken")).bench(me.fossil))
   tab.tap("Start over")
   expect tab.texts(css(".checklist .number"))[1] == "0 of 2"
+}
+
+// The extremes, the phones, and others that are drawn at random.
+fn windows() -> List<(Int, Int)> {
+  var rng = random.new(1)
+  extremes = [320, 568, 760, 1600].flat_map(width => [300, 390, 700, 1000].map(it => (width, it)))
+  extremes + List.filled_by(30, _ => (320 + rng.below(500), 300 + rng.below(300)))
+}
+
+fn is_inside(box: BoundingBox, size: (Int, Int)) -> Bool {
+  0.0 <= box.x <= F64(size.0) - box.width and 0.0 <= box.y <= F64(size.1) - box.height
+}
+
+// What shows of each button. The panel scrolls, and cuts its own off at its edges.
+fn buttons(tab: BrowserTab) -> List<BoundingBox> {
+  panel = tab.bounding_box(css("aside"))
+  in_panel = tab.bounding_boxes(css("aside button")).filter(it => it.overlaps(panel)).map(it => {
+    (top, bottom) = (max(it.y, panel.y), min(it.y + it.height, panel.y + panel.height))
+    BoundingBox { ..it, y: top, height: bottom - top - 0.01 }
+  })
+
+  in_panel + tab.bounding_boxes(css("button:not(aside button)"))
+}
+
+test "in any window, no button covers another, and the bench or sky has a third of each side" {
+  set_time_limit(300s)
+  (is_flying, has_touch) = (each(false, true), each(false, true))
+
+  // This has the longest button in its report.
+  find = Find { quarry: :cliffs, number: 99_999 }
+  joined = Player.with_joined(Strain {}, find: find).tab
+  tab = if has_touch { touch_screen((800, 500)) } else { joined }
+  tab.set_reduced_motion(true)
+  tab.visit("/")
+  if is_flying { tab.click("Let it fly") }
+  for size in windows() {
+    tab.resize(size.0, size.1)
+    canvas = tab.bounding_box(css(if is_flying { "#sky" } else { "#bench" }))
+    expect is_inside(canvas, size)
+    expect 3.0 * canvas.width >= F64(size.0) and 3.0 * canvas.height >= F64(size.1)
+
+    boxes = buttons(tab)
+    expect boxes.has(tab.bounding_box("New fossil"))
+    for i, box in boxes {
+      expect is_inside(box, size) and not boxes[..i].any(it => it.overlaps(box))
+    }
+  }
 }
