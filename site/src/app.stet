@@ -24,23 +24,31 @@ view Page() {
     <Header/>
     <main>
       <Stage/>
-      <aside tabindex="-1" key={game.is_flying}>
-        if game.is_flying {
-          <Report/>
-        } else {
-          <SlabTools/>
-          if not game.replaced_work.is_empty() { <ReplacedWork/> }
-          <Checklist/>
-          <Calipers/>
-          <Sketch/>
-          <Launch/>
-        }
-      </aside>
+      <Panel/>
     </main>
     if @is_choosing { <QuarryDialog on.close={@is_choosing = false}/> }
     if @shows_help { <HelpDialog on.close={@shows_help = false}/> }
     <toasts.ToastList/>
     <tooltips.Tooltips/>
+  </div>
+}
+
+view Panel() {
+  <div class="panel">
+    <aside tabindex="-1" key={game.is_flying}>
+      if game.is_flying {
+        <Report/>
+      } else {
+        <SlabTools/>
+        if not game.replaced_work.is_empty() { <ReplacedWork/> }
+        <Checklist/>
+        <Calipers/>
+        <Sketch/>
+        if not game.verdict.is_whole() { <Launch/> }
+      }
+    </aside>
+    // Once it can be pressed, it stays in view however small the panel is.
+    if game.verdict.is_whole() and not game.is_flying { <Launch/> }
   </div>
 }
 

@@ -12,6 +12,8 @@ canvas {
 
 .launch { display: grid; padding: 0 18px 14px; }
 .launch button { height: 42px; font-size: 1rem; }
+.launch.ready { padding-top: 8px; }
 
-/* Once it can be pressed, it stays in view however small the panel is. */
-.launch.ready { position: sticky; bottom: 0; padding-top: 8px; background: var(--background); }
+@media (width < 560px) and (height < 480px) {
+  .launch.ready { padding-block: 4px; }
+}

@@ -42,7 +42,7 @@ ul { padding-inline-start: 18px; }
   background: var(--background);
 }
 
-@media (max-width: 760px) and (orientation: portrait) {
+@media (max-width: 760px) and (orientation: portrait), (width < 560px) {
   .report { gap: 10px; }
   h2 { font-size: 1.4rem; }
   dl { grid-template-columns: repeat(4, auto); gap: 8px; padding-block: 8px; }
@@ -50,4 +50,10 @@ ul { padding-inline-start: 18px; }
   dd { font-size: 1.1rem; }
   .choices { display: flex; flex-wrap: wrap; margin-block: 0 -10px; }
   .choices button { flex: 1 0 auto; }
+}
+
+/* A second row of these would fill the panel. */
+@media (width < 560px) and (height < 480px) {
+  .choices { flex-wrap: nowrap; padding-block: 4px; }
+  .choices button { padding-inline: 4px; font-size: 0.8125rem; }
 }

@@ -12,7 +12,7 @@ var goal = @camera
 var is_automatic = true
 
 pub live can_zoom_in = @goal.scale < most_scale
-pub live can_zoom_out = @goal.scale > least_scale
+pub live can_zoom_out = @goal.scale > least_scale(@size)
 live group_count = Set.of(game.resting.shape().groups).size
 
 fn whole_bench() -> Camera { Camera.showing(game.resting.bounds(game.fossil), @size) }
@@ -88,7 +88,7 @@ fn is_in_sight(pixel: Point) -> Bool {
 
 fn aim(from: Camera, motion: Motion) {
   var place = Placement { x: from.origin.x, y: from.origin.y, scale: from.scale }
-  place.follow(motion, min_scale: least_scale, max_scale: most_scale)
+  place.follow(motion, min_scale: least_scale(@size), max_scale: most_scale)
   @goal = Camera { origin: point(place.x, place.y), scale: place.scale }
   @is_automatic = false
 }

@@ -1,8 +1,10 @@
 // Which part of the bench is on the screen.
 import ./plane { Bounds, Point }
 
-pub const least_scale = 0.08
 pub const most_scale = 3.0
+
+// A small canvas zooms out further, so that it has room for any fossil.
+pub fn least_scale(size: Point) -> F64 { min(0.08, min(size.x, size.y) / 4000.0) }
 
 // The bench's origin is drawn at `origin`, and a millimeter is `scale` pixels long.
 pub data Camera { origin: Point, scale: F64 }
@@ -13,7 +15,7 @@ pub fn Camera.to_bench(self, pixel: Point) -> Point { (pixel - @origin) / @scale
 // Shows all of `bounds` in the middle of a canvas, with a margin for the handles.
 pub fn Camera.showing(bounds: Bounds, size: Point) -> Camera {
   room = (size - 0.14 * min(size.x, size.y)) / (bounds.size() + 1.0)
-  scale = min(room.x, room.y).clamp(least_scale, 1.0)
+  scale = min(room.x, room.y).clamp(least_scale(size), 1.0)
   Camera { origin: size / 2.0 - bounds.center() * scale, scale }
 }
 

@@ -108,5 +108,8 @@ pub fn Bounds.size(self) -> Point { @high - @low }
 pub fn Bounds.center(self) -> Point { @low.mix(@high, 0.5) }
 
 pub fn Bounds.meets(self, other: Bounds) -> Bool {
-  @low.x <= other.high.x and other.low.x <= @high.x and @low.y <= other.high.y and other.low.y <= @high.y
+  @low.x <= other.high.x
+    and other.low.x <= @high.x
+    and @low.y <= other.high.y
+    and other.low.y <= @high.y
 }
