@@ -83,3 +83,45 @@ test "in any window, no button covers another, and the bench or sky has a third 
     }
   }
 }
+
+const any_notice = ".toast, [role=alert]"
+
+// Whether there are this many notices, each wholly in view and clear of the others and the button.
+fn are_notices_clear(tab: BrowserTab, size: (Int, Int), count: Int, button: Str) -> Bool {
+  (notices, kept_clear) = (tab.bounding_boxes(css(any_notice)), tab.bounding_box(button))
+  for i, it in notices {
+    if not is_inside(it, size) or (notices[..i] + [kept_clear]).any(other => other.overlaps(it)) {
+      return false
+    }
+  }
+
+  notices.size == count
+}
+
+test "on a phone that's held sideways, the whole notice of a copied link shows" {
+  set_time_limit(120s)
+  size = each((640, 360), (568, 320))
+  tab = touch_screen(size)
+  tab.visit(friends_link)
+  tab.click("Copy this animal's link")
+  next_frame()
+  expect are_notices_clear(tab, size, 1, "Back to the bench")
+}
+
+fn make_my_work(tab: BrowserTab) {
+  tab.visit("/?quarry=lagoon&find=7")
+  for key in ["n", "3", "3", "3"] { tab.press(key) }
+}
+
+test "on an upright phone, the whole warning about your own work shows, and you can still fly" {
+  set_time_limit(120s)
+  size = each((360, 700), (390, 664))
+  tab = touch_screen(size)
+  make_my_work(tab)
+  tab.visit(friends_link)
+  tab.tap("Back to the bench")
+  next_frame()
+  expect are_notices_clear(tab, size, 1, "Let it fly")
+  tab.tap("Let it fly")
+  expect tab.is_visible(css("#sky"))
+}
