@@ -86,8 +86,8 @@ test "in any window, no button covers another, and the bench or sky has a third 
 
 const any_notice = ".toast, [role=alert]"
 
-// Whether there are this many notices, each wholly in view and clear of the others and the button.
-fn are_notices_clear(tab: BrowserTab, size: (Int, Int), count: Int, button: Str) -> Bool {
+// Whether there are notices, each wholly in view and clear of the others and the button.
+fn are_notices_clear(tab: BrowserTab, size: (Int, Int), button: Str) -> Bool {
   (notices, kept_clear) = (tab.bounding_boxes(css(any_notice)), tab.bounding_box(button))
   for i, it in notices {
     if not is_inside(it, size) or (notices[..i] + [kept_clear]).any(other => other.overlaps(it)) {
@@ -95,7 +95,7 @@ fn are_notices_clear(tab: BrowserTab, size: (Int, Int), count: Int, button: Str)
     }
   }
 
-  notices.size == count
+  not notices.is_empty()
 }
 
 test "on a phone that's held sideways, the whole notice of a copied link shows" {
@@ -105,7 +105,7 @@ test "on a phone that's held sideways, the whole notice of a copied link shows" 
   tab.visit(friends_link)
   tab.click("Copy this animal's link")
   next_frame()
-  expect are_notices_clear(tab, size, 1, "Back to the bench")
+  expect are_notices_clear(tab, size, "Back to the bench")
 }
 
 fn make_my_work(tab: BrowserTab) {
@@ -121,7 +121,45 @@ test "on an upright phone, the whole warning about your own work shows, and you 
   tab.visit(friends_link)
   tab.tap("Back to the bench")
   next_frame()
-  expect are_notices_clear(tab, size, 1, "Let it fly")
+  expect are_notices_clear(tab, size, "Let it fly")
   tab.tap("Let it fly")
   expect tab.is_visible(css("#sky"))
+}
+
+type Crowd = on_the_bench | in_flight
+
+// Brings up every kind of notice that can show at once: of a broken link or of work at stake, of
+// damage, of copying, and of a failure to save.
+fn crowd_with_notices(tab: BrowserTab, crowd: Crowd) {
+  make_my_work(tab)
+  tab.visit(friends_link)
+  if crowd == :in_flight {
+    for key in ["escape", "t"] { tab.press(key) }
+    tab.visit("{friends_link}0")
+    tab.click("Let it fly")
+  }
+
+  saved = tab.stored(:local, "notebook") else panic("nothing is saved")
+  tab.store(:local, "notebook", saved.replace(`"digs":[`, `"digs":[7,`))
+  for whose in ["animal", "puzzle", "puzzle"] { tab.click("Copy this {whose}'s link") }
+  if crowd == :on_the_bench { tab.click("Back to the bench") }
+  tab.set_storage_full(true)
+  tab.click("Sound")
+  next_frame()
+}
+
+test "in any window, every notice is wholly in view, and leaves the way to and from a flight clear" {
+  set_time_limit(300s)
+  crowd = each(Crowd.all)
+  tab = touch_screen((1280, 800))
+  tab.set_reduced_motion(true)
+  crowd_with_notices(tab, crowd)
+  button = if crowd == :in_flight { "Back to the bench" } else { "Let it fly" }
+  for size in windows() {
+    tab.resize(size.0, size.1)
+    expect tab.count(css(any_notice)) >= 4 and are_notices_clear(tab, size, button)
+
+    // Back to the bench scrolls with the report, so it could be anywhere in the panel.
+    expect crowd != :in_flight or are_notices_clear(tab, size, css("aside"))
+  }
 }
