@@ -60,21 +60,12 @@ h1 {
 .game aside > section { padding: 16px 18px; }
 .game aside > section + section { border-top: 1px solid var(--border); }
 
-/* A warning stays until it's dismissed, so it's kept clear of the button to fly. */
-@media (min-width: 761px), (orientation: landscape) {
-  .toasts { --toasts-inset: auto 1rem 5rem auto; }
-}
-
-/* In flight, a notice goes over the sky, where it hides none of the report's buttons. */
-.flying .toasts { --toasts-inset: auto calc(340px + 1rem) 1rem auto; }
-
 /* On a phone, or in any window too narrow for both, the bench stays put and the panel scrolls
    beneath it. */
 @media (max-width: 760px) and (orientation: portrait), (width < 560px) {
   .game > main { grid-template: 62% minmax(0, 1fr) / minmax(0, 1fr); }
   .game .panel { border-inline-start: 0; }
   .game aside > section { padding: 12px 16px; }
-  .flying .toasts { --toasts-inset: auto 1rem 38% auto; }
 }
 
 /* If that window is short too, the header and the buttons give up what room they can. */
@@ -87,4 +78,58 @@ h1 {
   .game > header button, .game .launch button, .game .choices button { height: 36px; min-height: 0; }
   .game > header button { width: 36px; min-width: 0; padding: 0; }
   .game aside > section { padding-block: 6px; }
+}
+
+/* Notices hang from the top of the bench or sky, so they're clear of the panel in any window.
+   Stet's own, such as that a save failed, come first, and the toasts follow. */
+.notice-board {
+  anchor-name: --notice-board;
+  position: absolute;
+  top: calc(var(--advice-height) + 8px);
+  right: 8px;
+  width: min(26rem, 100% - 16px);
+}
+
+.notice-board [role] {
+  display: flex;
+  align-items: center;
+  justify-content: space-between;
+  gap: 8px;
+  margin: 0 0 4px;
+  padding: 8px 14px;
+  border-radius: var(--radius);
+  background: var(--foreground);
+  color: var(--background);
+}
+
+.notice-board button { height: 26px; min-height: 0; }
+
+/* A browser without anchors has the toasts in the window's top corner. */
+.toasts { --toasts-inset: 8px 8px auto auto; }
+
+@supports (top: anchor(bottom)) {
+  .toasts {
+    --toasts-inset: anchor(bottom) auto auto anchor(left);
+    position-anchor: --notice-board;
+    width: anchor-size(width);
+    max-width: none;
+    margin: 0;
+  }
+}
+
+/* The latest comes first, and only its link is still on the clipboard. */
+.toast[data-kind="success"] ~ .toast[data-kind="success"] { display: none; }
+
+/* In a small window they're smaller, and cover the advice rather than the slabs. */
+@media (width < 660px), (height < 560px) {
+  .notice-board { top: 4px; right: 4px; width: min(26rem, 100% - 8px); }
+  .toast[data-kind="warning"] [aria-label="Dismiss"] { display: none; }
+
+  .toast, .notice-board [role] {
+    gap: 4px;
+    margin: 0 0 2px;
+    padding: 3px 8px;
+    font-size: 0.8125rem;
+    line-height: 1.15;
+  }
 }

@@ -20,7 +20,7 @@ var is_choosing = false
 var shows_help = false
 
 view Page() {
-  <div class="game dark" class.flying={game.is_flying} on.keydown={commands.press(event)}>
+  <div class="game dark" on.keydown={commands.press(event)}>
     <Header/>
     <main>
       <Stage/>

@@ -1,6 +1,7 @@
 // The canvas, and the loop that keeps it painted.
 import browser
 import icons { Icon }
+import notices { Notices }
 import extra/gestures
 import extra/zoomable/buttons
 import ./commands
@@ -76,6 +77,7 @@ pub view Stage() {
         on.zoom={viewport.zoom(value)}
       />
     }
+    <div class="notice-board"><Notices/><Notices status/></div>
   </div>
 }
 

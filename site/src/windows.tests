@@ -84,7 +84,7 @@ test "in any window, no button covers another, and the bench or sky has a third 
   }
 }
 
-const any_notice = ".toast, [role=alert]"
+const any_notice = ".toast, [role=alert], .notice-board [role=status]"
 
 // Whether there are notices, each wholly in view and clear of the others and the button.
 fn are_notices_clear(tab: BrowserTab, size: (Int, Int), button: Str) -> Bool {
@@ -120,7 +120,9 @@ test "on an upright phone, the whole warning about your own work shows, and you 
   make_my_work(tab)
   tab.visit(friends_link)
   tab.tap("Back to the bench")
-  next_frame()
+
+  // Let it fly takes that button's place, so a quicker tap would be half of a double one.
+  wait(1s)
   expect are_notices_clear(tab, size, "Let it fly")
   tab.tap("Let it fly")
   expect tab.is_visible(css("#sky"))
@@ -154,6 +156,8 @@ test "in any window, every notice is wholly in view, and leaves the way to and f
   tab = touch_screen((1280, 800))
   tab.set_reduced_motion(true)
   crowd_with_notices(tab, crowd)
+  expect tab.texts(css("[data-kind=success]")).map(it => it.contains("still squashed")) == [true]
+
   button = if crowd == :in_flight { "Back to the bench" } else { "Let it fly" }
   for size in windows() {
     tab.resize(size.0, size.1)
