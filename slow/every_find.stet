@@ -36,7 +36,7 @@ type Fault =
   | cannot_be_finished_by_its_clues
 
 fn faults_of(fossil: Fossil) -> List<Fault> {
-  arrived = unpacking.unpack(fossil, 1.3)
+  arrived = unpacking.unpack(fossil, unpacking.wide_aspect)
   Fault.all.filter(fault => match fault {
     :shell_off_slab => not inspection.are_shells_on_slabs(fossil)
     :shell_on_bone => not inspection.are_shells_clear(fossil)

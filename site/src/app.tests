@@ -1,14 +1,15 @@
-import test_tabs { css, open_blank_tab, open_tab, wait }
-import ./player { Player, next_frame }
+import test_tabs { css, wait }
+import ./player { Player }
+import ./tabs {
+  cliffs, dig_in, large_window, new_tab, next_frame, open_link, progress, specimen, tallies,
+}
 import ./rules/fossil { Find }
 
 with test_tabs
 
-fn specimen(tab: test_tabs.BrowserTab) -> List<Text> { tab.texts(css("hgroup p")) }
-
 test "a link opens its fossil, with a shell drawn on every slab" {
-  me = Player(find: Find { quarry: :cliffs, number: 7 })
-  expect specimen(me.tab) == ["Shale Cliffs, find no. 7"]
+  me = Player(find: cliffs(7))
+  expect specimen(me.tab) == "Shale Cliffs, find no. 7"
   for slab in 0..5 { expect me.sees_shell_at(me.shell(slab)) }
 }
 
@@ -25,12 +26,11 @@ test "a link that was shared long ago opens the same bones, squeezed the same wa
 const first_release_notebook: [u8] = embed "first_release_notebook.json"
 
 test "a bench that was saved long ago opens as it was left" {
-  tab = open_blank_tab()
+  tab = new_tab(size: large_window)
   tab.store(:local, "notebook", first_release_notebook.utf8_lossy())
   tab.visit("/")
-  tab.set_frame_rate(4)
-  expect specimen(tab) == ["Limestone Lagoon, find no. 4242"]
-  expect tab.texts(css(".checklist .number")) == ["2 of 3", "2 of 2", "1 of 4"]
+  expect specimen(tab) == "Limestone Lagoon, find no. 4242"
+  expect progress(tab) == ["2 of 3", "2 of 2", "1 of 4"]
   tab.click("Let it fly")
   expect tab.texts(css(".report h2")) == ["Aerodactylus longicollis"]
   expect tab.texts(css(".report dd")) == ["1.04 m", "89%", "623 mm", "640 mm"]
@@ -56,16 +56,15 @@ test "Mountain Fold's links, benches and tallies open as they did before Bone Be
 
   tab.click("Let it fly")
   expect tab.texts(css(".report dd")) == ["0.98 m", "95%", "620 mm", "605 mm"]
-  tab.click("New fossil")
-  expect tab.texts(css(".quarry-fold .success")) == ["1 restored, at best 98% round"]
+  expect tallies(tab) == ["fold: 1 restored, at best 98% round"]
 }
 
 test "a first visit, or a broken link, opens the first fossil" {
   set_time_limit(120s)
   for address in ["/", "/?quarry=moon&find=3", "/?quarry=fold&find=0"] {
-    tab = open_tab(address)
+    tab = open_link(address)
     expect tab.address() == "/?quarry=lagoon&find=1"
-    expect specimen(tab) == ["Limestone Lagoon, find no. 1"]
+    expect specimen(tab) == "Limestone Lagoon, find no. 1"
     tab.close()
   }
 }
@@ -73,13 +72,12 @@ test "a first visit, or a broken link, opens the first fossil" {
 test "a new fossil is there on the next visit, and Back returns to the old one" {
   set_time_limit(120s)
   me = Player()
-  me.tab.click("New fossil")
-  me.tab.click("Mountain Fold")
-  expect specimen(me.tab)[0].starts_with("Mountain Fold")
-  expect specimen(open_tab("/")) == specimen(me.tab)
+  dig_in(me.tab, :fold)
+  expect specimen(me.tab).starts_with("Mountain Fold")
+  expect specimen(open_link("/")) == specimen(me.tab)
   me.tab.back()
   next_frame()
-  expect specimen(me.tab) == ["Limestone Lagoon, find no. 1"] and me.sees_shell_at(me.shell(0))
+  expect specimen(me.tab) == "Limestone Lagoon, find no. 1" and me.sees_shell_at(me.shell(0))
 }
 
 test "sound can be turned off, and stays off" {
@@ -111,7 +109,7 @@ test "damaged saved text gives a fresh fossil" {
     `{"digs":[{"find":{"quarry":"lagoon","number":1},"bench":{"pieces":[]}}]}`,
   )
   me.tab.reload()
-  expect me.tab.texts(css(".checklist .number"))[..2] == ["0 of 3", "0 of 2"]
+  expect progress(me.tab)[..2] == ["0 of 3", "0 of 2"]
 }
 
 test "on a phone, the bench and the stretch buttons are on the screen together" {
@@ -134,33 +132,31 @@ fn says_link_was_broken(tab: test_tabs.BrowserTab) -> Bool {
 
 test "a link that names no fossil opens the latest, and says so unless it didn't try to" {
   set_time_limit(180s)
-  tab = Player(find: Find { quarry: :cliffs, number: 8 }).tab
+  tab = Player(find: cliffs(8)).tab
   for query in ["quarry=fold&find=100000", "quarry=fol&find=12", "quarry=fold", "find=3", "find="] {
     tab.visit("/?{query}")
-    expect specimen(tab) == ["Shale Cliffs, find no. 8"] and says_link_was_broken(tab)
+    expect specimen(tab) == "Shale Cliffs, find no. 8" and says_link_was_broken(tab)
   }
 
   for address in ["/?from=mail", "/"] {
     tab.visit(address)
-    expect specimen(tab) == ["Shale Cliffs, find no. 8"] and not says_link_was_broken(tab)
+    expect specimen(tab) == "Shale Cliffs, find no. 8" and not says_link_was_broken(tab)
   }
 
   tab.visit("/?quarry=fold&find=12&from=mail")
-  expect specimen(tab) == ["Mountain Fold, find no. 12"] and not says_link_was_broken(tab)
+  expect specimen(tab) == "Mountain Fold, find no. 12" and not says_link_was_broken(tab)
 }
 
 test "the word of a broken link waits to be seen, and goes with its fossil" {
   set_time_limit(120s)
-  tab = open_tab("/?quarry=fol&find=12")
-  tab.set_frame_rate(4)
+  tab = open_link("/?quarry=fol&find=12")
   tab.hide()
   wait(1m)
   tab.show()
   expect says_link_was_broken(tab)
 
-  tab.click("New fossil")
-  tab.click("Limestone Lagoon")
+  dig_in(tab, :lagoon)
   expect not says_link_was_broken(tab)
   tab.back()
-  expect specimen(tab) == ["Limestone Lagoon, find no. 1"] and not says_link_was_broken(tab)
+  expect specimen(tab) == "Limestone Lagoon, find no. 1" and not says_link_was_broken(tab)
 }

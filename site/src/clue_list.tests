@@ -1,5 +1,6 @@
 import test_tabs { css }
-import ./player { Player, next_frame }
+import ./player { Player }
+import ./tabs { gauge, next_frame }
 import ./rules/fossil { Find, Fossil }
 import ./rules/plane
 import ./rules/strain { Strain }
@@ -9,7 +10,7 @@ with test_tabs
 fn rows(me: Player) -> List<Text> { me.tab.texts(css(".clues li")) }
 
 // Each row's own length, and then its twin's.
-fn figures(me: Player) -> List<(Int, Int)> {
+fn lengths(me: Player) -> List<(Int, Int)> {
   numbers = me.tab.texts(css(".clues .figure"))
     .map(it => it.replace("twin ", "").cut(' ').0.to_int() else panic("that's no length"))
   numbers.chunks(2).map(it => (it[0], it[1]))
@@ -22,9 +23,7 @@ test "a bare slab lists its clue bones in place of the loupe and the gauge" {
     expect me.tab.count(css("#loupe")) == Int(not it.is_bare())
     expect me.tab.has_text(css(".slab-tools"), "% round") == not it.is_bare()
     expect rows(me).size == it.clue_bones().size and me.tab.is_focused("Next slab")
-    if it.is_bare() {
-      expect me.tab.texts(css(".reading")) == ["Slab {slab + 1} of 5 No shell"]
-    }
+    if it.is_bare() { expect gauge(me.tab) == "Slab {slab + 1} of 5 No shell" }
   }
 }
 
@@ -50,7 +49,7 @@ test "the figures ignore turning, and follow a twin's slab, Start over and Undo"
   me = Player(find: Find { quarry: :bed, number: 2 })
   slab = player.bare_slabs(me.fossil)[0]
   me.choose(slab)
-  (first_rows, first) = (rows(me), figures(me))
+  (first_rows, first) = (rows(me), lengths(me))
   for _ in 0..9 { me.tab.press("e") }
   expect rows(me) == first_rows
 
@@ -58,7 +57,7 @@ test "the figures ignore turning, and follow a twin's slab, Start over and Undo"
   me.show_all()
   me.pull(twin.fragments[0].slab, twin.bone.line(), 1.2)
   me.choose(slab)
-  (later_rows, later) = (rows(me), figures(me))
+  (later_rows, later) = (rows(me), lengths(me))
   expect later.map(it => it.0) == first.map(it => it.0) and later[0].1 > first[0].1
 
   me.tab.click("Start over")
@@ -71,11 +70,11 @@ test "the figures follow a drag before it's let go" {
   me = Player(find: Find { quarry: :bed, number: 2 })
   slab = player.bare_slabs(me.fossil)[0]
   me.choose(slab)
-  before = figures(me)[0]
+  before = lengths(me)[0]
   me.hold_pull(slab, me.fossil.bone(me.fossil.slabs[slab].clue_bones()[0]).bone.line(), 1.2)
-  expect F64(figures(me)[0].0).is_near(1.2 * F64(before.0), 1.5) and figures(me)[0].1 == before.1
+  expect F64(lengths(me)[0].0).is_near(1.2 * F64(before.0), 1.5) and lengths(me)[0].1 == before.1
   me.tab.press("escape")
-  expect figures(me)[0] == before
+  expect lengths(me)[0] == before
 }
 
 test "on a phone, three clue bones and the buttons show without scrolling, even above Let it fly" {

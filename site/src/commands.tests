@@ -1,6 +1,6 @@
-import test_tabs { css, open_blank_tab, role, wait }
+import test_tabs { css, role }
 import ./player { Player }
-import ./rules/fossil { Find }
+import ./tabs { cliffs, dig_in, gauge, joins, lagoon, open_link, progress, settle, tallies }
 import ./rules/heading
 import ./rules/plane { distance, point }
 import ./rules/strain { Strain }
@@ -49,7 +49,7 @@ test "keys alone stretch and join a fossil, pick out a pair, fly it, and go on t
     me.tab.press(press.nudge.keys)
   }
 
-  expect me.tab.texts(css(".checklist .number")) == ["3 of 3", "2 of 2", "4 of 4"]
+  expect progress(me.tab) == ["3 of 3", "2 of 2", "4 of 4"]
   forearms = css(".pair", showing: "Forearm")
   press_by_keys(me, forearms)
   expect me.tab.attribute(forearms, "aria-pressed") == "true"
@@ -57,7 +57,7 @@ test "keys alone stretch and join a fossil, pick out a pair, fly it, and go on t
   press_by_keys(me, "Let it fly")
   expect me.tab.texts(css(".stamp")) == ["Accepted"]
   press_by_keys(me, "Next: Shale Cliffs")
-  expect me.tab.texts(css(".checklist .number"))[1] == "0 of 4"
+  expect joins(me.tab) == "0 of 4"
 
   // The button that had the focus has gone, and the keys still reach the bench.
   me.tab.press("n")
@@ -94,8 +94,7 @@ test "tidying uncovers a slab that's under another, and a new fossil has nothing
   me.show_all()
   for slab in 0..3 { expect me.sees_shell_at(me.shell(slab)) }
 
-  me.tab.click("New fossil")
-  me.tab.click("Shale Cliffs")
+  dig_in(me.tab, :cliffs)
   expect me.tab.is_disabled("Undo")
 }
 
@@ -148,7 +147,7 @@ test "whatever happens while a key is held, one Undo takes back just what the ke
 }
 
 test "tidying twice is one step to undo" {
-  me = Player(find: Find { quarry: :cliffs, number: 7 })
+  me = Player(find: cliffs(7))
   for key in ["n", "right"] { me.tab.press(key) }
   untidy = me.bench()
   for _ in 0..2 { me.tab.press("t") }
@@ -184,11 +183,9 @@ test "a move that changes nothing makes no step to undo, and leaves Redo as it w
   expect me.bench() == untidy
 }
 
-fn progress(me: Player) -> List<Text> { me.tab.texts(css(".checklist .number")) }
-
 test "Start over takes a restored fossil apart, keeps its tally, and is saved and undone as a move" {
   set_time_limit(180s)
-  me = Player.with_joined(Strain {}, find: Find { quarry: :lagoon, number: 7 })
+  me = Player.with_joined(Strain {}, find: lagoon(7))
   accepted = me.bench()
   me.tab.click("Let it fly")
   me.tab.press("shift+r")
@@ -196,23 +193,21 @@ test "Start over takes a restored fossil apart, keeps its tally, and is saved an
 
   me.tab.reload()
   me.tab.click("Start over")
-  expect progress(me)[..2] == ["0 of 3", "0 of 2"]
+  expect progress(me.tab)[..2] == ["0 of 3", "0 of 2"]
   expect me.tab.texts(css(".pair"))[3] == "320 mm Wing finger 80% 401 mm"
-  me.tab.click("New fossil")
-  expect me.tab.texts(css(".quarry-lagoon .success")) == ["1 restored, at best 100% round"]
-  me.tab.click("Cancel")
+  expect tallies(me.tab) == ["lagoon: 1 restored, at best 100% round"]
 
   me.tab.click("Undo")
-  expect me.bench() == accepted and progress(me) == ["3 of 3", "2 of 2", "4 of 4"]
+  expect me.bench() == accepted and progress(me.tab) == ["3 of 3", "2 of 2", "4 of 4"]
   expect me.tab.is_disabled("Undo")
   me.tab.click("Redo")
   me.tab.reload()
-  expect progress(me)[..2] == ["0 of 3", "0 of 2"]
+  expect progress(me.tab)[..2] == ["0 of 3", "0 of 2"]
 }
 
 test "Start over is no step if it changes nothing" {
   set_time_limit(120s)
-  me = Player(find: Find { quarry: :cliffs, number: 8 })
+  me = Player(find: cliffs(8))
   me.tab.click("Start over")
   expect me.tab.is_disabled("Undo") and me.tab.stored(:local, "notebook") is none
 
@@ -228,7 +223,7 @@ test "Start over by key calls off a drag, shows every slab as it arrived, and jo
   set_time_limit(120s)
 
   // Its second slab arrives fitting a neighbor.
-  me = Player(find: Find { quarry: :lagoon, number: 499 })
+  me = Player(find: lagoon(499))
   arrived = me.bench()
   for key in ["n", "1", "e"] { me.tab.press(key) }
   me.show_all()
@@ -237,7 +232,7 @@ test "Start over by key calls off a drag, shows every slab as it arrived, and jo
   for key in ["+", "+", "shift+r"] { me.tab.press(key) }
   me.tab.point_at(player.canvas(), from.x + 120.0, from.y)
   me.tab.pointer_up()
-  wait(1500ms)
+  settle()
   expect me.bench().looks_like(arrived)
   for slab in 0..3 { expect me.sees_shell_at(me.shell(slab)) }
 
@@ -260,11 +255,7 @@ test "a held key's repeat never shares a step with Start over, even from the sam
 
 test "Start over fits beside the other buttons on a small phone, and the help lists its key" {
   set_time_limit(120s)
-  tab = open_blank_tab()
-  tab.add_touch_screen()
-  tab.resize(320, 568)
-  tab.set_frame_rate(4)
-  tab.visit("/")
+  tab = open_link("/", size: (320, 568), has_touch: true)
   boxes = tab.bounding_boxes(css(".stage button"))
   expect boxes.size == 7 and boxes.has(tab.bounding_box("Start over"))
   for i, box in boxes {
@@ -280,7 +271,7 @@ test "Start over fits beside the other buttons on a small phone, and the help li
 
 // A line of pixels across the bench.
 fn glimpse(me: Player) -> List<test_tabs.TestColor> {
-  wait(1500ms)
+  settle()
   List.filled_by(9, i => me.color_at(point(50.0 + 100.0 * F64(i), 250.0)))
 }
 
@@ -307,8 +298,7 @@ test "every key that the help lists does something, as it's typed on a US keyboa
 
 // Opens Lagoon 6, picks its third slab, and then turns and slides it.
 fn bring_up_slab_3(turns: Int, lefts: Int, ups: Int) -> Player {
-  me = Player(find: Find { quarry: :lagoon, number: 6 })
-  me.tab.resize(1280, 800)
+  me = Player(find: lagoon(6))
   for (key, count) in [("n", 3), ("e", turns), ("left", lefts), ("up", ups)] {
     for _ in 0..count { me.tab.press(key) }
   }
@@ -320,15 +310,15 @@ test "squashed slabs join if their edges or their headings are in line, and stay
   set_time_limit(180s)
   (turns, lefts, ups) = each((4, 7, 45), (0, 13, 50))
   me = bring_up_slab_3(turns, lefts, ups)
-  expect progress(me)[1] == "1 of 2"
+  expect joins(me.tab) == "1 of 2"
   for slab, roundness in [57, 58, 56] {
     me.tab.press("n")
-    expect me.tab.texts(css(".reading")) == ["Slab {slab + 1} of 3 {roundness}% round"]
+    expect gauge(me.tab) == "Slab {slab + 1} of 3 {roundness}% round"
   }
 }
 
 test "squashed slabs with neither their edges nor their headings in line have to be turned" {
   set_time_limit(120s)
   me = bring_up_slab_3(8, 4, 38)
-  expect progress(me)[1] == "0 of 2" and me.tab.has_text(css(".advice"), "Turn the slab to line")
+  expect joins(me.tab) == "0 of 2" and me.tab.has_text(css(".advice"), "Turn the slab to line")
 }

@@ -1,49 +1,36 @@
 import json
-import test_tabs { BrowserTab, css, open_blank_tab }
+import test_tabs { BrowserTab, css }
+import ./tabs { cliffs, gauge, joins, lagoon, look_at, new_tab, progress, specimen, store, tallies }
 import ./rules/helpers
 import ./rules/notebook { Notebook, Success }
 import ./rules/pose { Pose }
 
 with test_tabs
 
-fn joins(tab: BrowserTab) -> Text { tab.texts(css(".checklist .number"))[1] }
-
 const first_address = "/?quarry=lagoon&find=1"
 
 fn twelve_others() -> List<Dig> {
   List.filled_by(12, i => Dig {
-    find: Find { quarry: :lagoon, number: 100 + i },
+    find: lagoon(100 + i),
     bench: Bench.loose(List.filled(3, Pose {})),
   })
 }
 
-fn store(tab: BrowserTab, digs: List<Dig>) {
-  tab.store(:local, "notebook", json.encode(Notebook { digs }))
-}
+fn restored(find: Find) -> Dig { Dig { find, bench: helpers.joined(Fossil(find), []) } }
 
 // The first fossil has been joined up, and eleven more have been worked on since.
 fn open_the_oldest() -> BrowserTab {
-  oldest = Fossil(first_find)
-  var joined = helpers.laid_out(oldest)
-  _ = joining.join(oldest, edit joined, 0)
-
-  tab = open_blank_tab()
-  store(tab, [Dig { find: first_find, bench: joined }] + twelve_others()[1..])
+  tab = new_tab()
+  store(tab, Notebook { digs: [restored(lagoon(1))] + twelve_others()[1..] })
   tab.visit(first_address)
-  tab.set_frame_rate(4)
   tab
-}
-
-fn dig_in_cliffs(tab: BrowserTab) {
-  tab.click("New fossil")
-  tab.click("Shale Cliffs")
 }
 
 test "the oldest fossil, opened by its link, is still there when Back returns to it" {
   set_time_limit(120s)
   tab = open_the_oldest()
   expect joins(tab) == "2 of 2"
-  dig_in_cliffs(tab)
+  tabs.dig_in(tab, :cliffs)
   tab.back()
   expect joins(tab) == "2 of 2"
 }
@@ -54,12 +41,12 @@ test "the fossil that was just open is never the one that's forgotten" {
   set_time_limit(180s)
   (has_another_tab_dug, outing) = (each(false, true), each(Outing.all))
   tab = open_the_oldest()
-  if has_another_tab_dug { store(tab, twelve_others()) }
+  if has_another_tab_dug { store(tab, Notebook { digs: twelve_others() }) }
 
   match outing {
     :reload => tab.reload()
     :new_fossil => {
-      dig_in_cliffs(tab)
+      tabs.dig_in(tab, :cliffs)
       tab.back()
     }
     :another_link => {
@@ -76,8 +63,8 @@ test "coming back to a tab saves over nothing, and takes back no move that could
   set_time_limit(120s)
   tab = open_the_oldest()
   tab.hide()
-  apart = Dig { find: first_find, bench: twelve_others()[0].bench }
-  tab.store(:local, "notebook", json.encode(Notebook { digs: [apart] }), is_heard: false)
+  apart = Dig { find: lagoon(1), bench: twelve_others()[0].bench }
+  store(tab, Notebook { digs: [apart] }, is_heard: false)
   tab.show()
   expect joins(tab) == "0 of 2"
 
@@ -85,24 +72,12 @@ test "coming back to a tab saves over nothing, and takes back no move that could
   for key in ["n", "1"] { tab.press(key) }
   tab.hide()
   tab.show()
-  expect tab.texts(css(".reading")) == ["Slab 1 of 3 96% round"]
+  expect gauge(tab) == "Slab 1 of 3 96% round"
 
   tab.set_storage_full(false)
   tab.store(:local, "notebook", "from a later version")
   tab.reload()
   expect tab.stored(:local, "notebook") == "from a later version"
-}
-
-fn lagoon(number: Number) -> Find { Find { quarry: :lagoon, number } }
-
-fn look_at(tab: BrowserTab, find: Find) { tab.visit("/{address_of(find)}") }
-
-// A small window is quicker to paint.
-fn small_tab() -> BrowserTab {
-  tab = open_blank_tab()
-  tab.resize(640, 400)
-  tab.set_frame_rate(4)
-  tab
 }
 
 fn first_slab(tab: BrowserTab) -> List<Text> {
@@ -112,7 +87,7 @@ fn first_slab(tab: BrowserTab) -> List<Text> {
 
 test "a fossil that was worked on is as it was left, after a look at thirty others" {
   set_time_limit(180s)
-  tab = small_tab()
+  tab = new_tab()
   look_at(tab, lagoon(7))
   as_new = first_slab(tab)
   for _ in 0..2 { tab.press("1") }
@@ -133,25 +108,25 @@ type Look = link | dug_up | broken_link | other_tab | idle_moves | saved_fossil
 test "no way of looking at a fossil changes the work or the tallies that are saved" {
   set_time_limit(180s)
   look = each(Look.all)
-  tab = small_tab()
+  tab = new_tab()
   before = Notebook {
     digs: twelve_others(),
     successes: [Success { find: lagoon(100), accuracy: 97 }],
   }
 
-  tab.store(:local, "notebook", json.encode(before))
+  store(tab, before)
   look_at(tab, lagoon(111))
 
   match look {
     :link => look_at(tab, lagoon(1))
     :dug_up => {
-      dig_in_cliffs(tab)
+      tabs.dig_in(tab, :cliffs)
       tab.back()
       tab.forward()
     }
     :broken_link => tab.visit("/?quarry=moon&find=3")
     :other_tab => {
-      other = small_tab()
+      other = new_tab()
       tab.hide()
       look_at(other, lagoon(1))
       other.close()
@@ -170,8 +145,6 @@ test "no way of looking at a fossil changes the work or the tallies that are sav
   expect after.successes == before.successes
 }
 
-fn cliffs(number: Number) -> Find { Find { quarry: :cliffs, number } }
-
 fn turn_a_slab(tab: BrowserTab) {
   for key in ["n", "e"] { tab.press(key) }
 }
@@ -183,7 +156,7 @@ fn kept_numbers(tab: BrowserTab, quarry: Quarry) -> List<Int> {
 
 test "only the first move in a thirteenth fossil forgets one, which was open longest ago" {
   set_time_limit(180s)
-  tab = small_tab()
+  tab = new_tab()
   for number in 1..=12 {
     look_at(tab, lagoon(number))
     turn_a_slab(tab)
@@ -192,7 +165,7 @@ test "only the first move in a thirteenth fossil forgets one, which was open lon
   twelve = tab.stored(:local, "notebook")
   look_at(tab, cliffs(5))
   tab.visit("/")
-  expect tab.texts(css("hgroup p")) == ["Shale Cliffs, find no. 5"]
+  expect specimen(tab) == "Shale Cliffs, find no. 5"
   for find in [lagoon(1), cliffs(5)] { look_at(tab, find) }
   expect tab.stored(:local, "notebook") == twelve
 
@@ -205,7 +178,7 @@ test "coming back to a fossil that another tab pushed out loses neither it nor a
   set_time_limit(120s)
   tab = open_the_oldest()
   tab.hide()
-  other = small_tab()
+  other = new_tab()
   for number in 101..=111 { look_at(other, lagoon(number)) }
   look_at(other, cliffs(5))
   turn_a_slab(other)
@@ -216,24 +189,10 @@ test "coming back to a fossil that another tab pushed out loses neither it nor a
   expect kept_numbers(tab, :cliffs) == [5]
 }
 
-fn lagoon_tally(tab: BrowserTab) -> List<Text> {
-  tab.click("New fossil")
-  shown = tab.texts(css(".quarry-lagoon .success"))
-  tab.press("escape")
-  shown
-}
-
-fn restored(find: Find) -> Dig {
-  whole = Fossil(find)
-  var joined = helpers.laid_out(whole)
-  _ = joining.join(whole, edit joined, 0)
-  Dig { find, bench: joined }
-}
-
 test "a damaged fossil loses neither another fossil nor a tally" {
   set_time_limit(180s)
-  tab = small_tab()
-  store(tab, [restored(lagoon(1))])
+  tab = new_tab()
+  store(tab, Notebook { digs: [restored(lagoon(1))] })
   look_at(tab, lagoon(1))
   tab.click("Let it fly")
   look_at(tab, lagoon(7))
@@ -247,7 +206,7 @@ test "a damaged fossil loses neither another fossil nor a tally" {
   tab.store(:local, "notebook", damaged)
   look_at(tab, lagoon(7))
   expect first_slab(tab) == as_left
-  expect lagoon_tally(tab) == ["1 restored, at best 100% round"]
+  expect tallies(tab) == ["lagoon: 1 restored, at best 100% round"]
   expect tab.stored(:local, "notebook") == damaged and warnings(tab) == [unread_warning]
 
   tab.press("1")
@@ -257,7 +216,7 @@ test "a damaged fossil loses neither another fossil nor a tally" {
   expect first_slab(tab) == moved and warnings(tab).is_empty()
   expect tab.stored(:local, "notebook.unread") == damaged
   look_at(tab, lagoon(1))
-  expect tab.texts(css(".checklist .number")) == ["3 of 3", "2 of 2", "4 of 4"]
+  expect progress(tab) == ["3 of 3", "2 of 2", "4 of 4"]
 }
 
 const unread_warning = "Some of your saved work couldn't be read."
@@ -295,7 +254,7 @@ test "whichever entry is damaged, and however, the page says so and keeps every 
   entries = [dig_text(100), dig_text(101), success_text(100), success_text(101)]
   text = `{"digs":[` + entries[..2].join(",") + `],"successes":[` + entries[2..].join(",") + "]\}"
 
-  tab = small_tab()
+  tab = new_tab()
   tab.store(:local, "notebook", text.replace(entries[victim], damage.done_to(entries[victim])))
   look_at(tab, lagoon(1))
   said = warnings(tab)
@@ -307,7 +266,7 @@ test "whichever entry is damaged, and however, the page says so and keeps every 
 
 test "text that can't be read at all stays until the first move, with one warning for each load" {
   set_time_limit(120s)
-  tab = small_tab()
+  tab = new_tab()
   look_at(tab, cliffs(5))
   tab.store(:local, "notebook", "\{oops")
   tab.visit("/")
@@ -317,7 +276,7 @@ test "text that can't be read at all stays until the first move, with one warnin
   tab.click("OK")
   tab.hide()
   tab.show()
-  dig_in_cliffs(tab)
+  tabs.dig_in(tab, :cliffs)
   expect warnings(tab).is_empty()
   tab.reload()
   expect warnings(tab) == [unread_warning] and tab.stored(:local, "notebook") == "\{oops"
@@ -332,7 +291,7 @@ fn damaged_text(notebook: Notebook) -> Text {
 
 test "while the text is damaged, looks are still noted, and only a new success saves over it" {
   set_time_limit(120s)
-  tab = small_tab()
+  tab = new_tab()
   damaged = damaged_text(Notebook {
     digs: [restored(lagoon(1)), restored(lagoon(2))],
     successes: [1, 3].map(it => Success { find: lagoon(it), accuracy: 100 }),
@@ -353,7 +312,7 @@ test "while the text is damaged, looks are still noted, and only a new success s
 
 test "a move keeps the rest of a notebook that was damaged unseen, even if it's saved late" {
   set_time_limit(120s)
-  tab = small_tab()
+  tab = new_tab()
   look_at(tab, lagoon(1))
   damaged = damaged_text(Notebook { digs: [restored(lagoon(2))] })
   tab.store(:local, "notebook", damaged, is_heard: false)

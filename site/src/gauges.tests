@@ -1,6 +1,7 @@
 import math
 import test_tabs { css }
-import ./player { Player, next_frame }
+import ./player { Player }
+import ./tabs { dig_in, gauge, next_frame, progress, specimen }
 import ./rules/bone { Part, Side }
 import ./rules/fossil { Find }
 import ./rules/fragments { BrokenBone }
@@ -60,7 +61,7 @@ test "the buttons stretch the chosen slab, and the loupe shows its shell" {
 
   // This shell arrives wide, so at first it covers the point of the loupe that is probed.
   before = me.bench().pose(0).strain.roundness()
-  expect me.tab.texts(css(".reading")) == ["Slab 1 of 3 {(100.0 * before).to_fixed(0)}% round"]
+  expect gauge(me.tab) == "Slab 1 of 3 {(100.0 * before).to_fixed(0)}% round"
   next_frame()
   expect me.tab.color_at(css("#loupe"), 117.0, 66.0).b < 110
 
@@ -85,7 +86,7 @@ test "pressing a pair picks out both of its bones on the bench" {
 test "the hardest quarry doesn't say how round a shell is" {
   me = Player(find: Find { quarry: :fold, number: 1 })
   me.tab.click("Next slab")
-  expect me.tab.texts(css(".reading")) == ["Slab 1 of 9 By eye"]
+  expect gauge(me.tab) == "Slab 1 of 9 By eye"
   expect me.tab.count(css(".checklist li")) == 2
 }
 
@@ -140,9 +141,9 @@ test "once the mouse has gone from a pair, however that was, nothing is picked o
 
 test "Bone Bed's calipers have nine pairs, each as long as a ruler would find it" {
   me = Player(find: Find { quarry: :bed, number: 1 })
-  expect me.tab.texts(css("hgroup p")) == ["Bone Bed, find no. 1"]
+  expect specimen(me.tab) == "Bone Bed, find no. 1"
   expect me.tab.texts(css(".checklist li"))[..2] == ["Shells round 0 of 3", "Joins made 0 of 4"]
-  expect me.tab.texts(css(".checklist .number"))[2] == "{me.tab.count(css(".pair.matched"))} of 9"
+  expect progress(me.tab)[2] == "{me.tab.count(css(".pair.matched"))} of 9"
   expect me.tab.texts(css(".pair .name")).map(it => it.cut_last(' ').0) == [
     "Upper arm", "Forearm", "Hand", "Wing finger 1", "Wing finger 2", "Wing finger 3",
     "Wing finger 4", "Thigh", "Shin",
@@ -169,8 +170,7 @@ test "Bone Bed's calipers have nine pairs, each as long as a ruler would find it
 test "a pair that was pressed in one quarry isn't picked out in one that has no such pair" {
   set_time_limit(120s)
   me = Player()
-  me.tab.click("New fossil")
-  me.tab.click("Bone Bed")
+  dig_in(me.tab, :bed)
   me.tab.press_in(css(".pair", showing: "Wing finger 2"), "enter")
   me.tab.back()
   next_frame()

@@ -1,7 +1,7 @@
 import test_tabs { css }
-import ./player { Player, canvas, next_frame }
+import ./player { Player, canvas }
+import ./tabs { lagoon, next_frame }
 import ./rules/drag { Grip }
-import ./rules/fossil { Find }
 import ./rules/heading
 import ./rules/plane { distance }
 
@@ -69,7 +69,7 @@ test "dragging the mat pans the view, and Show all brings it back" {
 }
 
 // Its second slab arrives within reach of a neighbor, and lined up with it.
-const fits_on_arrival = Find { quarry: :lagoon, number: 499 }
+const fits_on_arrival = lagoon(499)
 
 fn is_told_to_let_go(me: Player) -> Bool { me.tab.has_text(css(".advice"), "Let go to join") }
 

@@ -1,5 +1,6 @@
 import test_tabs { css }
-import ./player { Player, next_frame }
+import ./player { Player }
+import ./tabs { next_frame }
 import ./rules/strain { Strain }
 
 with test_tabs

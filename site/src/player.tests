@@ -1,7 +1,8 @@
 // Helpers for the page tests, which find things on the canvas as a player would see them.
 import json
 import math
-import test_tabs { BrowserTab, TestColor, css, open_blank_tab, open_tab, wait }
+import test_tabs { BrowserTab, TestColor, css }
+import ./tabs { lagoon, large_window, link_to, new_tab, next_frame, open_link, settle, store }
 import ./rules/bench { Bench }
 import ./rules/camera { Camera }
 import ./rules/cracks { Seam }
@@ -11,32 +12,23 @@ import ./rules/heading { Heading }
 import ./rules/helpers
 import ./rules/notebook { Dig, Notebook }
 import ./rules/plane { Point, point }
+import ./rules/restoration { Restoration }
 import ./rules/strain { Strain }
 import ./rules/unpacking
 
 pub type Player { pub tab: BrowserTab, pub fossil: Fossil }
 
-// Lagoon 7 in one piece, with its first slab 67% round.
-pub const friends_link = "/?quarry=lagoon&find=7&animal=03843fc999999999999a00000000000000000000000"
-  + "0000000003fc999999999999abfc999999999999a0000000000000000accb73bb"
-
 pub fn canvas() -> Text { css("#bench") }
 
-// The tests run at four frames a second, since painting without a GPU is slow.
-pub fn next_frame() { wait(300ms) }
-
-pub fn Player.new(find: Find = Find { quarry: :lagoon, number: 1 }) -> Player {
-  tab = open_tab("/?quarry={find.quarry.name}&find={find.number}")
-  tab.set_frame_rate(4)
-  next_frame()
-  Player { tab, fossil: Fossil(find) }
+pub fn Player.new(find: Find = lagoon(1)) -> Player {
+  Player { tab: open_link(link_to(find), size: large_window), fossil: Fossil(find) }
 }
 
 // The bench as the page has saved it.
 pub fn Player.bench(self) -> Bench {
   saved =
     json.try_decode<Notebook>(@tab.stored(:local, "notebook") else "\{}") else panic("unreadable")
-  saved.bench_for(@fossil.find) else unpacking.unpack(@fossil, 1.3)
+  saved.bench_for(@fossil.find) else unpacking.unpack(@fossil, unpacking.wide_aspect)
 }
 
 // The page's camera, as long as it has just framed the whole bench.
@@ -84,6 +76,12 @@ pub fn Player.sees_all_of(self, bench: Bench) -> Bool {
   framing.shows(bounds, @canvas_size())
 }
 
+// The bench that an animal's link stands for.
+pub fn Player.bench_in(self, link: Str) -> Bench {
+  animal = Restoration.from_code(link.cut_last('=').1 else "", @fossil.find)
+  (animal else panic("the link is broken")).bench(@fossil)
+}
+
 pub fn Player.hold(self, from: Point, to: Point) {
   @tab.point_at(canvas(), from.x, from.y)
   @tab.pointer_down()
@@ -98,7 +96,7 @@ pub fn Player.drag(self, from: Point, to: Point) {
 
 pub fn Player.show_all(self) {
   @tab.click("Show all")
-  wait(1500ms)
+  settle()
 }
 
 // The first click, on the mat, puts away any handles that might be over the shell.
@@ -182,21 +180,16 @@ pub fn Player.assemble(self) {
 }
 
 // Opens a fossil that was left joined up, with every slab under the same strain.
-pub fn Player.with_joined(
-  strain: Strain,
-  facing: Heading = 0,
-  find: Find = Find { quarry: :lagoon, number: 1 },
-) -> Player {
+pub fn Player.with_joined(strain: Strain, facing: Heading = 0, find: Find = lagoon(1)) -> Player {
   Player.with_strains(find, List.filled(find.quarry.slab_count, strain), facing: facing)
 }
 
 pub fn Player.with_strains(find: Find, strains: [Strain], facing: Heading = 0) -> Player {
   fossil = Fossil(find)
   bench = helpers.joined(fossil, strains, facing: facing)
-  tab = open_blank_tab()
-  tab.store(:local, "notebook", json.encode(Notebook { digs: [Dig { find, bench }] }))
+  tab = new_tab(size: large_window)
+  store(tab, Notebook { digs: [Dig { find, bench }] })
   tab.visit("/")
-  tab.set_frame_rate(4)
   next_frame()
   Player { tab, fossil }
 }

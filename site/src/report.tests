@@ -1,11 +1,10 @@
 import test_tabs { css }
 import ./player { Player }
+import ./tabs { cliffs, is_flying, joins, lagoon, open_link, progress, specimen, tallies }
 import ./rules/fossil { Find, Fossil }
 import ./rules/strain { Strain }
 
 with test_tabs
-
-fn joins(tab: test_tabs.BrowserTab) -> Text { tab.texts(css(".checklist .number"))[1] }
 
 test "a fossil that's restored by hand is accepted upside down, and leads on to the next quarry" {
   set_time_limit(180s)
@@ -18,7 +17,7 @@ test "a fossil that's restored by hand is accepted upside down, and leads on to 
   expect me.tab.texts(css(".stamp")) == ["Accepted"] and me.tab.count(css(".faults")) == 0
   expect me.tab.texts(css(".report h2"))[0].ends_with(" verus")
   me.tab.click("Next: Shale Cliffs")
-  expect joins(me.tab) == "0 of 4" and not me.tab.is_visible(css("#sky"))
+  expect joins(me.tab) == "0 of 4" and not is_flying(me.tab)
 }
 
 test "an animal that's stretched too wide flies at that width, and the report says what's wrong" {
@@ -34,7 +33,7 @@ test "an animal that's stretched too wide flies at that width, and the report sa
 }
 
 test "a lopsided animal's report tells its long wing from its short one" {
-  me = Player.with_joined(Strain.along(0.785, 1.4), find: Find { quarry: :cliffs, number: 7 })
+  me = Player.with_joined(Strain.along(0.785, 1.4), find: cliffs(7))
   me.tab.click("Let it fly")
   lengths = me.tab.texts(css(".report dd"))[2..].map(it => it.cut(' ').0.to_int() else 0)
   expect lengths[0] + 50 < lengths[1]
@@ -45,7 +44,7 @@ test "a lopsided animal's report tells its long wing from its short one" {
 
 test "the report gives each unmatched pair with the slabs that carry it, and no other pair" {
   set_time_limit(120s)
-  me = Player(find: Find { quarry: :lagoon, number: 7 })
+  me = Player(find: lagoon(7))
   me.assemble()
   expect me.tab.count(css(".pair")) == 4
   me.tab.click("Let it fly")
@@ -60,7 +59,7 @@ test "Next leads from Chalk Badlands to Bone Bed, and on to Mountain Fold" {
   me = Player.with_joined(Strain {}, find: Find { quarry, number: 1 })
   me.tab.click("Let it fly")
   me.tab.click("Next: {next}")
-  expect me.tab.texts(css("hgroup p"))[0].starts_with(next)
+  expect specimen(me.tab).starts_with(next)
   me.tab.click("New fossil")
   expect me.tab.texts(css(".quarry strong"))[2..] == ["Chalk Badlands", "Bone Bed", "Mountain Fold"]
 }
@@ -73,7 +72,7 @@ test "a bare slab that's 20% out flies unaccepted, for its bones and not for any
   var strains = List.filled(5, Strain {})
   strains[bare] = Strain.along(each(0.0, 0.8, 1.6, 2.4), 1.2)
   me = Player.with_strains(find, strains)
-  expect me.tab.texts(css(".checklist .number"))[..2] == ["3 of 3", "4 of 4"]
+  expect progress(me.tab)[..2] == ["3 of 3", "4 of 4"]
   me.tab.click("Let it fly")
   expect me.tab.texts(css(".stamp")) == ["Not accepted yet"]
   expect me.tab.texts(css(".report dd"))[1] == "100%"
@@ -86,25 +85,23 @@ test "a bare slab that's 20% out flies unaccepted, for its bones and not for any
 }
 
 test "a copied link gives a friend the same fossil, still in pieces" {
-  me = Player.with_joined(Strain {}, find: Find { quarry: :cliffs, number: 7 })
+  me = Player.with_joined(Strain {}, find: cliffs(7))
   me.tab.click("Let it fly")
   me.tab.click("Copy this puzzle's link")
   expect (me.tab.copied() else "").ends_with("/?quarry=cliffs&find=7")
-  friend = test_tabs.open_tab(me.tab.address(), browser: "friend")
+  friend = open_link(me.tab.address(), browser: "friend")
   expect joins(friend) == "0 of 4"
 }
 
 test "an accepted fossil is counted in its quarry, once however often it flies" {
-  me = Player.with_joined(Strain.along(0.0, 1.01), find: Find { quarry: :cliffs, number: 7 })
+  me = Player.with_joined(Strain.along(0.0, 1.01), find: cliffs(7))
   for _ in 0..2 {
     me.tab.click("Let it fly")
     me.tab.click("Back to the bench")
   }
 
   me.tab.reload()
-  me.tab.click("New fossil")
-  expect me.tab.texts(css(".quarry .success")) == ["1 restored, at best 98% round"]
-  expect me.tab.count(css(".quarry-cliffs .success")) == 1
+  expect tallies(me.tab) == ["cliffs: 1 restored, at best 98% round"]
 }
 
 // Whether all of this is in the part of the panel that's scrolled into view.

@@ -1,8 +1,12 @@
 // Animals' links, from the sender's report to the friend's bench.
 import json
 import random
-import test_tabs { BrowserTab, css, open_blank_tab }
-import ./player { Player, friends_link, next_frame }
+import test_tabs { BrowserTab, css }
+import ./player { Player }
+import ./tabs {
+  dig_in, figures, friends_link, is_flying, joins, lagoon, lagoon_7, link_to, make_my_work,
+  messages, next_frame, open_link, plain_link, progress, report, store, tallies,
+}
 import ./rules/bench { Bench }
 import ./rules/fossil { Find, Fossil }
 import ./rules/helpers
@@ -13,46 +17,15 @@ import ./rules/unpacking
 
 with test_tabs
 
-const lagoon_7 = Find { quarry: :lagoon, number: 7 }
-const plain_link = "/?quarry=lagoon&find=7"
-
-fn link_to(find: Find, sent: Restoration) -> Text {
-  "/?quarry={find.quarry.name}&find={find.number}&animal={sent.code(find)}"
+fn animal_link(find: Find, animal: Restoration) -> Text {
+  "{link_to(find)}&animal={animal.code(find)}"
 }
 
-fn squashed(find: Find) -> Restoration { Restoration.on(unpacking.unpack(Fossil(find), 1.3)) }
-
-fn squashed_link() -> Text { link_to(lagoon_7, squashed(lagoon_7)) }
-
-fn open_link(link: Str, browser: Str = "friend", size: (Int, Int) = (800, 500)) -> BrowserTab {
-  tab = open_blank_tab(browser: browser)
-  tab.resize(size.0, size.1)
-  tab.set_frame_rate(4)
-  tab.visit(link)
-  next_frame()
-  tab
+fn squashed(find: Find) -> Restoration {
+  Restoration.on(unpacking.unpack(Fossil(find), unpacking.wide_aspect))
 }
 
-fn is_flying(tab: BrowserTab) -> Bool { tab.is_visible(css("#sky")) }
-fn joins(tab: BrowserTab) -> Text { tab.texts(css(".checklist .number")).reversed()[1] }
-fn messages(tab: BrowserTab) -> List<Text> { tab.texts(css(".toast")) }
-
-fn report(tab: BrowserTab) -> List<Text> {
-  tab.texts(css(".stamp, .report h2, .report dd, .faults > li"))
-}
-
-// The three gauges of a Lagoon find, its calipers and its joins.
-fn readings(tab: BrowserTab) -> List<Text> {
-  var seen = List<Text>()
-  tab.press("escape")
-  for _ in 0..3 {
-    tab.press("n")
-    seen.append(tab.texts(css(".reading")))
-  }
-
-  tab.press("escape")
-  seen + tab.texts(css(".pair")) + [joins(tab)]
-}
+fn squashed_link() -> Text { animal_link(lagoon_7, squashed(lagoon_7)) }
 
 const limping: List<Text> = [
   "Not accepted yet",
@@ -70,7 +43,7 @@ test "a link opens in flight until the first move, and then on the bench with th
   tab = open_link(squashed_link())
   expect is_flying(tab) and report(tab) == limping and messages(tab).is_empty()
   tab.click("Back to the bench")
-  as_sent = readings(tab)
+  as_sent = figures(tab)
   expect joins(tab) == "2 of 2" and tab.is_disabled("Undo")
   expect as_sent[..3] == ["Slab 1 of 3 61% round", "Slab 2 of 3 57% round", "Slab 3 of 3 56% round"]
   expect as_sent[6] == "320 mm Wing finger 80% 401 mm"
@@ -78,28 +51,21 @@ test "a link opens in flight until the first move, and then on the bench with th
   tab.reload()
   expect report(tab) == limping and tab.stored(:local, "notebook") is none
   for key in ["escape", "n", "1"] { tab.press(key) }
-  stretched = readings(tab)
+  stretched = figures(tab)
   expect stretched != as_sent and tab.address() == plain_link
   tab.press("ctrl+z")
-  expect readings(tab) == as_sent and tab.is_disabled("Undo")
+  expect figures(tab) == as_sent and tab.is_disabled("Undo")
   tab.press("ctrl+shift+z")
 
   tab.reload()
-  expect not is_flying(tab) and joins(tab) == "2 of 2" and readings(tab) == stretched
-}
-
-fn tallies(tab: BrowserTab) -> List<Text> {
-  tab.click("New fossil")
-  shown = tab.texts(css(".quarry .success"))
-  tab.click("Cancel")
-  shown
+  expect not is_flying(tab) and joins(tab) == "2 of 2" and figures(tab) == stretched
 }
 
 test "an accepted animal opens on a phone, all in view, and counts only when the friend flies it" {
   set_time_limit(120s)
   find = Find { quarry: :bed, number: 2 }
   sent = Restoration { strains: List.filled(5, Strain {}), facing: 900 }
-  tab = open_link(link_to(find, sent), size: (360, 700))
+  tab = open_link(animal_link(find, sent), size: (360, 700))
   expect report(tab) == ["Accepted", "Heliovenator verus", "1.31 m", "100%", "731 mm", "731 mm"]
   expect tallies(tab).is_empty()
   tab.click("Back to the bench")
@@ -112,7 +78,7 @@ test "an accepted animal opens on a phone, all in view, and counts only when the
   }
 
   tab.click("Let it fly")
-  expect tallies(tab) == ["1 restored, at best 100% round"]
+  expect tallies(tab) == ["bed: 1 restored, at best 100% round"]
 }
 
 test "Back returns to an animal that wasn't moved, and to the bench of one that was" {
@@ -123,8 +89,7 @@ test "Back returns to an animal that wasn't moved, and to the bench of one that 
       for key in ["escape", "n", "e"] { tab.press(key) }
     }
 
-    tab.click("New fossil")
-    tab.click("Shale Cliffs")
+    dig_in(tab, :cliffs)
     expect not is_flying(tab) and joins(tab) == "0 of 4"
     tab.back()
     expect if has_moved {
@@ -145,13 +110,13 @@ test "a link that's cut short or can't be read opens as its plain link would, an
     "{plain_link}&animal",
     "{plain_link}&ani",
     "{plain_link}&animal=%ff%",
-    link_to(Find { quarry: :lagoon, number: 8 }, squashed(lagoon_7)).replace("find=8", "find=7"),
+    animal_link(lagoon(8), squashed(lagoon_7)).replace("find=8", "find=7"),
   )
 
   tab = open_link(broken)
   expect not is_flying(tab) and joins(tab) == "0 of 2" and tab.address() == plain_link
   expect messages(tab).size == 1 and messages(tab)[0].starts_with("That link was broken")
-  expect readings(tab) == readings(open_link(plain_link, browser: "another"))
+  expect figures(tab) == figures(open_link(plain_link, browser: "another"))
 }
 
 test "what a mail program adds to a link does it no harm" {
@@ -179,7 +144,7 @@ test "an animal that's joined by hand and sent limps just the same for a friend"
   set_time_limit(180s)
   me = Player(find: lagoon_7)
   me.assemble()
-  friend = open_link(fly_and_copy(me))
+  friend = open_link(fly_and_copy(me), browser: "friend")
   expect is_flying(friend) and report(friend) == limping and report(me.tab) == limping
   friend.click("Back to the bench")
   next_frame()
@@ -195,7 +160,7 @@ test "a shell that's a hair either side of round gets the same stamp for a frien
 
   pull = Strain.along(0.0, 1.0 / F64(roundness).sqrt())
   me = Player.with_strains(lagoon_7, [Strain {}, Strain {}, pull])
-  friend = open_link(fly_and_copy(me))
+  friend = open_link(fly_and_copy(me), browser: "friend")
   expect report(friend) == report(me.tab) and report(friend)[0] == stamp
   expect friend.texts(css(".faults li")).join("|") == faults
 }
@@ -204,10 +169,10 @@ test "the largest animal's link is within a thousand characters" {
   set_time_limit(180s)
   find = Find { quarry: :fold, number: 12 }
   link = fly_and_copy(Player.with_strains(find, squashed(find).strains))
-  friend = open_link(link)
-  figures = friend.texts(css(".report h2, .report dd"))
-  expect link.size <= 1000 and figures[..2] == ["Aurognathus nasutus", "0.93 m"]
-  expect figures[3..] == ["687 mm", "656 mm"]
+  friend = open_link(link, browser: "friend")
+  shown = friend.texts(css(".report h2, .report dd"))
+  expect link.size <= 1000 and shown[..2] == ["Aurognathus nasutus", "0.93 m"]
+  expect shown[3..] == ["687 mm", "656 mm"]
   friend.click("Back to the bench")
   expect joins(friend) == "8 of 8"
     and friend.texts(css(".pair"))[0] == "108 mm Upper arm 95% 103 mm"
@@ -220,7 +185,7 @@ test "while a friend's animal flies, the puzzle's link is plain, and the animal'
   link = copied_by(tab, "Copy this puzzle's link")
   third = open_link(link, browser: "third")
   expect link == plain_link and joins(third) == "0 of 2" and messages(third).is_empty()
-  expect third.texts(css(".checklist .number"))[0] == "0 of 3"
+  expect progress(third)[0] == "0 of 3"
 }
 
 test "a friend who stretches the animal sends their own, and not the one that came" {
@@ -254,17 +219,10 @@ test "a link that the browser won't copy is shown, ready to be copied by hand"
   }
 }
 
-// The friend has begun Lagoon 7 for themselves, and stretched its first slab.
-fn begin_own_work() -> BrowserTab {
-  tab = open_link(plain_link)
-  for key in ["n", "3", "3"] { tab.press(key) }
-  tab
-}
-
 test "watching an animal loses none of your own work on its fossil, and nor does a broken link" {
   set_time_limit(120s)
-  tab = begin_own_work()
-  (own, saved) = (readings(tab), tab.stored(:local, "notebook"))
+  tab = make_my_work()
+  (own, saved) = (figures(tab), tab.stored(:local, "notebook"))
   tab.visit(squashed_link())
   tab.hide()
   tab.show()
@@ -275,27 +233,27 @@ test "watching an animal loses none of your own work on its fossil, and nor does
 
   for link in ["{plain_link}", "{squashed_link()}0"] {
     tab.visit(link)
-    expect readings(tab) == own and tab.stored(:local, "notebook") == saved
+    expect figures(tab) == own and tab.stored(:local, "notebook") == saved
   }
 }
 
 test "a move that replaces your own work is warned of, and Undo brings that work back" {
   set_time_limit(120s)
-  tab = begin_own_work()
-  own = readings(tab)
+  tab = make_my_work()
+  own = figures(tab)
   tab.visit(squashed_link())
   tab.click("Back to the bench")
-  as_sent = readings(tab)
+  as_sent = figures(tab)
   expect messages(tab).size == 1 and messages(tab)[0].starts_with("A move here replaces")
 
   for key in each(["n", "1"].list(), ["shift+r"].list()) { tab.press(key) }
-  expect messages(tab).is_empty() and readings(tab) != as_sent
+  expect messages(tab).is_empty() and figures(tab) != as_sent
   tab.press("ctrl+z")
-  expect readings(tab) == as_sent
+  expect figures(tab) == as_sent
   tab.press("ctrl+z")
   expect tab.is_disabled("Undo")
   tab.reload()
-  expect joins(tab) == "0 of 2" and readings(tab) == own
+  expect joins(tab) == "0 of 2" and figures(tab) == own
 }
 
 test "your own animal's link puts nothing at stake" {
@@ -311,17 +269,17 @@ test "your own animal's link puts nothing at stake" {
 test "another tab's moves leave a borrowed animal alone, until it's moved and the tabs share a bench" {
   set_time_limit(120s)
   watching = open_link(squashed_link())
-  working = begin_own_work()
-  own = readings(working)
+  working = make_my_work()
+  own = figures(working)
   expect report(watching) == limping
 
   for key in ["escape", "n", "1"] { watching.press(key) }
-  expect joins(working) == "2 of 2" and readings(working) == readings(watching)
+  expect joins(working) == "2 of 2" and figures(working) == figures(watching)
   for _ in 0..2 { watching.press("ctrl+z") }
-  expect readings(working) == own
+  expect figures(working) == own
 
   for key in ["n", "1"] { working.press(key) }
-  expect readings(watching) == readings(working) and readings(watching) != own
+  expect figures(watching) == figures(working) and figures(watching) != own
 }
 
 const bring_back = "Bring back my work"
@@ -329,13 +287,6 @@ const bring_back = "Bring back my work"
 fn offers(tab: BrowserTab) -> Int { tab.count(css("button", showing: bring_back)) }
 
 fn saved_bench(tab: BrowserTab) -> Bench { Player { tab, fossil: Fossil(lagoon_7) }.bench() }
-
-fn make_my_work() -> BrowserTab {
-  tab = open_link(plain_link)
-  for key in ["n", "3", "3", "3"] { tab.press(key) }
-  expect joins(tab) == "0 of 2" and tab.texts(css(".reading")) == ["Slab 1 of 3 55% round"]
-  tab
-}
 
 fn move_friends_animal(keys: [Str]) -> BrowserTab {
   tab = open_link(friends_link)
@@ -347,15 +298,15 @@ fn move_friends_animal(keys: [Str]) -> BrowserTab {
 test "replaced work can be brought back in either tab after both have moved, and that's a move" {
   set_time_limit(120s)
   first = make_my_work()
-  (own, own_readings) = (saved_bench(first), readings(first))
+  (own, own_figures) = (saved_bench(first), figures(first))
   second = move_friends_animal(["n", "1"])
   for key in ["n", "e"] { first.press(key) }
 
   for tab in [first, second] {
     before = saved_bench(tab)
     tab.click(css("button", showing: bring_back))
-    expect saved_bench(tab) == own and readings(first) == own_readings
-    expect readings(second) == own_readings
+    expect saved_bench(tab) == own and figures(first) == own_figures
+    expect figures(second) == own_figures
     tab.press("ctrl+z")
     expect saved_bench(tab) == before and joins(tab) == "2 of 2"
   }
@@ -468,7 +419,7 @@ test "work that the friend's tab didn't see saved is kept too" {
   if mishap == :saved_unheard {
     own.turn(0, 100)
     newer = Notebook { digs: [Dig { find: lagoon_7, bench: own, was_moved: true }] }
-    watching.store(:local, "notebook", json.encode(newer), is_heard: false)
+    store(watching, newer, is_heard: false)
   }
 
   for key in ["n", "1"] { watching.press(key) }

@@ -1,6 +1,7 @@
 import math { pi }
 import test_tabs { css }
-import ./player { Player, next_frame }
+import ./player { Player }
+import ./tabs { gauge, lagoon, next_frame, tallies }
 import ./rules/bone { Side }
 import ./rules/camera { Camera }
 import ./rules/clues { PairedBone }
@@ -9,7 +10,6 @@ import ./rules/heading
 import ./rules/labels { Label }
 import ./rules/pairs { Pair }
 import ./rules/plane { Point }
-import ./rules/restoration { Restoration }
 import ./rules/strain { Strain }
 
 with test_tabs
@@ -57,13 +57,13 @@ fn forearm_angle(fossil: Fossil, slab: Int) -> F64 {
 }
 
 test "once the shells are round, the advice names the least alike pair and its slabs" {
-  find = Find { quarry: :lagoon, number: 7 }
+  find = lagoon(7)
   across = Strain.along(forearm_angle(Fossil(find), 0) + pi / 2.0, 1.025)
   along = Strain.along(forearm_angle(Fossil(find), 1), 1.025)
   me = Player.with_strains(find, [across, along, Strain {}])
   for slab, roundness in [95, 95, 100] {
     me.tab.press("n")
-    expect me.tab.texts(css(".reading")) == ["Slab {slab + 1} of 3 {roundness}% round"]
+    expect gauge(me.tab) == "Slab {slab + 1} of 3 {roundness}% round"
   }
 
   expect me.tab.texts(css(".pair small")) == ["96%", "95%", "96%", "97%"]
@@ -126,11 +126,9 @@ const squashed_bed =
 test "where joined slabs overlap, every number shows, and a click on it picks its own slab" {
   set_time_limit(120s)
   me = Player(find: Find { quarry: :bed, number: 2 })
-  me.tab.resize(1280, 800)
   me.tab.visit(squashed_bed)
   me.tab.click("Back to the bench")
-  sent = Restoration.from_code(squashed_bed.cut_last('=').1 else "", me.fossil.find)
-  bench = (sent else panic("the link is broken")).bench(me.fossil)
+  bench = me.bench_in(squashed_bed)
   camera = Camera.showing(bench.bounds(me.fossil), me.canvas_size())
   for slab in 0..5 {
     me.tab.press("escape")
@@ -286,7 +284,5 @@ test "Bone Bed 1 is restored by following the advice, and is counted in its own 
   me.tab.click("Let it fly")
   expect me.tab.texts(css(".stamp")) == ["Accepted"] and me.tab.is_visible("Next: Mountain Fold")
   me.tab.reload()
-  me.tab.click("New fossil")
-  expect me.tab.texts(css(".quarry .success")) == ["1 restored, at best 100% round"]
-  expect me.tab.count(css(".quarry-bed .success")) == 1
+  expect tallies(me.tab) == ["bed: 1 restored, at best 100% round"]
 }

@@ -1,5 +1,6 @@
 import test_tabs { TestColor, css, wait }
 import ./player { Player }
+import ./tabs { is_flying }
 import ./rules/creature { Creature, end_of }
 import ./rules/strain { Strain }
 
@@ -54,9 +55,9 @@ test "keys leave the bench alone during a flight, until Escape ends it" {
   before = me.bench()
   me.tab.click("Let it fly")
   for key in ["n", "1", "t"] { me.tab.press(key) }
-  expect me.bench() == before and me.tab.is_visible(css("#sky"))
+  expect me.bench() == before and is_flying(me.tab)
   me.tab.press("escape")
-  expect not me.tab.is_visible(css("#sky")) and me.tab.is_focused("Let it fly")
+  expect not is_flying(me.tab) and me.tab.is_focused("Let it fly")
 }
 
 test "someone who prefers less motion sees a still picture" {

@@ -1,5 +1,6 @@
-import test_tabs { css, wait }
+import test_tabs { css }
 import ./player { Player, canvas }
+import ./tabs { settle }
 import ./rules/fossil { Find }
 
 with test_tabs
@@ -8,8 +9,6 @@ fn middle(me: Player) -> Point {
   box = me.tab.bounding_box(canvas())
   point(box.width, box.height) / 2.0
 }
-
-fn settle() { wait(1500ms) }
 
 // Drags the mat by its top right corner, until this slab's shell is at that pixel.
 fn pan(me: Player, slab: Int, pixel: Point) {

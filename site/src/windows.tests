@@ -1,26 +1,18 @@
 // The page in windows of every shape, down to 320 by 300.
 import random
-import test_tabs { BoundingBox, BrowserTab, css, open_blank_tab, wait }
-import ./player { Player, friends_link, next_frame }
+import test_tabs { BoundingBox, BrowserTab, css, wait }
+import ./player { Player }
+import ./tabs {
+  cliffs, friends_link, is_flying, joins, lagoon_7, large_window, make_my_work, new_tab, next_frame,
+}
 import ./rules/fossil { Find, Fossil }
-import ./rules/restoration { Restoration }
 import ./rules/strain { Strain }
 
 with test_tabs
 
-const lagoon_7 = Find { quarry: :lagoon, number: 7 }
-
-fn touch_screen(size: (Int, Int)) -> BrowserTab {
-  tab = open_blank_tab()
-  tab.add_touch_screen()
-  tab.resize(size.0, size.1)
-  tab.set_frame_rate(4)
-  tab
-}
-
 test "in a small window, the animal flies, its slabs are all in view, and Start over can be tapped" {
   set_time_limit(180s)
-  tab = touch_screen(each((568, 320), (400, 390), (340, 300), (320, 300)))
+  tab = new_tab(size: each((568, 320), (400, 390), (340, 300), (320, 300)), has_touch: true)
   tab.set_reduced_motion(true)
   tab.visit(friends_link)
   wait(600ms)
@@ -31,10 +23,9 @@ test "in a small window, the animal flies, its slabs are all in view, and Start 
   tab.tap("Back to the bench")
   next_frame()
   me = Player { tab, fossil: Fossil(lagoon_7) }
-  sent = Restoration.from_code(friends_link.cut_last('=').1 else "", lagoon_7)
-  expect me.sees_all_of((sent else panic("the link is broken")).bench(me.fossil))
+  expect me.sees_all_of(me.bench_in(friends_link))
   tab.tap("Start over")
-  expect tab.texts(css(".checklist .number"))[1] == "0 of 2"
+  expect joins(tab) == "0 of 2"
 }
 
 // The extremes, the phones, and others that are drawn at random.
@@ -64,9 +55,9 @@ test "in any window, no button covers another, and the bench or sky has a third 
   (is_flying, has_touch) = (each(false, true), each(false, true))
 
   // This has the longest button in its report.
-  find = Find { quarry: :cliffs, number: 99_999 }
+  find = cliffs(99_999)
   joined = Player.with_joined(Strain {}, find: find).tab
-  tab = if has_touch { touch_screen((800, 500)) } else { joined }
+  tab = if has_touch { new_tab(has_touch: true) } else { joined }
   tab.set_reduced_motion(true)
   tab.visit("/")
   if is_flying { tab.click("Let it fly") }
@@ -101,23 +92,17 @@ fn are_notices_clear(tab: BrowserTab, size: (Int, Int), button: Str) -> Bool {
 test "on a phone that's held sideways, the whole notice of a copied link shows" {
   set_time_limit(120s)
   size = each((640, 360), (568, 320))
-  tab = touch_screen(size)
+  tab = new_tab(size: size, has_touch: true)
   tab.visit(friends_link)
   tab.click("Copy this animal's link")
   next_frame()
   expect are_notices_clear(tab, size, "Back to the bench")
 }
 
-fn make_my_work(tab: BrowserTab) {
-  tab.visit("/?quarry=lagoon&find=7")
-  for key in ["n", "3", "3", "3"] { tab.press(key) }
-}
-
 test "on an upright phone, the whole warning about your own work shows, and you can still fly" {
   set_time_limit(120s)
   size = each((360, 700), (390, 664))
-  tab = touch_screen(size)
-  make_my_work(tab)
+  tab = make_my_work(size: size, has_touch: true)
   tab.visit(friends_link)
   tab.tap("Back to the bench")
 
@@ -125,15 +110,16 @@ test "on an upright phone, the whole warning about your own work shows, and you 
   wait(1s)
   expect are_notices_clear(tab, size, "Let it fly")
   tab.tap("Let it fly")
-  expect tab.is_visible(css("#sky"))
+  expect is_flying(tab)
 }
 
 type Crowd = on_the_bench | in_flight
 
 // Brings up every kind of notice that can show at once: of a broken link or of work at stake, of
 // damage, of copying, and of a failure to save.
-fn crowd_with_notices(tab: BrowserTab, crowd: Crowd) {
-  make_my_work(tab)
+fn crowded_with_notices(crowd: Crowd) -> BrowserTab {
+  tab = make_my_work(size: large_window, has_touch: true)
+  tab.set_reduced_motion(true)
   tab.visit(friends_link)
   if crowd == :in_flight {
     for key in ["escape", "t"] { tab.press(key) }
@@ -148,14 +134,13 @@ fn crowd_with_notices(tab: BrowserTab, crowd: Crowd) {
   tab.set_storage_full(true)
   tab.click("Sound")
   next_frame()
+  tab
 }
 
 test "in any window, every notice is wholly in view, and leaves the way to and from a flight clear" {
   set_time_limit(300s)
   crowd = each(Crowd.all)
-  tab = touch_screen((1280, 800))
-  tab.set_reduced_motion(true)
-  crowd_with_notices(tab, crowd)
+  tab = crowded_with_notices(crowd)
   expect tab.texts(css("[data-kind=success]")).map(it => it.contains("still squashed")) == [true]
 
   button = if crowd == :in_flight { "Back to the bench" } else { "Let it fly" }

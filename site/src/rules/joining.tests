@@ -109,7 +109,7 @@ fn lay_edge(fossil: Fossil, edit bench: Bench, seam: Seam, moving: Int, angle: I
 
 // The slabs are squeezed as they arrive, but face one way and lie far apart.
 fn arrived_apart(fossil: Fossil, facing: Heading) -> Bench {
-  arrived = unpacking.unpack(fossil, 1.3)
+  arrived = unpacking.unpack(fossil, unpacking.wide_aspect)
   Bench.loose(List.filled_by(fossil.slabs.size, slab => Pose {
     strain: arrived.pose(slab).strain,
     heading: facing,

@@ -122,7 +122,7 @@ test "however slabs overlap, a number is on what shows of its own, unless there'
 ) {
   set_time_limit(120s)
   fossil = Fossil(find)
-  var rng = random.new(seed), bench = unpacking.unpack(fossil, 1.3)
+  var rng = random.new(seed), bench = unpacking.unpack(fossil, unpacking.wide_aspect)
   count = fossil.slabs.size
   if layout == :joined {
     bench = Bench.whole(fossil, bench.shape().strains, rng.below(3600))

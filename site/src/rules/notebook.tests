@@ -56,7 +56,10 @@ fn as_it_arrives(number: Number, aspect: F64) -> Dig {
 }
 
 test "the fossils that an older save only looked at take none of the twelve places" {
-  looked_at = List.filled_by(11, i => as_it_arrives(101 + i, if i < 5 { 1.3 } else { 0.85 }))
+  looked_at = List.filled_by(
+    11,
+    i => as_it_arrives(101 + i, if i < 5 { unpacking.wide_aspect } else { unpacking.tall_aspect }),
+  )
   var notebook = Notebook { digs: [dig(1)] + looked_at }
   for number in 2..=12 { notebook.keep(dig(number), Visits {}) }
   expect numbers(notebook) == [1, 2, 3, 4, 5, 6, 7, 8, 9, 10, 11, 12]
@@ -65,7 +68,7 @@ test "the fossils that an older save only looked at take none of the twelve plac
 test "a fossil that's moved back to how it arrived is still worked on" {
   var notebook = Notebook {}
   notebook.keep(dig(1), Visits {})
-  notebook.keep(as_it_arrives(2, 1.3), Visits {})
+  notebook.keep(as_it_arrives(2, unpacking.wide_aspect), Visits {})
   for number in 3..=13 { notebook.keep(dig(number), Visits {}) }
   expect numbers(notebook) == [2, 3, 4, 5, 6, 7, 8, 9, 10, 11, 12, 13]
 }
@@ -122,7 +125,7 @@ fn opened(text: Str) -> (Notebook, Bool) {
 }
 
 fn two_of_each() -> Notebook {
-  digs = [dig(1, facing: 50), as_it_arrives(2, 1.3)]
+  digs = [dig(1, facing: 50), as_it_arrives(2, unpacking.wide_aspect)]
   Notebook { digs, successes: digs.map(it => Success { find: it.find, accuracy: 97 }) }
 }
 

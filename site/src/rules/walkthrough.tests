@@ -10,7 +10,10 @@ fn can_finish(fossil: Fossil, bench: Bench) -> Bool {
 
 test "keys alone take a fossil from its arrival to its acceptance" (find: Find, is_tall: Bool) {
   fossil = Fossil(find)
-  expect can_finish(fossil, unpacking.unpack(fossil, if is_tall { 0.85 } else { 1.3 }))
+  expect can_finish(
+    fossil,
+    unpacking.unpack(fossil, if is_tall { unpacking.tall_aspect } else { unpacking.wide_aspect }),
+  )
 }
 
 test "and they still can after any slabs were pulled to the limit and joined" (
@@ -30,7 +33,7 @@ test "and they still can after any slabs were pulled to the limit and joined" (
 
 fn can_finish_by_clues(number: Number) -> Bool {
   fossil = Fossil(Find { quarry: :bed, number })
-  game = Walkthrough.by_the_clues(fossil, unpacking.unpack(fossil, 1.3))
+  game = Walkthrough.by_the_clues(fossil, unpacking.unpack(fossil, unpacking.wide_aspect))
   judge(fossil, game.bench.shape()).is_accepted()
 }
 
