@@ -1,9 +1,9 @@
 import test_tabs { css }
 import ./player { Player }
-import ./tabs { gauge, next_frame }
 import ./rules/fossil { Find, Fossil }
 import ./rules/plane
 import ./rules/strain { Strain }
+import ./tabs { gauge }
 
 with test_tabs
 
@@ -75,19 +75,4 @@ test "the figures follow a drag before it's let go" {
   expect F64(lengths(me)[0].0).is_near(1.2 * F64(before.0), 1.5) and lengths(me)[0].1 == before.1
   me.tab.press("escape")
   expect lengths(me)[0] == before
-}
-
-test "on a phone, three clue bones and the buttons show without scrolling, even above Let it fly" {
-  me = Player.with_joined(Strain.along(0.785, 1.4), find: Find { quarry: :bed, number: 1 })
-  me.tab.resize(360, 700)
-  next_frame()
-  me.choose(
-    me.fossil.slabs.find_where(it => it.clue_bones().size == 3) else panic("none has three")
-  )
-  (top, bottom) = (me.tab.bounding_box(css("aside")).y, me.tab.bounding_box(css(".launch")).y)
-  for box in me.tab.bounding_boxes(css(".clues li > *, .nudges button")) {
-    expect top <= box.y and box.y + box.height <= bottom <= 700.0 and box.x + box.width <= 360.0
-  }
-
-  expect rows(me).size == 3 and not me.tab.overflows_horizontally(css(".clues"))
 }

@@ -1,10 +1,10 @@
 import test_tabs { css, role }
 import ./player { Player }
-import ./tabs { cliffs, dig_in, gauge, joins, lagoon, open_link, progress, settle, tallies }
 import ./rules/heading
 import ./rules/plane { distance, point }
 import ./rules/strain { Strain }
 import ./rules/walkthrough { Walkthrough }
+import ./tabs { cliffs, dig_in, joins, lagoon, progress, settle, tallies }
 
 with test_tabs
 
@@ -253,22 +253,6 @@ test "a held key's repeat never shares a step with Start over, even from the sam
   expect me.bench() == arrived
 }
 
-test "Start over fits beside the other buttons on a small phone, and the help lists its key" {
-  set_time_limit(120s)
-  tab = open_link("/", size: (320, 568), has_touch: true)
-  boxes = tab.bounding_boxes(css(".stage button"))
-  expect boxes.size == 7 and boxes.has(tab.bounding_box("Start over"))
-  for i, box in boxes {
-    expect box.x >= 0.0
-      and box.x + box.width <= 320.0
-      and not boxes[..i].any(it => it.overlaps(box))
-  }
-
-  tab.click("How to play")
-  tab.click(css("summary"))
-  expect tab.texts(css("dialog dl div")).has("Start over Shift R")
-}
-
 // A line of pixels across the bench.
 fn glimpse(me: Player) -> List<test_tabs.TestColor> {
   settle()
@@ -294,31 +278,4 @@ test "every key that the help lists does something, as it's typed on a US keyboa
   }
 
   expect idle == []
-}
-
-// Opens Lagoon 6, picks its third slab, and then turns and slides it.
-fn bring_up_slab_3(turns: Int, lefts: Int, ups: Int) -> Player {
-  me = Player(find: lagoon(6))
-  for (key, count) in [("n", 3), ("e", turns), ("left", lefts), ("up", ups)] {
-    for _ in 0..count { me.tab.press(key) }
-  }
-
-  me
-}
-
-test "squashed slabs join if their edges or their headings are in line, and stay squashed" {
-  set_time_limit(180s)
-  (turns, lefts, ups) = each((4, 7, 45), (0, 13, 50))
-  me = bring_up_slab_3(turns, lefts, ups)
-  expect joins(me.tab) == "1 of 2"
-  for slab, roundness in [57, 58, 56] {
-    me.tab.press("n")
-    expect gauge(me.tab) == "Slab {slab + 1} of 3 {roundness}% round"
-  }
-}
-
-test "squashed slabs with neither their edges nor their headings in line have to be turned" {
-  set_time_limit(120s)
-  me = bring_up_slab_3(8, 4, 38)
-  expect joins(me.tab) == "0 of 2" and me.tab.has_text(css(".advice"), "Turn the slab to line")
 }

@@ -1,13 +1,13 @@
 import math
 import test_tabs { css }
 import ./player { Player }
-import ./tabs { dig_in, gauge, next_frame, progress, specimen }
 import ./rules/bone { Part, Side }
 import ./rules/fossil { Find }
 import ./rules/fragments { BrokenBone }
 import ./rules/heading
 import ./rules/plane { Point, distance }
 import ./rules/strain { Strain }
+import ./tabs { dig_in, gauge, next_frame, progress, specimen }
 
 with test_tabs
 

@@ -1,7 +1,7 @@
 import test_tabs { css }
 import ./player { Player }
-import ./tabs { next_frame }
 import ./rules/strain { Strain }
+import ./tabs { next_frame }
 
 with test_tabs
 

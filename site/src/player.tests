@@ -2,7 +2,6 @@
 import json
 import math
 import test_tabs { BrowserTab, TestColor, css }
-import ./tabs { lagoon, large_window, link_to, new_tab, next_frame, open_link, settle, store }
 import ./rules/bench { Bench }
 import ./rules/camera { Camera }
 import ./rules/cracks { Seam }
@@ -15,6 +14,7 @@ import ./rules/plane { Point, point }
 import ./rules/restoration { Restoration }
 import ./rules/strain { Strain }
 import ./rules/unpacking
+import ./tabs { lagoon, large_window, link_to, new_tab, next_frame, open_link, settle, store }
 
 pub type Player { pub tab: BrowserTab, pub fossil: Fossil }
 

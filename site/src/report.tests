@@ -1,8 +1,8 @@
 import test_tabs { css }
 import ./player { Player }
-import ./tabs { cliffs, is_flying, joins, lagoon, open_link, progress, specimen, tallies }
 import ./rules/fossil { Find, Fossil }
 import ./rules/strain { Strain }
+import ./tabs { cliffs, is_flying, joins, lagoon, open_link, progress, specimen, tallies }
 
 with test_tabs
 
@@ -102,33 +102,4 @@ test "an accepted fossil is counted in its quarry, once however often it flies" 
 
   me.tab.reload()
   expect tallies(me.tab) == ["cliffs: 1 restored, at best 98% round"]
-}
-
-// Whether all of this is in the part of the panel that's scrolled into view.
-fn is_in_view(me: Player, target: Str) -> Bool {
-  (panel, box) = (me.tab.bounding_box(css("aside")), me.tab.bounding_box(target))
-  panel.y <= box.y and box.y + box.height <= panel.y + panel.height
-}
-
-test "on a phone, the report opens at its verdict" {
-  me = Player.with_joined(Strain.along(0.785, 1.4))
-  me.tab.resize(375, 667)
-  me.tab.click("Let it fly")
-  expect is_in_view(me, css(".stamp"))
-}
-
-const screens = [(320, 568), (390, 664), (390, 844), (667, 375), (844, 390), (1366, 650)]
-
-test "on any screen, either verdict and the button that has the focus both show at takeoff" {
-  set_time_limit(180s)
-  (factor, button) = each((1.0, "Next: Shale Cliffs"), (1.4, "Back to the bench"))
-  me = Player.with_joined(Strain.along(0.785, factor))
-  for (width, height) in screens {
-    me.tab.resize(width, height)
-    me.tab.click("Let it fly")
-    expect is_in_view(me, css(".stamp"))
-    expect not me.tab.bounding_box(css(".stamp")).overlaps(me.tab.bounding_box(css(".choices")))
-    expect me.tab.is_focused(button) and is_in_view(me, button)
-    me.tab.press("escape")
-  }
 }

@@ -1,7 +1,6 @@
 import math { pi }
 import test_tabs { css }
 import ./player { Player }
-import ./tabs { gauge, lagoon, next_frame, tallies }
 import ./rules/bone { Side }
 import ./rules/camera { Camera }
 import ./rules/clues { PairedBone }
@@ -11,6 +10,7 @@ import ./rules/labels { Label }
 import ./rules/pairs { Pair }
 import ./rules/plane { Point }
 import ./rules/strain { Strain }
+import ./tabs { gauge, lagoon, next_frame, tallies }
 
 with test_tabs
 

@@ -1,8 +1,8 @@
 import test_tabs { TestColor, css, wait }
 import ./player { Player }
-import ./tabs { is_flying }
-import ./rules/creature { Creature, end_of }
+import ./rules/creature { Creature }
 import ./rules/strain { Strain }
+import ./tabs { is_flying }
 
 with test_tabs
 

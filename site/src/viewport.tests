@@ -1,7 +1,7 @@
-import test_tabs { css }
+import test_tabs
 import ./player { Player, canvas }
-import ./tabs { settle }
 import ./rules/fossil { Find }
+import ./tabs { settle }
 
 with test_tabs
 

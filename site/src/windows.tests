@@ -2,11 +2,15 @@
 import random
 import test_tabs { BoundingBox, BrowserTab, css, wait }
 import ./player { Player }
+import ./sharing { Copier, StubbornCopier, animal_link, squashed_link }
+import ./rules/fossil { Find, Fossil }
+import ./rules/helpers
+import ./rules/restoration { Restoration }
+import ./rules/strain { Strain }
 import ./tabs {
   cliffs, friends_link, is_flying, joins, lagoon_7, large_window, make_my_work, new_tab, next_frame,
+  open_link, report,
 }
-import ./rules/fossil { Find, Fossil }
-import ./rules/strain { Strain }
 
 with test_tabs
 
@@ -26,6 +30,101 @@ test "in a small window, the animal flies, its slabs are all in view, and Start 
   expect me.sees_all_of(me.bench_in(friends_link))
   tab.tap("Start over")
   expect joins(tab) == "0 of 2"
+}
+
+test "on a phone, the bench and the stretch buttons are on the screen together" {
+  me = Player()
+  me.tab.resize(360, 700)
+  next_frame()
+  button = me.tab.bounding_box("Turn right")
+  expect button.y + button.height < 700.0 and button.x + button.width < 360.0
+  expect not me.tab.overflows_horizontally(css("html")) and me.sees_shell_at(me.shell(0))
+}
+
+test "on a phone, three clue bones and the buttons show without scrolling, even above Let it fly" {
+  me = Player.with_joined(Strain.along(0.785, 1.4), find: Find { quarry: :bed, number: 1 })
+  me.tab.resize(360, 700)
+  next_frame()
+  me.choose(
+    me.fossil.slabs.find_where(it => it.clue_bones().size == 3) else panic("none has three")
+  )
+  (top, bottom) = (me.tab.bounding_box(css("aside")).y, me.tab.bounding_box(css(".launch")).y)
+  for box in me.tab.bounding_boxes(css(".clues li > *, .nudges button")) {
+    expect top <= box.y and box.y + box.height <= bottom <= 700.0 and box.x + box.width <= 360.0
+  }
+
+  expect me.tab.count(css(".clues li")) == 3 and not me.tab.overflows_horizontally(css(".clues"))
+}
+
+test "Start over fits beside the other buttons on a small phone, and the help lists its key" {
+  set_time_limit(120s)
+  tab = open_link("/", size: (320, 568), has_touch: true)
+  boxes = tab.bounding_boxes(css(".stage button"))
+  expect boxes.size == 7 and boxes.has(tab.bounding_box("Start over"))
+  for i, box in boxes {
+    expect box.x >= 0.0
+      and box.x + box.width <= 320.0
+      and not boxes[..i].any(it => it.overlaps(box))
+  }
+
+  tab.click("How to play")
+  tab.click(css("summary"))
+  expect tab.texts(css("dialog dl div")).has("Start over Shift R")
+}
+
+test "an accepted animal opens on a phone, and then lies all in view, facing as it was sent" {
+  set_time_limit(120s)
+  find = Find { quarry: :bed, number: 2 }
+  animal = Restoration { strains: List.filled(5, Strain {}), facing: 900 }
+  tab = open_link(animal_link(find, animal), size: (360, 700))
+  expect report(tab) == ["Accepted", "Heliovenator verus", "1.31 m", "100%", "731 mm", "731 mm"]
+  tab.click("Back to the bench")
+  next_frame()
+
+  friend = Player { tab, fossil: Fossil(find) }
+  for facing in [0, 900, 1800, 2700] {
+    expect friend.sees_all_of(helpers.joined(friend.fossil, [], facing: facing)) == (facing == 900)
+  }
+}
+
+test "on a phone, a link that's shown to be copied by hand fits its dialog"
+    with Copier = StubbornCopier {} {
+  set_time_limit(120s)
+  tab = open_link(squashed_link(), size: (360, 700))
+  for whose in ["animal", "puzzle"] {
+    tab.click("Copy this {whose}'s link")
+    expect tab.is_focused(css("textarea")) and not tab.overflows_horizontally(css("dialog"))
+    tab.press("escape")
+  }
+}
+
+// Whether all of this is in the part of the panel that's scrolled into view.
+fn is_in_view(me: Player, target: Str) -> Bool {
+  (panel, box) = (me.tab.bounding_box(css("aside")), me.tab.bounding_box(target))
+  panel.y <= box.y and box.y + box.height <= panel.y + panel.height
+}
+
+test "on a phone, the report opens at its verdict" {
+  me = Player.with_joined(Strain.along(0.785, 1.4))
+  me.tab.resize(375, 667)
+  me.tab.click("Let it fly")
+  expect is_in_view(me, css(".stamp"))
+}
+
+const screens = [(320, 568), (390, 664), (390, 844), (667, 375), (844, 390), (1366, 650)]
+
+test "on any screen, either verdict and the button that has the focus both show at takeoff" {
+  set_time_limit(180s)
+  (factor, button) = each((1.0, "Next: Shale Cliffs"), (1.4, "Back to the bench"))
+  me = Player.with_joined(Strain.along(0.785, factor))
+  for (width, height) in screens {
+    me.tab.resize(width, height)
+    me.tab.click("Let it fly")
+    expect is_in_view(me, css(".stamp"))
+    expect not me.tab.bounding_box(css(".stamp")).overlaps(me.tab.bounding_box(css(".choices")))
+    expect me.tab.is_focused(button) and is_in_view(me, button)
+    me.tab.press("escape")
+  }
 }
 
 // The extremes, the phones, and others that are drawn at random.

@@ -1,9 +1,17 @@
+// What the browser keeps: across reloads, between tabs, when it's damaged, and from older releases.
 import json
 import test_tabs { BrowserTab, css }
-import ./tabs { cliffs, gauge, joins, lagoon, look_at, new_tab, progress, specimen, store, tallies }
+import ./player { Player }
+import ./rules/bench { Bench }
+import ./rules/fossil { Fossil, Number }
 import ./rules/helpers
-import ./rules/notebook { Notebook, Success }
+import ./rules/notebook { Success }
 import ./rules/pose { Pose }
+import ./rules/quarry { Quarry }
+import ./tabs {
+  cliffs, dig_in, gauge, joins, lagoon, large_window, look_at, new_tab, progress, specimen, store,
+  tallies,
+}
 
 with test_tabs
 
@@ -30,7 +38,7 @@ test "the oldest fossil, opened by its link, is still there when Back returns to
   set_time_limit(120s)
   tab = open_the_oldest()
   expect joins(tab) == "2 of 2"
-  tabs.dig_in(tab, :cliffs)
+  dig_in(tab, :cliffs)
   tab.back()
   expect joins(tab) == "2 of 2"
 }
@@ -46,7 +54,7 @@ test "the fossil that was just open is never the one that's forgotten" {
   match outing {
     :reload => tab.reload()
     :new_fossil => {
-      tabs.dig_in(tab, :cliffs)
+      dig_in(tab, :cliffs)
       tab.back()
     }
     :another_link => {
@@ -120,7 +128,7 @@ test "no way of looking at a fossil changes the work or the tallies that are sav
   match look {
     :link => look_at(tab, lagoon(1))
     :dug_up => {
-      tabs.dig_in(tab, :cliffs)
+      dig_in(tab, :cliffs)
       tab.back()
       tab.forward()
     }
@@ -276,7 +284,7 @@ test "text that can't be read at all stays until the first move, with one warnin
   tab.click("OK")
   tab.hide()
   tab.show()
-  tabs.dig_in(tab, :cliffs)
+  dig_in(tab, :cliffs)
   expect warnings(tab).is_empty()
   tab.reload()
   expect warnings(tab) == [unread_warning] and tab.stored(:local, "notebook") == "\{oops"
@@ -323,4 +331,65 @@ test "a move keeps the rest of a notebook that was damaged unseen, even if it's 
   tab.set_storage_full(false)
   tab.press("e")
   expect kept_numbers(tab, :lagoon) == [1, 2] and tab.stored(:local, "notebook.unread") == damaged
+}
+
+test "damaged saved text gives a fresh fossil" {
+  me = Player()
+  me.tab.store(
+    :local,
+    "notebook",
+    `{"digs":[{"find":{"quarry":"lagoon","number":1},"bench":{"pieces":[]}}]}`,
+  )
+  me.tab.reload()
+  expect progress(me.tab)[..2] == ["0 of 3", "0 of 2"]
+}
+
+test "two tabs on one fossil don't lose each other's moves" {
+  set_time_limit(120s)
+  (first, second) = (Player(), Player())
+  before = first.bench()
+  for key in ["n", "e"] { first.tab.press(key) }
+  for key in ["n", "n", "e"] { second.tab.press(key) }
+  for slab in 0..2 {
+    expect first.bench().pose(slab).heading != before.pose(slab).heading
+  }
+
+  expect first.tab.is_disabled("Undo")
+}
+
+// The first release wrote this save, and showed these figures. See fingerprint.tests.
+const first_release_notebook: [u8] = embed "first_release_notebook.json"
+
+test "a bench that was saved long ago opens as it was left" {
+  tab = new_tab(size: large_window)
+  tab.store(:local, "notebook", first_release_notebook.utf8_lossy())
+  tab.visit("/")
+  expect specimen(tab) == "Limestone Lagoon, find no. 4242"
+  expect progress(tab) == ["2 of 3", "2 of 2", "1 of 4"]
+  tab.click("Let it fly")
+  expect tab.texts(css(".report h2")) == ["Aerodactylus longicollis"]
+  expect tab.texts(css(".report dd")) == ["1.04 m", "89%", "623 mm", "640 mm"]
+}
+
+// The release before Bone Bed wrote this save, and showed these figures.
+const fold_notebook: [u8] = embed "fold_notebook.json"
+
+test "Mountain Fold's links, benches and tallies open as they did before Bone Bed" {
+  set_time_limit(120s)
+  tab = Player(find: Find { quarry: :fold, number: 12 }).tab
+  pairs = tab.texts(css(".pair"))
+  expect pairs[0] == "108 mm Upper arm 95% 103 mm" and pairs[3] == "397 mm Wing finger 98% 390 mm"
+
+  tab.store(:local, "notebook", fold_notebook.utf8_lossy())
+  tab.reload()
+  expect tab.texts(css(".pair")) == [
+    "77 mm Upper arm 98% 76 mm",
+    "109 mm Forearm 98% 108 mm",
+    "53 mm Hand 96% 51 mm",
+    "343 mm Wing finger 97% 333 mm",
+  ]
+
+  tab.click("Let it fly")
+  expect tab.texts(css(".report dd")) == ["0.98 m", "95%", "620 mm", "605 mm"]
+  expect tallies(tab) == ["fold: 1 restored, at best 98% round"]
 }
