@@ -1,8 +1,9 @@
-import test_tabs
+import test_tabs { css }
 import ./player { Player, canvas }
+import ./rules/fossil { Fossil }
 import ./rules/heading
 import ./rules/plane { distance }
-import ./tabs { next_frame }
+import ./tabs { lagoon_7, large_window, next_frame, open_link, plain_link, settle }
 
 with test_tabs
 
@@ -54,4 +55,43 @@ test "dragging the mat pans the view, and Show all brings it back" {
   expect me.sees_shell_at(me.shell(0) + point(60.0, 40.0)) and not me.sees_shell_at(me.shell(0))
   me.show_all()
   expect me.sees_shell_at(me.shell(0))
+}
+
+test "two fingers zoom the view about their middle, and move no slab" {
+  set_time_limit(120s)
+  tab = open_link(plain_link, size: large_window, has_touch: true)
+  me = Player { tab, fossil: Fossil(lagoon_7) }
+  tab.finger_down(canvas(), 420.0, 350.0)
+  tab.finger_down(canvas(), 520.0, 350.0, finger: 2)
+  tab.finger_move(canvas(), 370.0, 350.0)
+  tab.finger_move(canvas(), 570.0, 350.0, finger: 2)
+  tab.finger_up()
+  tab.finger_up(finger: 2)
+  settle()
+
+  // The nearest shell is the only one that's still in view.
+  middle = point(470.0, 350.0)
+  shell = [0, 1, 2].map(slab => me.shell(slab)).min_by(it => distance(it, middle))
+    else panic("there are three")
+  expect me.sees_shell_at(middle + (shell - middle) * 2.0, zoom: 2.0)
+    and not me.sees_shell_at(shell)
+  expect tab.is_disabled("Undo") and tab.stored(:local, "notebook") is none
+}
+
+test "resizing the window calls off a drag" {
+  me = Player(find: lagoon_7)
+  me.hold(me.shell(1), me.shell(1) + point(100.0, 0.0))
+  next_frame()
+  expect me.sees_shell_at(me.shell(1) + point(100.0, 0.0))
+  me.tab.resize(1200, 760)
+  next_frame()
+  me.tab.pointer_up()
+  expect me.tab.is_disabled("Undo") and me.tab.stored(:local, "notebook") is none
+
+  // The mouse is free again, and a second press on a pair releases it.
+  forearms = css(".pair", showing: "Forearm")
+  for is_pressed in ["true", "false"] {
+    me.tab.click(forearms)
+    expect me.tab.attribute(forearms, "aria-pressed") == is_pressed
+  }
 }

@@ -2,7 +2,10 @@
 import test_tabs { BrowserTab, css, wait }
 import ./player { Player }
 import ./rules/fossil { Find }
-import ./tabs { cliffs, dig_in, next_frame, open_link, specimen }
+import ./tabs {
+  cliffs, dig_in, friends_link, is_flying, joins, link_to, messages, next_frame, open_link,
+  plain_link, report, specimen, warnings,
+}
 
 with test_tabs
 
@@ -76,4 +79,23 @@ test "the word of a broken link waits to be seen, and goes with its fossil" {
   expect not says_link_was_broken(tab)
   tab.back()
   expect specimen(tab) == "Limestone Lagoon, find no. 1" and not says_link_was_broken(tab)
+}
+
+test "an animal's link opens with its code in capitals, and its parts in any order" {
+  code = friends_link.cut_last('=').1 else panic("it has no code")
+  tab = open_link("/?animal={code.upper_ascii()}&find=7&quarry=lagoon")
+  expect is_flying(tab) and messages(tab).is_empty()
+  expect report(tab)[1] == "Lithovenator claudicans" and report(tab)[4..6] == ["655 mm", "750 mm"]
+}
+
+test "an animal's link that has lost its find is broken, but a plain link that ends in & isn't" {
+  set_time_limit(120s)
+  tab = open_link(link_to(cliffs(8)))
+  tab.visit(friends_link.replace("&find=7", ""))
+  expect specimen(tab) == "Shale Cliffs, find no. 8" and not is_flying(tab)
+  expect warnings(tab) == ["That link was broken, so this may not be the fossil that it meant."]
+
+  tab.visit("{plain_link}&")
+  expect specimen(tab) == "Limestone Lagoon, find no. 7" and joins(tab) == "0 of 2"
+  expect messages(tab).is_empty()
 }

@@ -108,6 +108,33 @@ test "replaced work can be brought back in either tab after both have moved, and
   }
 }
 
+// The joins of each bench that's on offer, and whether its button is disabled.
+fn offered_joins(tab: BrowserTab) -> List<(Text, Bool)> {
+  shown = tab.texts(css(".replaced button small"))
+  shown.map(it => (it, tab.is_disabled(css(".replaced button", showing: it))))
+}
+
+test "bringing work back can be the first move on a friend's animal, and both benches are offered" {
+  set_time_limit(120s)
+  tab = make_my_work()
+  tab.visit(friends_link)
+  tab.click("Back to the bench")
+  for key in ["n", "1"] { tab.press(key) }
+  tab.visit(friends_link)
+  tab.click("Back to the bench")
+  tab.click(css("button", showing: bring_back))
+  expect joins(tab) == "0 of 2" and figures(tab)[0] == "Slab 1 of 3 55% round"
+  expect tab.address() == plain_link and tab.has_text(css(".replaced"), "The earliest is first")
+  expect offered_joins(tab) == [("0 of 2 joins", true), ("2 of 2 joins", false)]
+
+  tab.click(css("button", showing: "2 of 2 joins"))
+  for is_reloaded in [false, true] {
+    if is_reloaded { tab.reload() }
+    expect figures(tab)[0] == "Slab 1 of 3 70% round"
+    expect offered_joins(tab) == [("0 of 2 joins", false), ("2 of 2 joins", true)]
+  }
+}
+
 test "replaced work outlasts a reload, another fossil, and more moves than Undo keeps" {
   set_time_limit(600s)
   tab = make_my_work()

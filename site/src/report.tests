@@ -2,7 +2,9 @@ import test_tabs { css }
 import ./player { Player }
 import ./rules/fossil { Find, Fossil }
 import ./rules/strain { Strain }
-import ./tabs { cliffs, is_flying, joins, lagoon, open_link, progress, specimen, tallies }
+import ./tabs {
+  cliffs, gauge, is_flying, joins, lagoon, lagoon_7, open_link, progress, report, specimen, tallies,
+}
 
 with test_tabs
 
@@ -30,6 +32,20 @@ test "an animal that's stretched too wide flies at that width, and the report sa
   expect me.tab.texts(css(".faults li")) == ["Under 95% round: the shells on slabs 1, 2 and 3."]
   me.tab.click("Back to the bench")
   expect joins(me.tab) == "2 of 2"
+}
+
+test "one shell that's a little out makes the true animal a doubtful one" {
+  set_time_limit(120s)
+  tab = Player.with_joined(Strain {}, find: lagoon_7).tab
+  tab.click("Let it fly")
+  expect report(tab)[..2] == ["Accepted", "Lithovenator verus"]
+
+  tab.click("Back to the bench")
+  for key in ["n", "1", "1"] { tab.press(key) }
+  expect gauge(tab) == "Slab 1 of 3 92% round"
+  tab.click("Let it fly")
+  expect report(tab)[..2] == ["Not accepted yet", "Lithovenator dubius"] and report(tab)[3] == "97%"
+  expect tab.texts(css(".faults li")) == ["Under 95% round: the shells on slab 1."]
 }
 
 test "a lopsided animal's report tells its long wing from its short one" {
@@ -62,6 +78,15 @@ test "Next leads from Chalk Badlands to Bone Bed, and on to Mountain Fold" {
   expect specimen(me.tab).starts_with(next)
   me.tab.click("New fossil")
   expect me.tab.texts(css(".quarry strong"))[2..] == ["Chalk Badlands", "Bone Bed", "Mountain Fold"]
+}
+
+test "Next leads from Mountain Fold, the last quarry, to another of its finds" {
+  set_time_limit(120s)
+  tab = Player.with_joined(Strain {}, find: Find { quarry: :fold, number: 12 }).tab
+  tab.click("Let it fly")
+  expect report(tab)[0] == "Accepted"
+  tab.click("Next: Mountain Fold")
+  expect specimen(tab).starts_with("Mountain Fold") and joins(tab) == "0 of 8"
 }
 
 test "a bare slab that's 20% out flies unaccepted, for its bones and not for any shell" {

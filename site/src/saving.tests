@@ -9,8 +9,8 @@ import ./rules/notebook { Success }
 import ./rules/pose { Pose }
 import ./rules/quarry { Quarry }
 import ./tabs {
-  cliffs, dig_in, gauge, joins, lagoon, large_window, look_at, new_tab, progress, specimen, store,
-  tallies,
+  cliffs, dig_in, gauge, joins, lagoon, large_window, look_at, messages, new_tab, progress,
+  specimen, store, tallies, warnings,
 }
 
 with test_tabs
@@ -182,6 +182,25 @@ test "only the first move in a thirteenth fossil forgets one, which was open lon
   expect kept_numbers(tab, :cliffs) == [5]
 }
 
+test "if the visits are damaged, the fossil that was moved last stands in for the one open last" {
+  set_time_limit(120s)
+  tab = new_tab()
+  for number in [2, 3] {
+    look_at(tab, lagoon(number))
+    turn_a_slab(tab)
+  }
+
+  look_at(tab, lagoon(2))
+  tab.visit("/")
+  expect specimen(tab) == "Limestone Lagoon, find no. 2"
+  tab.close()
+
+  later = new_tab()
+  later.store(:local, "visits", "oops")
+  later.visit("/")
+  expect specimen(later) == "Limestone Lagoon, find no. 3" and messages(later).is_empty()
+}
+
 test "coming back to a fossil that another tab pushed out loses neither it nor any other" {
   set_time_limit(120s)
   tab = open_the_oldest()
@@ -228,10 +247,6 @@ test "a damaged fossil loses neither another fossil nor a tally" {
 }
 
 const unread_warning = "Some of your saved work couldn't be read."
-
-fn warnings(tab: BrowserTab) -> List<Text> {
-  tab.texts(css("[data-kind=warning]")).map(it => it.split_text(" OK")[0])
-}
 
 fn dig_text(number: Number) -> Text {
   json.fill(

@@ -84,6 +84,11 @@ pub fn gauge(tab: BrowserTab) -> Text { text_of(tab, ".reading") }
 pub fn is_flying(tab: BrowserTab) -> Bool { tab.is_visible(css("#sky")) }
 pub fn messages(tab: BrowserTab) -> List<Text> { tab.texts(css(".toast")) }
 
+// Each warning's words, without its button's.
+pub fn warnings(tab: BrowserTab) -> List<Text> {
+  tab.texts(css("[data-kind=warning]")).map(it => it.split_text(" OK")[0])
+}
+
 // The checklist's counts: of round shells, except in Mountain Fold, and then of joins and pairs.
 pub fn progress(tab: BrowserTab) -> List<Text> { tab.texts(css(".checklist .number")) }
 pub fn joins(tab: BrowserTab) -> Text { progress(tab).reversed()[1] }
