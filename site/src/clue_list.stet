@@ -1,8 +1,8 @@
 // A bare slab's clue bones, each beside its twin.
 import ./paint/clue_marks
-import ./rules/readings { Reading }
+import ./rules/readings { ClueReading }
 
-pub view ClueList(readings: List<Reading>) {
+pub view ClueList(readings: List<ClueReading>) {
   <ul class="clues" aria-label="Clue bones">
     for i, it in readings key it.bone.pair.name {
       <li>

@@ -14,7 +14,7 @@ import ./rules/notebook { Dig, Tally }
 import ./rules/nudge { Nudge }
 import ./rules/plane { Point }
 import ./rules/quarry { Quarry }
-import ./rules/readings { Reading }
+import ./rules/readings { ClueReading }
 import ./rules/restoration { Restoration }
 import ./rules/unpacking
 import ./rules/verdict { judge }
@@ -52,7 +52,7 @@ pub live bench = with_drag()
 pub live meeting = chosen_meeting()
 pub live verdict = judge(@fossil, @bench.shape())
 pub live clue_readings = chosen_readings()
-pub live animal = Creature(@fossil, @bench.shape().strains)
+pub live creature = Creature(@fossil, @bench.shape().strains)
 pub live has_guides = @fossil.find.quarry.has_guides
 
 tested claim not @is_flying or @verdict.is_whole()
@@ -79,10 +79,10 @@ fn with_drag() -> Bench {
 // Slabs that fit are only shown as meeting while there's a drag to let go of.
 fn chosen_meeting() -> Meeting? {
   found = try joining.meeting(@fossil, @bench, try @chosen)
-  if found.is_lined_up and @drag is none { none } else { found }
+  if found.is_lined_up() and @drag is none { none } else { found }
 }
 
-fn chosen_readings() -> List<Reading> {
+fn chosen_readings() -> List<ClueReading> {
   slab = @chosen else return []
   readings.clue_readings(@fossil, @verdict, slab)
 }
@@ -216,7 +216,7 @@ fn rescue_forgotten_work() {
   if own.borrowed_at == borrowed_at or not own.is_worked_on() { return }
 
   @entry = none
-  saving.set_aside(own)
+  saving.keep_replaced(own)
 }
 
 pub fn dig_in(quarry: Quarry) {

@@ -37,10 +37,10 @@ fn keep_painted(canvas: HTMLCanvasElement) {
   pen = canvas.get_context("2d") else return
   var painted: Creature? = none
   loop {
-    if painted != game.animal {
+    if painted != game.creature {
       ink.begin(pen, sketch_size)
-      flyer.paint(pen, game.animal, framed(game.animal))
-      painted = game.animal
+      flyer.paint(pen, game.creature, framed(game.creature))
+      painted = game.creature
     }
 
     _ = await Window.next_frame()

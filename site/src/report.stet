@@ -11,7 +11,7 @@ import ./sharing { Links }
 
 pub view Report() {
   live is_accepted = game.verdict.is_accepted()
-  live epithet = naming.epithet(game.animal, Creature.original(game.fossil), @is_accepted)
+  live epithet = naming.epithet(game.creature, Creature.original(game.fossil), @is_accepted)
 
   <section aria-label="The museum's report" class="report">
     <p class="stamp" class.success={@is_accepted}>
@@ -23,10 +23,10 @@ pub view Report() {
     </hgroup>
     <p>{@epithet.remark}</p>
     <dl>
-      <Figure label="Wingspan" text="{(game.animal.wingspan() / 1000.0).to_fixed(2)} m"/>
+      <Figure label="Wingspan" text="{(game.creature.wingspan() / 1000.0).to_fixed(2)} m"/>
       <Figure label="Shell roundness" text="{game.verdict.accuracy()}%"/>
-      <Figure label="Left wing" text="{game.animal.left.wing_length().to_fixed(0)} mm"/>
-      <Figure label="Right wing" text="{game.animal.right.wing_length().to_fixed(0)} mm"/>
+      <Figure label="Left wing" text="{game.creature.left.wing_length().to_fixed(0)} mm"/>
+      <Figure label="Right wing" text="{game.creature.right.wing_length().to_fixed(0)} mm"/>
     </dl>
     if not @is_accepted { <Faults verdict={game.verdict}/> }
     <div class="wide-only"><Sketch/></div>

@@ -35,7 +35,7 @@ fn read_again() {
   @remains = read_remains()
 }
 
-// The slot sets a copy of damaged text aside as it saves over it.
+// The slot copies damaged text to "notebook.unread" as it saves over it.
 fn write(make_change: pure fn(edit Notebook)) {
   read_again()
   if not @saved.is_unreadable { return @saved.change(make_change) }
@@ -71,17 +71,21 @@ pub fn note_visit(find: Find, entry: Dig?) {
   read_again()
 
   // A look never saves over text that's damaged, or that another version of the page wrote.
-  if not @saved.is_unreadable and entry is some(dig) { write(it => it.bring_back(dig)) }
+  if not @saved.is_unreadable and entry is some(dig) { write(it => it.save_again(dig)) }
   make_latest(find)
 }
 
-// `sent` is the friend's animal that the move was made on, if it was.
-pub fn note_move(dig: Dig, sent: Restoration?) {
+// `friends_animal` is what the move was made on, if it was made on one.
+pub fn note_move(dig: Dig, friends_animal: Restoration?) {
   make_latest(dig.find)
   order = @visits.value
-  write(it => if sent is some(animal) { it.adopt(dig, animal, order) } else { it.keep(dig, order) })
+  write(it => if friends_animal is some(animal) {
+    it.adopt(dig, animal, order)
+  } else {
+    it.keep(dig, order)
+  })
 }
 
-pub fn set_aside(own: Dig) { write(it => it.set_aside(own)) }
+pub fn keep_replaced(own: Dig) { write(it => it.keep_replaced(own)) }
 
 pub fn note_flight(find: Find, verdict: Verdict) { write(it => it.note_flight(find, verdict)) }

@@ -17,7 +17,7 @@ pub view SlabTools() {
     if not @is_bare { <Loupe/> }
     <div class="controls">
       <div class="title">
-        <Reading/>
+        <SlabGauge/>
         <button
           class="ghost icon small"
           aria-label="Next slab"
@@ -57,7 +57,7 @@ view Loupe() {
   </div>
 }
 
-view Reading() {
+view SlabGauge() {
   <p class="reading" aria-live="polite">
     if game.chosen is some(slab) {
       <small>"Slab {slab + 1} of {game.fossil.slabs.size} "</small>

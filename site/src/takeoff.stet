@@ -38,7 +38,7 @@ fn paint(pen: ink.Pen, size: Point, seconds: F64) {
   pen.global_alpha = ease(seconds, 1.3, 3.0)
   sky.paint(pen, game.fossil.find.quarry, size, seconds)
   pen.global_alpha = ease(seconds, 0.0, 0.9)
-  flyer.paint(pen, game.animal, flight.attitude(game.animal, resting(size), size, seconds))
+  flyer.paint(pen, game.creature, flight.attitude(game.creature, resting(size), size, seconds))
 }
 
 // The animal wakes on top of its own bones. The bench's canvas is at the bottom of this one.

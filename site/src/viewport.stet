@@ -67,13 +67,13 @@ pub fn zoom(factor: F64) {
   if factor > 1.0 { show_chosen() }
 }
 
-// Keys can't pan, so this slides to the chosen slab's shell if that would be out of sight.
+// Keys can't pan, so this slides to the chosen slab's pivot if that would be out of sight.
 pub fn show_chosen() {
   slab = game.chosen else return
-  shell = game.bench.pose(slab).at
-  if is_in_sight(@goal.to_screen(shell)) { return }
+  pivot = game.bench.pose(slab).at
+  if is_in_sight(@goal.to_screen(pivot)) { return }
 
-  @goal = @goal.centered_on(shell, @size)
+  @goal = @goal.centered_on(pivot, @size)
   @is_automatic = false
 }
 

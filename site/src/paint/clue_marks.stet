@@ -2,7 +2,7 @@
 import ../rules/bench { Bench }
 import ../rules/camera { Camera }
 import ../rules/fossil { Fossil }
-import ../rules/readings { Reading }
+import ../rules/readings { ClueReading }
 import ./guides
 import ./ink { Pen, line, stroke }
 
@@ -16,7 +16,7 @@ pub table Tint | color: Literal {
 const dark = "#1c1006"
 
 // Picks out whatever this slab carries of them. Draws in the true fossil's coordinates.
-pub fn paint_bones(pen: Pen, fossil: Fossil, slab: Int, readings: [Reading]) {
+pub fn paint_clue_bones(pen: Pen, fossil: Fossil, slab: Int, readings: [ClueReading]) {
   for i, it in readings {
     path = guides.path_of(fossil, slab, it.bone.pair)
     stroke(pen, path, dark, 13.0)
@@ -25,13 +25,13 @@ pub fn paint_bones(pen: Pen, fossil: Fossil, slab: Int, readings: [Reading]) {
 }
 
 // Each mark is a bar across its bone's line. One that the bone falls short of has a thread to it.
-pub fn paint_marks(
+pub fn paint_length_marks(
   pen: Pen,
   fossil: Fossil,
   bench: Bench,
   camera: Camera,
   slab: Int,
-  readings: [Reading],
+  readings: [ClueReading],
 ) {
   for i, it in readings {
     bone = fossil.bone(it.bone).bone

@@ -15,17 +15,17 @@ const paints = ["#d6352b", "#1f63c6", "#1d9150", "#a03bbd", "#f07c00", "#0aa3ad"
 const shortest_marked = 90.0
 
 // Draws in the true fossil's coordinates. The marks are wiped off as the cracks are joined.
-pub fn paint_marks(pen: Pen, fossil: Fossil, bench: Bench, slab: Int) {
+pub fn paint_seam_marks(pen: Pen, fossil: Fossil, bench: Bench, slab: Int) {
   for i, seam in fossil.seams.filter(it => it.length >= shortest_marked) {
     neighbor = seam.across_from(slab) else continue
     if not bench.are_joined(slab, neighbor) {
-      stroke(pen, tally(seam, 1 + i % 3), paints[i % paints.size], 9.0)
+      stroke(pen, seam_mark(seam, 1 + i % 3), paints[i % paints.size], 9.0)
     }
   }
 }
 
 // Marks differ in their number of strokes as well as their color.
-fn tally(seam: Seam, count: Int) -> Path2D {
+fn seam_mark(seam: Seam, count: Int) -> Path2D {
   along = seam.span().normalize_or_zero()
   across = along.perpendicular() * 26.0
   strokes = Path2D()
@@ -58,7 +58,7 @@ fn paint_tick(pen: Pen, center: Point, radius: F64) {
 }
 
 // Picks out this slab's fragments of a pair. Draws in the true fossil's coordinates.
-pub fn paint_bones(pen: Pen, fossil: Fossil, slab: Int, pair: Pair) {
+pub fn paint_pair(pen: Pen, fossil: Fossil, slab: Int, pair: Pair) {
   path = path_of(fossil, slab, pair)
   stroke(pen, path, "rgb(255 60 150 / 0.3)", 26.0)
   stroke(pen, path, "#f0267f", 8.0)

@@ -44,7 +44,7 @@ fn grip(pen: Pen, at: Point, outward: Point) {
   stroke(pen, arrow, pale, 1.7)
 }
 
-// A slab stretches both ways from its shell, so the far side gets a grip too.
+// A slab stretches both ways from its pivot, so the far side gets a grip too.
 fn pull(pen: Pen, handles: Handles, drag: Drag) {
   reach = drag.to - handles.center
   outward = direction(angle_of(reach))

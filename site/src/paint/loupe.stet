@@ -2,7 +2,7 @@
 import ../rules/fossil { Fossil }
 import ../rules/plane { Matrix, point }
 import ../rules/pose { Pose }
-import ../rules/shells { clue_radius }
+import ../rules/shells { full_shell_radius }
 import ./guides
 import ./ink { Pen }
 import ./slab { Artwork, Lens }
@@ -21,6 +21,6 @@ pub fn paint(pen: Pen, fossil: Fossil, artwork: Artwork, slab: Int, pose: Pose) 
   })
 
   if fossil.find.quarry.has_guides {
-    guides.paint_circle(pen, center, clue_radius * scale, pose.strain, is_chosen: true)
+    guides.paint_circle(pen, center, full_shell_radius * scale, pose.strain, is_chosen: true)
   }
 }

@@ -7,8 +7,8 @@ import ../rules/fossil { Fossil }
 import ../rules/joining { Meeting }
 import ../rules/pairs { Pair }
 import ../rules/plane { Matrix, Point, point }
-import ../rules/readings { Reading }
-import ../rules/shells { clue_radius }
+import ../rules/readings { ClueReading }
+import ../rules/shells { full_shell_radius }
 import ./clue_marks
 import ./guides
 import ./handles
@@ -25,7 +25,7 @@ pub data Scene {
   drag: Drag?,
   meeting: Meeting?,
   marked: Pair?,
-  clue_readings: List<Reading>,
+  clue_readings: List<ClueReading>,
   shows_numbers: Bool,
 }
 
@@ -53,7 +53,7 @@ pub fn paint(pen: Pen, fossil: Fossil, artwork: Artwork, scene: Scene) {
 
   // The marks go last, since on a phone the handles cover much of a slab.
   if scene.chosen is some(slab) {
-    clue_marks.paint_marks(pen, fossil, scene.bench, scene.camera, slab, scene.clue_readings)
+    clue_marks.paint_length_marks(pen, fossil, scene.bench, scene.camera, slab, scene.clue_readings)
   }
 }
 
@@ -75,20 +75,20 @@ fn top(pen: Pen, fossil: Fossil, artwork: Artwork, scene: Scene, slab: Int) {
       pen,
       slab,
       lens,
-      () => clue_marks.paint_bones(pen, fossil, slab, scene.clue_readings),
+      () => clue_marks.paint_clue_bones(pen, fossil, slab, scene.clue_readings),
     )
   }
 
   if scene.marked is some(pair) {
-    artwork.paint_on(pen, slab, lens, () => guides.paint_bones(pen, fossil, slab, pair))
+    artwork.paint_on(pen, slab, lens, () => guides.paint_pair(pen, fossil, slab, pair))
   }
 
   if fossil.find.quarry.has_guides {
-    artwork.paint_on(pen, slab, lens, () => guides.paint_marks(pen, fossil, scene.bench, slab))
+    artwork.paint_on(pen, slab, lens, () => guides.paint_seam_marks(pen, fossil, scene.bench, slab))
   }
 
   if fossil.find.quarry.has_guides and not fossil.slabs[slab].is_bare() {
-    (center, radius) = (camera.to_screen(pose.at), clue_radius * camera.scale)
+    (center, radius) = (camera.to_screen(pose.at), full_shell_radius * camera.scale)
     guides.paint_circle(pen, center, radius, pose.strain, is_chosen: scene.chosen == slab)
   }
 
@@ -104,7 +104,7 @@ fn top(pen: Pen, fossil: Fossil, artwork: Artwork, scene: Scene, slab: Int) {
 
 // Both sides of a seam light up: green if they'll join when let go, and amber if they need turning.
 fn glow(pen: Pen, fossil: Fossil, scene: Scene, meeting: Meeting) {
-  color = if meeting.is_lined_up { "80 235 140" } else { "255 170 50" }
+  color = if meeting.is_lined_up() { "80 235 140" } else { "255 170 50" }
   for slab in [meeting.moving, meeting.staying] {
     edge =
       line(meeting.seam.line.map(it => scene.camera.to_screen(scene.bench.place(fossil, slab, it))))

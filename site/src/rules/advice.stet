@@ -58,7 +58,7 @@ pub fn advise(fossil: Fossil, verdict: Verdict, chosen: Int?, meeting: Meeting?)
   claim fossil.find.quarry.has_guides or result is :pick | :by_eye | :turn | :let_go | :check_by_eye
 
   if meeting is some(it) {
-    return if it.is_lined_up { :let_go } else { :turn }
+    return if it.is_lined_up() { :let_go } else { :turn }
   }
 
   if not fossil.find.quarry.has_guides {

@@ -30,7 +30,7 @@ test "for a bare slab a join comes first, and then the lowest oval slab that has
   strains = List.filled_by(5, i => Strain.along(1.0, if (ovals >> i) & 1 == 1 { 1.3 } else { 1.0 }))
   verdict =
     judge(fossil, Shape { strains, groups: List.filled_by(5, i => if is_whole { 0 } else { i }) })
-  meeting = Meeting { seam: fossil.seams[0], moving: 0, staying: 1, is_lined_up: false }
+  meeting = Meeting { seam: fossil.seams[0], moving: 0, staying: 1, alignment: :askew }
   for slab, it in fossil.slabs {
     if not it.is_bare() { continue }
 

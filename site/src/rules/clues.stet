@@ -5,7 +5,7 @@ import ./cracks { Cracks }
 import ./pairs { Pair }
 import ./pinning { pin_down }
 import ./plane { Point, point }
-import ./shells { Shell, clue_radius }
+import ./shells { Shell, full_shell_radius }
 
 // One of the two bones of a pair.
 pub data PairedBone { pair: Pair, side: Side }

@@ -5,7 +5,7 @@ import ./fossil { Fossil }
 import ./heading
 import ./plane { Point, angle_of, distance, point }
 import ./polygon
-import ./shells { clue_radius }
+import ./shells { full_shell_radius }
 import ./strain { Strain }
 
 // Pulling the ring out by this many pixels stretches a slab by half. It's geared down, because the
@@ -17,12 +17,12 @@ pub const knob_radius = 15.5
 
 pub type Grip = slide | turn | stretch
 
-// The ring round the chosen slab's shell, and the knob that turns it, in pixels.
+// The ring round the chosen slab's pivot, and the knob that turns it, in pixels.
 pub data Handles { center: Point, radius: F64, knob: Point }
 
 pub fn Handles.round(bench: Bench, slab: Int, camera: Camera) -> Handles {
   center = camera.to_screen(bench.pose(slab).at)
-  radius = max(2.1 * clue_radius * camera.scale, 50.0)
+  radius = max(2.1 * full_shell_radius * camera.scale, 50.0)
   stalk = radius + 42.0
   has_room_above = center.y - stalk > 18.0
   Handles { center, radius, knob: center + point(0.0, if has_room_above { -stalk } else { stalk }) }
@@ -64,7 +64,7 @@ pub fn slab_on_top(fossil: Fossil, bench: Bench, chosen: Int?, spot: Point) -> I
 // `from` and `to` are pixels, under the camera as it was when the drag began.
 pub data Drag { slab: Int, grip: Grip, camera: Camera, from: Point, to: Point }
 
-// The stretch runs along the line from the shell to the pointer.
+// The stretch runs along the line from the pivot to the pointer.
 pub fn Drag.pull(self, bench: Bench) -> Strain {
   center = @camera.to_screen(bench.pose(@slab).at)
   outward = distance(@to, center) - distance(@from, center)

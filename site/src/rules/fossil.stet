@@ -9,7 +9,7 @@ import ./fragments { BrokenBone }
 import ./pairs { Pair }
 import ./plane { Point }
 import ./quarry { Quarry }
-import ./shells { Shell, clue_radius }
+import ./shells { Shell, full_shell_radius }
 import ./skeleton
 import ./species { Species }
 
@@ -52,7 +52,7 @@ pub type Fossil {
   claim @slabs.size == @find.quarry.slab_count
   // Every slab that isn't bare has a full-sized shell, and no crack runs through it.
   claim every i, slab in @slabs {
-    if slab.clue is :shell(it) { it.radius == clue_radius and it.lies_on(i, @cracks) }
+    if slab.clue is :shell(it) { it.radius == full_shell_radius and it.lies_on(i, @cracks) }
   }
   // Only Bone Bed has bare slabs.
   claim @find.quarry == :bed or every slab in @slabs { not slab.is_bare() }
@@ -125,7 +125,7 @@ fn break_rock(
 ) -> (Cracks, List<Clue>) {
   claim result.0.slab_count() == quarry.slab_count and result.1.size == quarry.slab_count
   claim every i, clue in result.1 {
-    if clue is :shell(it) { it.radius == clue_radius and it.lies_on(i, result.0) }
+    if clue is :shell(it) { it.radius == full_shell_radius and it.lies_on(i, result.0) }
   }
 
   claim every clue in result.1 {
@@ -144,7 +144,8 @@ fn break_rock(
       if pivots.is_empty() or pivots.size != count { continue }
 
       cracked = Cracks(roughness, border, pivots)
-      laid = pivots.map(center => Shell { center, radius: clue_radius, twist: center.x % tau })
+      laid =
+        pivots.map(center => Shell { center, radius: full_shell_radius, twist: center.x % tau })
       if not (are_whole(laid, cracked)
           and shares_out(landmarks, cracked)
           and connects(cracked.seams(), count)) {
@@ -162,8 +163,8 @@ fn break_rock(
 }
 
 fn are_whole(laid: [Shell], cracked: Cracks) -> Bool {
-  for i, clue in laid {
-    if not clue.lies_on(i, cracked) { return false }
+  for i, shell in laid {
+    if not shell.lies_on(i, cracked) { return false }
   }
 
   true
@@ -172,7 +173,7 @@ fn are_whole(laid: [Shell], cracked: Cracks) -> Bool {
 fn are_sound(found: [Clue], bones: [Bone], cracked: Cracks) -> Bool {
   claim if result {
     every i, clue in found {
-      if clue is :shell(it) { it.radius == clue_radius and it.lies_on(i, cracked) }
+      if clue is :shell(it) { it.radius == full_shell_radius and it.lies_on(i, cracked) }
     }
   }
 
@@ -183,7 +184,7 @@ fn are_sound(found: [Clue], bones: [Bone], cracked: Cracks) -> Bool {
   }
 
   for i, clue in found {
-    if clue is :shell(it) and not (it.radius == clue_radius and it.lies_on(i, cracked)) {
+    if clue is :shell(it) and not (it.radius == full_shell_radius and it.lies_on(i, cracked)) {
       return false
     }
 

@@ -52,20 +52,20 @@ pub spec fn group_fits(fossil: Fossil, bench: Bench, slab: Int, seam: Seam) -> B
     or (fits(fossil, bench, seam, b, a) and bench.are_joined(slab, b))
 }
 
+// How two slabs that meet are lined up, from worst to best. Slabs that face alike join first, since
+// any other join turns a slab further, and could spoil theirs.
+pub type Alignment = askew | by_edges | by_headings
+
 // A seam whose two sides have been brought together.
-pub data Meeting {
-  seam: Seam,
-  moving: Int,
-  staying: Int,
-  is_lined_up: Bool,
-  faces_alike: Bool = false,
-}
+pub data Meeting { seam: Seam, moving: Int, staying: Int, alignment: Alignment }
+
+pub fn Meeting.is_lined_up(self) -> Bool { @alignment != :askew }
 
 // The best meeting between this slab's group and any other.
 pub fn meeting(fossil: Fossil, bench: Bench, slab: Int) -> Meeting? {
-  claim (result is some(it) and it.is_lined_up)
+  claim (result is some(it) and it.is_lined_up())
     == any seam in fossil.seams { group_fits(fossil, bench, slab, seam) }
-  claim if result is some(it) and it.is_lined_up {
+  claim if result is some(it) and it.is_lined_up() {
     can_join(fossil, bench, it.moving, it.staying) and bench.are_joined(slab, it.moving)
   }
 
@@ -79,15 +79,14 @@ pub fn meeting(fossil: Fossil, bench: Bench, slab: Int) -> Meeting? {
   best
 }
 
-// Slabs that face alike join first. Any other join turns a slab further, and could spoil theirs.
 fn Meeting.is_better_than(self, other: Meeting) -> Bool {
-  if @is_lined_up != other.is_lined_up { return @is_lined_up }
-  if @faces_alike == other.faces_alike { @seam.length > other.seam.length } else { @faces_alike }
+  if @alignment == other.alignment { return @seam.length > other.seam.length }
+  Int(@alignment) > Int(other.alignment)
 }
 
 fn meeting_at(fossil: Fossil, bench: Bench, slab: Int, seam: Seam) -> Meeting? {
-  claim (result is some(it) and it.is_lined_up) == group_fits(fossil, bench, slab, seam)
-  claim if result is some(it) and it.is_lined_up {
+  claim (result is some(it) and it.is_lined_up()) == group_fits(fossil, bench, slab, seam)
+  claim if result is some(it) and it.is_lined_up() {
     fits(fossil, bench, seam, it.moving, it.staying) and bench.are_joined(slab, it.moving)
   }
 
@@ -106,10 +105,13 @@ fn meeting_at(fossil: Fossil, bench: Bench, slab: Int, seam: Seam) -> Meeting? {
   )
   if gap.is_nan() or gap > reach { return none }
 
-  (first, second) = (bench.pose(seam.first), bench.pose(seam.second))
-  faces_alike = heading.between(first.heading, second.heading) <= most_twist
-  is_lined_up = faces_alike or edge_angle(seam, first, second) <= most_edge_angle
-  Meeting { seam, moving, staying, is_lined_up, faces_alike }
+  alignment = alignment_at(seam, bench.pose(seam.first), bench.pose(seam.second))
+  Meeting { seam, moving, staying, alignment }
+}
+
+fn alignment_at(seam: Seam, first: Pose, second: Pose) -> Alignment {
+  if heading.between(first.heading, second.heading) <= most_twist { return :by_headings }
+  if edge_angle(seam, first, second) <= most_edge_angle { :by_edges } else { :askew }
 }
 
 // Nothing has come apart, and every new join is to this slab's group.
@@ -138,7 +140,7 @@ pub fn join(fossil: Fossil, edit bench: Bench, slab: Int) -> Bool {
   claim terminates
 
   var has_joined = false
-  while meeting(fossil, bench, slab) is some(found) and found.is_lined_up {
+  while meeting(fossil, bench, slab) is some(found) and found.is_lined_up() {
     invariant has_joined or identical(bench, old bench)
 
     // Each merge brings at least one more slab into the group.

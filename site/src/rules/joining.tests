@@ -41,7 +41,7 @@ test "edges that touch at too great an angle meet, but don't join" (facing: Head
     bench.turn(seam.first, twist)
     target = bench.place(fossil, seam.second, seam.middle)
     bench.slide(seam.first, target - bench.place(fossil, seam.first, seam.middle))
-    expect meeting(fossil, bench, seam.first)?.is_lined_up == some(is_lined_up)
+    expect meeting(fossil, bench, seam.first)?.is_lined_up() == some(is_lined_up)
     expect join(fossil, edit bench, seam.first) == is_lined_up
   }
 }

@@ -31,10 +31,10 @@ pub fn Dig.is_worked_on(self) -> Bool {
 // The player's own benches that friends' animals have replaced, with the earliest first.
 pub fn Dig.replaced_work(self) -> List<Bench> { @replaced else [] }
 
-// Whether this is work that a move on the animal that was sent would replace.
-pub fn Dig.is_at_stake(self, sent: Restoration) -> Bool {
+// Whether this is work that a move on a friend's animal would replace.
+pub fn Dig.is_at_stake(self, friends_animal: Restoration) -> Bool {
   is_whole = @bench.pieces.all(it => it.group == @bench.pieces[0].group)
-  @is_worked_on() and not (is_whole and Restoration.on(@bench) == sent)
+  @is_worked_on() and not (is_whole and Restoration.on(@bench) == friends_animal)
 }
 
 // The best that a player has done with a fossil that was accepted.
@@ -122,13 +122,13 @@ pub fn Notebook.keep(edit self, dig: Dig, visits: Visits) {
 }
 
 // Saves the first move on a friend's animal.
-pub fn Notebook.adopt(edit self, dig: Dig, sent: Restoration, visits: Visits) {
+pub fn Notebook.adopt(edit self, dig: Dig, friends_animal: Restoration, visits: Visits) {
   claim identical(@bench_for(dig.find), some(dig.bench))
 
   // The player's own work can be brought back, unless it's that very animal. So can earlier work.
   claim if old @dig_for(dig.find) is some(own) and own.is_worked_on() {
     @offers(dig.find, own.bench)
-      or (own.bench.is_in_one_piece() and Restoration.on(own.bench) == sent)
+      or (own.bench.is_in_one_piece() and Restoration.on(own.bench) == friends_animal)
   }
 
   claim if old @dig_for(dig.find) is some(own) {
@@ -137,11 +137,11 @@ pub fn Notebook.adopt(edit self, dig: Dig, sent: Restoration, visits: Visits) {
 
   before = @dig_for(dig.find)
   @keep(dig, visits)
-  if before is some(own) and own.is_at_stake(sent) { @set_aside(own) }
+  if before is some(own) and own.is_at_stake(friends_animal) { @keep_replaced(own) }
 }
 
 // Keeps an entry's benches with the one that has replaced it.
-pub fn Notebook.set_aside(edit self, own: Dig) {
+pub fn Notebook.keep_replaced(edit self, own: Dig) {
   at = @digs.find_last_where(it => it.find == own.find) else return
   kept = @digs[at].replaced_work()
   added = (own.replaced_work() + [own.bench]).filter(it => not kept.has(it))
@@ -150,9 +150,9 @@ pub fn Notebook.set_aside(edit self, own: Dig) {
   @digs[at].replaced = kept + added
 }
 
-// Brings back a fossil that was forgotten while a tab still had it open. That isn't a move, so it
+// Saves a fossil that was forgotten while a tab still had it open. That isn't a move, so it
 // pushes out no other. A bench that's already saved for it stays, since it may be newer.
-pub fn Notebook.bring_back(edit self, dig: Dig) {
+pub fn Notebook.save_again(edit self, dig: Dig) {
   claim identical(@digs[..old @digs.size], old @digs[..]) and identical(@successes, old @successes)
 
   if @dig_for(dig.find) is none { @digs.push(dig) }

@@ -73,11 +73,11 @@ test "a fossil that's moved back to how it arrived is still worked on" {
   expect numbers(notebook) == [2, 3, 4, 5, 6, 7, 8, 9, 10, 11, 12, 13]
 }
 
-test "a fossil that's brought back saves over nothing, and pushes out none until a first move" {
+test "a fossil that's saved again saves over nothing, and pushes out none until a first move" {
   var notebook = Notebook { digs: List.filled_by(12, i => dig(i + 1)) }
   before = copy notebook
-  notebook.bring_back(dig(1, facing: 50))
-  notebook.bring_back(dig(13))
+  notebook.save_again(dig(1, facing: 50))
+  notebook.save_again(dig(13))
   expect notebook.digs == before.digs + [dig(13)]
 
   notebook.keep(dig(5, facing: 50), Visits {})
@@ -165,7 +165,7 @@ test "a notebook that's whole is never taken for damaged" (finds: List<Find>, ha
   expect read_whole(json.pretty(json.encode(notebook))) == notebook
 }
 
-fn sent_animal() -> Restoration {
+fn friends_animal() -> Restoration {
   Restoration { strains: List.filled(3, Strain {}), facing: 900 }
 }
 
@@ -177,7 +177,7 @@ test "replaced work takes none of the twelve places, and is forgotten with its f
   var notebook = Notebook {}
   for number in 1..=12 { notebook.keep(dig(number), Visits {}) }
   for facing in [10, 0, 20] {
-    notebook.adopt(dig(1, facing: facing), sent_animal(), Visits {})
+    notebook.adopt(dig(1, facing: facing), friends_animal(), Visits {})
   }
 
   expect notebook.digs.size == 12

@@ -9,17 +9,17 @@ pub table Fit | text: Str {
   matched     | "matched"
 }
 
-pub data Reading { bone: PairedBone, both: Measurement }
+pub data ClueReading { bone: PairedBone, both: Measurement }
 
-pub fn Reading.length(self) -> F64 {
+pub fn ClueReading.length(self) -> F64 {
   if @bone.side == :left { @both.left } else { @both.right }
 }
 
-pub fn Reading.twin_length(self) -> F64 {
+pub fn ClueReading.twin_length(self) -> F64 {
   if @bone.side == :left { @both.right } else { @both.left }
 }
 
-pub fn Reading.fit(self) -> Fit {
+pub fn ClueReading.fit(self) -> Fit {
   claim (result == :matched) == (@both.likeness() >= 97)
 
   if @both.is_matched() {
@@ -32,16 +32,16 @@ pub fn Reading.fit(self) -> Fit {
 }
 
 // These are the calipers' own figures, in their order. A slab with a shell has none.
-pub fn clue_readings(fossil: Fossil, verdict: Verdict, slab: Int) -> List<Reading> {
+pub fn clue_readings(fossil: Fossil, verdict: Verdict, slab: Int) -> List<ClueReading> {
   bones = fossil.slabs[slab].clue_bones()
-  verdict.pairs.filter_map(both => Reading {
+  verdict.pairs.filter_map(both => ClueReading {
     bone: try bones.first_where(it => it.pair == both.pair),
     both,
   })
 }
 
 // This is the range that pinning.stet searches.
-pub proof fn a_match_is_nearly_true(it: Reading, true_length: F64) {
+pub proof fn a_match_is_nearly_true(it: ClueReading, true_length: F64) {
   require 10.0 <= true_length <= 1000.0, 1.0 <= it.length() <= 1e4, it.fit() == :matched
   require 0.97 * true_length <= it.twin_length() <= 1.03 * true_length
 

@@ -86,15 +86,15 @@ fn strain_at(bytes: [u8], slab: Int) -> Strain? {
 // It starts from the find, so that one fossil's stretches can't be put on another's bones.
 fn checksum(find: Find, bytes: [u8]) -> u32 { crc.crc32(u32(find.seed()), bytes) }
 
-pub proof fn a_code_reads_back(sent: Restoration, find: Find) {
-  require sent.strains.size == find.quarry.slab_count
+pub proof fn a_code_reads_back(restoration: Restoration, find: Find) {
+  require restoration.strains.size == find.quarry.slab_count
 
-  claim identical(Restoration.from_code(sent.code(find), find), some(sent))
-  claim sent.code(find).size <= 300
+  claim identical(Restoration.from_code(restoration.code(find), find), some(restoration))
+  claim restoration.code(find).size <= 300
 }
 
-pub proof fn a_cut_code_is_refused(sent: Restoration, find: Find, cut: Str) {
-  require sent.strains.size == find.quarry.slab_count, cut.size < sent.code(find).size
+pub proof fn a_cut_code_is_refused(restoration: Restoration, find: Find, cut: Str) {
+  require restoration.strains.size == find.quarry.slab_count, cut.size < restoration.code(find).size
 
   claim Restoration.from_code(cut, find) is none
 }
@@ -123,7 +123,7 @@ pub proof fn a_friend_sees_the_same(fossil: Fossil, mine: Bench) {
 
   claim if Restoration.on(mine).bench(fossil) returns theirs
       and judge(fossil, theirs.shape()) returns seen
-      and judge(fossil, mine.shape()) returns sent {
-    identical(seen, sent)
+      and judge(fossil, mine.shape()) returns judged {
+    identical(seen, judged)
   }
 }

@@ -18,19 +18,19 @@ test "a code gives back just the animal, the verdict and the heading that were s
   facing: Heading,
 ) {
   fossil = Fossil(find)
-  sent = joined(fossil, pulls[..fossil.slabs.size], facing: facing)
-  code = Restoration.on(sent).code(find)
+  mine = joined(fossil, pulls[..fossil.slabs.size], facing: facing)
+  code = Restoration.on(mine).code(find)
   opened = (Restoration.from_code(code, find) else panic("unreadable")).bench(fossil)
-  expect judge(fossil, opened.shape()) == judge(fossil, sent.shape())
-  expect Creature(fossil, opened.shape().strains) == Creature(fossil, sent.shape().strains)
+  expect judge(fossil, opened.shape()) == judge(fossil, mine.shape())
+  expect Creature(fossil, opened.shape().strains) == Creature(fossil, mine.shape().strains)
   expect opened.pieces.all(it => it.pose.heading == facing) and code.size <= 300
 }
 
 test "a slab at the very limit of its stretch isn't eased or refused" {
   for degrees in 0..180 {
     strain = Strain.along(F64(degrees).to_radians(), 3.0)
-    sent = Restoration { strains: List.filled(3, strain), facing: 3599 }
-    expect Restoration.from_code(sent.code(lagoon_7), lagoon_7) == sent
+    restoration = Restoration { strains: List.filled(3, strain), facing: 3599 }
+    expect Restoration.from_code(restoration.code(lagoon_7), lagoon_7) == restoration
   }
 }
 
@@ -39,8 +39,8 @@ test "a code that was sent long ago still reads the same" {
   code = "03843fd0000000000000bfe000000000000000000000000000000000000000000000"
     + "3fb999999999999a0000000000000000560650d4"
   strains = [Strain { upright: 0.25, slanted: -0.5 }, Strain {}, Strain { upright: 0.1 }]
-  sent = Restoration { strains: strains.list(), facing: 900 }
-  expect Restoration.from_code(code, lagoon_7) == sent and sent.code(lagoon_7) == code
+  restoration = Restoration { strains: strains.list(), facing: 900 }
+  expect Restoration.from_code(code, lagoon_7) == restoration and restoration.code(lagoon_7) == code
 }
 
 test "a code that's cut anywhere, or has any character changed or added, can't be read" {

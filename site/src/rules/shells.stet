@@ -7,11 +7,12 @@ import ./plane { Point, direction, distance, point }
 import ./polygon { Polygon }
 import ./species { within }
 
-pub const clue_radius = 38.0
+// Each slab has one shell of this size, unless it's bare.
+pub const full_shell_radius = 38.0
 
-// How far a clue's center stays from the bones, and from the other clues.
+// How far a full-sized shell's center stays from the bones, and from the other such shells.
 const bone_clearance = 52.0
-const clue_spacing = 150.0
+const shell_spacing = 150.0
 
 pub data Shell { center: Point, radius: F64, twist: F64 }
 
@@ -42,7 +43,7 @@ pub fn gap_to(points: [Point], spot: Point) -> F64 {
   least.sqrt()
 }
 
-// Places for a clue: beside the bones but clear of them, and well inside the rock.
+// Places for a full-sized shell: beside the bones but clear of them, and well inside the rock.
 pub fn clearings(
   edit rng: Rng,
   landmarks: [Point],
@@ -56,7 +57,7 @@ pub fn clearings(
     center = near + direction(tau * rng.float()) * within(edit rng, bone_clearance, 130.0)
     if gap_to(landmarks, center) < bone_clearance { continue }
 
-    rim = Shell { center, radius: clue_radius + 10.0, twist: 0.0 }.rim()
+    rim = Shell { center, radius: full_shell_radius + 10.0, twist: 0.0 }.rim()
     if rim.all(it => polygon.encloses(outline, roughness.smooth(it))) { found.push(center) }
   }
 
@@ -68,17 +69,23 @@ pub fn spread(edit rng: Rng, clearings: [Point], count: Int) -> List<Point> {
   var chosen = List<Point>()
   for _ in 0..count {
     best = rng.sample(clearings, 12).max_by(it => gap_to(chosen, it)) else break
-    if gap_to(chosen, best) >= clue_spacing { chosen.push(best) }
+    if gap_to(chosen, best) >= shell_spacing { chosen.push(best) }
   }
 
   chosen
 }
 
 // A few smaller shells, wherever there's room on a slab.
-pub fn strew(edit rng: Rng, clue: Shell, outline: [Point], landmarks: [Point]) -> List<Shell> {
-  var shells: List<Shell> = [clue]
+pub fn strew(
+  edit rng: Rng,
+  full_sized: Shell,
+  outline: [Point],
+  landmarks: [Point],
+) -> List<Shell> {
+  var shells: List<Shell> = [full_sized]
   for _ in 0..14 {
-    center = clue.center + point(within(edit rng, -240.0, 240.0), within(edit rng, -240.0, 240.0))
+    center =
+      full_sized.center + point(within(edit rng, -240.0, 240.0), within(edit rng, -240.0, 240.0))
     shell = Shell { center, radius: within(edit rng, 10.0, 21.0), twist: tau * rng.float() }
     has_room = polygon.encloses(outline, center)
       and min(gap_to(outline, center), gap_to(landmarks, center)) > shell.radius + 14.0
