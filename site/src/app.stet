@@ -1,15 +1,20 @@
+// The page. It imports opening and other_tabs only so that their tasks run.
 import icons { Icon }
 import widgets/toasts
 import widgets/tooltips
 import ./commands
+import ./entry
 import ./game
 import ./gauges { Calipers, Checklist }
 import ./help { HelpDialog }
 import ./launch { Launch, Sketch }
+import ./opening
+import ./other_tabs
 import ./quarries { QuarryDialog }
 import ./replaced_work { ReplacedWork }
 import ./report { Report }
 import ./sharing { BrowserCopier, Copier }
+import ./shown
 import ./slab_tools { SlabTools }
 import ./sound
 import ./stage { Stage }
@@ -40,15 +45,15 @@ view Panel() {
         <Report/>
       } else {
         <SlabTools/>
-        if not game.replaced_work.is_empty() { <ReplacedWork/> }
+        if not entry.replaced_work.is_empty() { <ReplacedWork/> }
         <Checklist/>
         <Calipers/>
         <Sketch/>
-        if not game.verdict.is_whole() { <Launch/> }
+        if not shown.verdict.is_whole() { <Launch/> }
       }
     </aside>
     // Once it can be pressed, it stays in view however small the panel is.
-    if game.verdict.is_whole() and not game.is_flying { <Launch/> }
+    if shown.verdict.is_whole() and not game.is_flying { <Launch/> }
   </div>
 }
 

@@ -1,6 +1,7 @@
 // The keyboard's commands. One list feeds the keys and the help sheet.
 import widgets/shortcuts { Command }
 import ./game
+import ./moves
 import ./rules/bench { Bench }
 import ./rules/nudge { Nudge }
 import ./viewport
@@ -45,14 +46,14 @@ pub fn press(event: KeyEvent) {
   }
 
   // With no slab to move, the arrows are left to scroll the page.
-  available = all.filter(it => it.id is not :nudge(_) or game.chosen is not none)
+  available = all.filter(it => it.id is not :nudge(_) or moves.chosen is not none)
   order = @listener.press(event, available + [shifted_plus]) else return
   match order {
     :next_slab => choose_next()
-    :nudge(step) => game.nudge(step, is_repeat: event.repeat)
-    :let_go => if game.drag is none { game.choose(none) } else { game.cancel_drag() }
-    :undo => game.undo()
-    :redo => game.redo()
+    :nudge(step) => moves.nudge(step, is_repeat: event.repeat)
+    :let_go => if moves.drag is none { moves.choose(none) } else { moves.cancel_drag() }
+    :undo => moves.undo()
+    :redo => moves.redo()
     :tidy => tidy()
     :start_over => start_over()
     :zoom_in => viewport.zoom(2.0)
@@ -62,21 +63,21 @@ pub fn press(event: KeyEvent) {
 }
 
 pub fn choose_next() {
-  game.choose_next()
+  moves.choose_next()
   viewport.show_chosen()
 }
 
 pub fn tidy() {
-  game.tidy(viewport.size.x / viewport.size.y)
+  moves.tidy(viewport.size.x / viewport.size.y)
   viewport.show_all()
 }
 
 pub fn start_over() {
-  game.start_over()
+  moves.start_over()
   viewport.show_all()
 }
 
 pub fn bring_back(work: Bench) {
-  game.bring_back(work)
+  moves.bring_back(work)
   viewport.show_all()
 }

@@ -3,6 +3,7 @@ import icons { Icon }
 import ./game
 import ./rules/pairs { Pair }
 import ./rules/verdict { Measurement }
+import ./shown
 
 // The pair of bones that's picked out on the bench.
 var pinned: Pair? = none
@@ -23,15 +24,15 @@ pub view Checklist() {
       if game.has_guides {
         <Goal
           label="Shells round"
-          done={game.verdict.round_count()}
-          total={game.verdict.shell_count()}
+          done={shown.verdict.round_count()}
+          total={shown.verdict.shell_count()}
         />
       }
-      <Goal label="Joins made" done={@count - game.verdict.group_count} total={@count - 1}/>
+      <Goal label="Joins made" done={@count - shown.verdict.group_count} total={@count - 1}/>
       <Goal
         label={if @has_legs { "Pairs matched" } else { "Wing bones matched" }}
-        done={game.verdict.matched_count()}
-        total={game.verdict.pairs.size}
+        done={shown.verdict.matched_count()}
+        total={shown.verdict.pairs.size}
       />
     </ul>
   </section>
@@ -50,7 +51,7 @@ pub view Calipers() {
   <section aria-label="Paired bones" class="calipers" key={@has_legs} on.mount={@hovered = none}>
     half = if @has_legs { "side" } else { "wing" }
     <h2><small>"Left {half}"</small> "Paired bones" <small>"Right {half}"</small></h2>
-    for bones in game.verdict.pairs key bones.pair.name {
+    for bones in shown.verdict.pairs key bones.pair.name {
       <button
         class="plain pair"
         class.matched={bones.is_matched()}

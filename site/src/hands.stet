@@ -1,8 +1,10 @@
 // The mouse and fingers. One pointer drags a slab or the mat, and two pinch.
 import extra/gestures
 import ./game
+import ./moves
 import ./rules/drag { Drag, Grip }
 import ./rules/plane { point }
+import ./shown
 import ./viewport
 
 // What a press would take hold of, for the cursor's sake.
@@ -12,7 +14,7 @@ var pointers = gestures.Pointers.new()
 var is_on_mat = false
 
 fn target_of(event: PointerEvent) -> (Int, Grip)? {
-  drag.target(game.fossil, game.bench, viewport.camera, game.chosen, point(event.x, event.y))
+  drag.target(game.fossil, shown.bench, viewport.camera, moves.chosen, point(event.x, event.y))
 }
 
 pub fn press(event: PointerEvent) {
@@ -20,10 +22,10 @@ pub fn press(event: PointerEvent) {
   @pointers.press(event)
   if @pointers.count() == 1 and target_of(event) is some((slab, grip)) {
     pixel = point(event.x, event.y)
-    game.begin_drag(Drag { slab, grip, camera: viewport.camera, from: pixel, to: pixel })
+    moves.begin_drag(Drag { slab, grip, camera: viewport.camera, from: pixel, to: pixel })
     @is_on_mat = false
   } else {
-    game.cancel_drag()
+    moves.cancel_drag()
     @is_on_mat = true
   }
 }
@@ -31,16 +33,16 @@ pub fn press(event: PointerEvent) {
 pub fn move(event: PointerEvent) {
   if @pointers.count() == 0 { @hover = target_of(event)?.1 }
   motion = @pointers.move(event) else return
-  if @is_on_mat { viewport.follow(motion) } else { game.drag_to(point(motion.x, motion.y)) }
+  if @is_on_mat { viewport.follow(motion) } else { moves.drag_to(point(motion.x, motion.y)) }
 }
 
 pub fn lift(event: PointerEvent) {
   was_tap = @pointers.lift(event)
-  if was_tap and @is_on_mat { game.choose(none) }
-  game.finish_drag()
+  if was_tap and @is_on_mat { moves.choose(none) }
+  moves.finish_drag()
 }
 
 pub fn cancel(event: PointerEvent) {
   @pointers.cancel(event)
-  game.cancel_drag()
+  moves.cancel_drag()
 }

@@ -2,11 +2,13 @@
 import browser
 import icons { Icon }
 import ./game
+import ./moves
 import ./paint/flyer
 import ./paint/ink
 import ./rules/creature { Creature }
 import ./rules/flight { Attitude }
 import ./rules/plane { Bounds, point }
+import ./shown
 
 const sketch_size = point(304.0, 130.0)
 
@@ -23,10 +25,10 @@ pub view Sketch() {
 }
 
 pub view Launch() {
-  live is_whole = game.verdict.is_whole()
+  live is_whole = shown.verdict.is_whole()
 
   <div class="launch" class.ready={@is_whole}>
-    <button id="fly" class.primary={@is_whole} disabled={not @is_whole} on.click={game.take_off()}>
+    <button id="fly" class.primary={@is_whole} disabled={not @is_whole} on.click={moves.take_off()}>
       <Icon name={icons.feather}/>
       if @is_whole { "Let it fly" } else { "Join every slab to fly" }
     </button>
@@ -37,10 +39,10 @@ fn keep_painted(canvas: HTMLCanvasElement) {
   pen = canvas.get_context("2d") else return
   var painted: Creature? = none
   loop {
-    if painted != game.creature {
+    if painted != shown.creature {
       ink.begin(pen, sketch_size)
-      flyer.paint(pen, game.creature, framed(game.creature))
-      painted = game.creature
+      flyer.paint(pen, shown.creature, framed(shown.creature))
+      painted = shown.creature
     }
 
     _ = await Window.next_frame()

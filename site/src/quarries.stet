@@ -1,7 +1,9 @@
 // The dialog for choosing where to dig next.
 import widgets/dialog
+import ./address
 import ./game
 import ./rules/quarry { Quarry }
+import ./saving
 
 table blurb(quarry: Quarry) -> Str {
   :lagoon   => "Gently squeezed. A good place to learn."
@@ -23,7 +25,7 @@ pub view QuarryDialog(on.close) {
           class="plain quarry quarry-{place.name}"
           aria-label={place.title}
           on.click={
-            game.dig_in(place)
+            address.dig_in(place)
             on.close()
           }
         >
@@ -31,7 +33,7 @@ pub view QuarryDialog(on.close) {
           <span>
             <strong>{place.title}</strong>
             <small>{blurb(place)}</small>
-            if game.tally(place) is some(tally) {
+            if saving.notebook.tally(place) is some(tally) {
               <small class="success">"{tally.count} restored, at best {tally.best}% round"</small>
             }
           </span>

@@ -1,17 +1,31 @@
-// The offer to bring back each bench of the player's that a friend's animal replaced.
+// The warning that a friend's animal will replace the player's work, and the offer to bring back
+// each bench that one has replaced.
 import icons { Icon }
 import ./commands
+import ./entry
+import ./friend
 import ./game
 import ./rules/verdict { judge }
+import ./warning
+
+live is_work_at_stake = friend.work_at_stake(game.fossil.find) is not none
+
+task warn_of_work_at_stake {
+  run while @is_work_at_stake and not game.is_flying
+
+  await warning.show(
+    "A move here replaces your own work on this fossil. “Bring back my work” will restore it."
+  )
+}
 
 pub view ReplacedWork() {
   <section aria-label="Replaced work" class="replaced">
     <small>
       "A friend's animal replaced your work here."
-      if game.replaced_work.size > 1 { " The earliest is first." }
+      if entry.replaced_work.size > 1 { " The earliest is first." }
     </small>
     <ol>
-      for i, work in game.replaced_work key i {
+      for i, work in entry.replaced_work key i {
         count = game.fossil.slabs.size
         joins = count - judge(game.fossil, work.shape()).group_count
         <li>

@@ -1,5 +1,6 @@
 // What the museum makes of the animal, shown while it flies.
 import icons { Icon }
+import ./address
 import ./game
 import ./launch { Sketch }
 import ./rules/creature { Creature }
@@ -8,10 +9,11 @@ import ./rules/quarry { Quarry }
 import ./rules/verdict { Verdict, alike_enough, round_enough }
 import ./rules/wording
 import ./sharing { Links }
+import ./shown
 
 pub view Report() {
-  live is_accepted = game.verdict.is_accepted()
-  live epithet = naming.epithet(game.creature, Creature.original(game.fossil), @is_accepted)
+  live is_accepted = shown.verdict.is_accepted()
+  live epithet = naming.epithet(shown.creature, Creature.original(game.fossil), @is_accepted)
 
   <section aria-label="The museum's report" class="report">
     <p class="stamp" class.success={@is_accepted}>
@@ -23,12 +25,12 @@ pub view Report() {
     </hgroup>
     <p>{@epithet.remark}</p>
     <dl>
-      <Figure label="Wingspan" text="{(game.creature.wingspan() / 1000.0).to_fixed(2)} m"/>
-      <Figure label="Shell roundness" text="{game.verdict.accuracy()}%"/>
-      <Figure label="Left wing" text="{game.creature.left.wing_length().to_fixed(0)} mm"/>
-      <Figure label="Right wing" text="{game.creature.right.wing_length().to_fixed(0)} mm"/>
+      <Figure label="Wingspan" text="{(shown.creature.wingspan() / 1000.0).to_fixed(2)} m"/>
+      <Figure label="Shell roundness" text="{shown.verdict.accuracy()}%"/>
+      <Figure label="Left wing" text="{shown.creature.left.wing_length().to_fixed(0)} mm"/>
+      <Figure label="Right wing" text="{shown.creature.right.wing_length().to_fixed(0)} mm"/>
     </dl>
-    if not @is_accepted { <Faults verdict={game.verdict}/> }
+    if not @is_accepted { <Faults verdict={shown.verdict}/> }
     <div class="wide-only"><Sketch/></div>
     <Choices is_accepted={@is_accepted}/>
     <Links/>
@@ -66,7 +68,7 @@ view Choices(is_accepted: Bool) {
 
   <div class="choices">
     if is_accepted {
-      <button class="primary" autofocus on.click={game.dig_in(@next)}>
+      <button class="primary" autofocus on.click={address.dig_in(@next)}>
         <Icon name={icons.pickaxe}/>
         "Next: {@next.title}"
       </button>

@@ -1,6 +1,5 @@
 // The notebook and the visits, as the browser keeps them for every tab.
 import storage
-import ./game
 import ./rules/fossil { Find }
 import ./rules/notebook { Dig, Notebook, Visits, read_whole, salvage }
 import ./rules/restoration { Restoration }
@@ -18,6 +17,9 @@ live visits = storage.slot("visits", Visits {})
 var remains = read_remains()
 pub live notebook = @saved.found else @remains
 
+// Whether another tab has changed the notebook since `read_news` last said so.
+pub var has_news = false
+
 var has_warned = false
 
 fn read_remains() -> Notebook {
@@ -27,12 +29,18 @@ fn read_remains() -> Notebook {
 
 fn hear_change() {
   @remains = read_remains()
-  game.catch_up()
+  @has_news = true
 }
 
 fn read_again() {
   @saved.read_again()
   @remains = read_remains()
+}
+
+// A tab hears of another's save a moment late, or not at all while it's asleep, so this looks.
+pub fn read_news() -> Bool {
+  read_again()
+  replace(edit @has_news, false)
 }
 
 // The slot copies damaged text to "notebook.unread" as it saves over it.
@@ -61,23 +69,18 @@ pub fn latest_find() -> Find? {
   @visits.value.finds.last() else @notebook.digs.last()?.find
 }
 
-fn make_latest(find: Find) {
+pub fn make_latest(find: Find) {
   kept = @notebook
   @visits.change(it => it.note(find, kept))
 }
 
-// `entry` is what the tab last saw in the notebook for this fossil.
-pub fn note_visit(find: Find, entry: Dig?) {
-  read_again()
-
-  // A look never saves over text that's damaged, or that another version of the page wrote.
-  if not @saved.is_unreadable and entry is some(dig) { write(it => it.save_again(dig)) }
-  make_latest(find)
+// This isn't a move, so it never saves over text that's damaged, or that another version of the
+// page wrote.
+pub fn save_again(dig: Dig) {
+  if not @saved.is_unreadable { write(it => it.save_again(dig)) }
 }
 
-// `friends_animal` is what the move was made on, if it was made on one.
 pub fn note_move(dig: Dig, friends_animal: Restoration?) {
-  make_latest(dig.find)
   order = @visits.value
   write(it => if friends_animal is some(animal) {
     it.adopt(dig, animal, order)

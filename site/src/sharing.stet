@@ -3,7 +3,9 @@ import browser
 import icons { Icon }
 import widgets/dialog
 import widgets/toasts
+import ./address
 import ./game
+import ./rules/restoration { Restoration }
 
 // The clipboard is behind a port, so that a test can have it refuse.
 pub port Copier {
@@ -34,14 +36,14 @@ pub view Links() {
   <div class="links">
     <button
       class="ghost"
-      on.click={await copy_link(game.animal_query(), "Your friend will see it fly.")}
+      on.click={await copy_link(animal_query(), "Your friend will see it fly.")}
     >
       <Icon name={icons.bird}/>
       "Copy this animal's link"
     </button>
     <button
       class="ghost"
-      on.click={await copy_link(game.puzzle_query(), "Your friend will get it still squashed.")}
+      on.click={await copy_link(puzzle_query(), "Your friend will get it still squashed.")}
     >
       <Icon name={icons.link}/>
       "Copy this puzzle's link"
@@ -50,6 +52,11 @@ pub view Links() {
   if @refused is some(link) { <CopyByHand link={link} on.close={@refused = none}/> }
 }
 
+fn animal_query() -> Text {
+  address.animal_query(game.fossil.find, Restoration.on(game.resting))
+}
+
+fn puzzle_query() -> Text { address.puzzle_query(game.fossil.find) }
 fn page_address() -> Text { "{window.location.href.cut('#').0.cut('?').0}" }
 
 view CopyByHand(link: Str, on.close) {

@@ -4,14 +4,16 @@ import icons { Icon }
 import ./clue_list { ClueList }
 import ./commands
 import ./game
+import ./moves
 import ./paint/loupe
 import ./rules/nudge { Nudge }
 import ./rules/pose { Pose }
 import ./rules/verdict { round_enough }
+import ./shown
 import ./studio
 
 pub view SlabTools() {
-  live is_bare = game.chosen is some(slab) and game.fossil.slabs[slab].is_bare()
+  live is_bare = moves.chosen is some(slab) and game.fossil.slabs[slab].is_bare()
 
   <section aria-label="Chosen slab" class="slab-tools" class.bare={@is_bare}>
     if not @is_bare { <Loupe/> }
@@ -28,7 +30,7 @@ pub view SlabTools() {
           <Icon name={icons.chevron_right}/>
         </button>
       </div>
-      if @is_bare { <ClueList readings={game.clue_readings}/> }
+      if @is_bare { <ClueList readings={shown.clue_readings}/> }
       <div class="nudges">
         <NudgeButton step={:widen}><Icon name={icons.move_horizontal}/></NudgeButton>
         <NudgeButton step={:rise}><Icon name={icons.move_diagonal}/></NudgeButton>
@@ -43,7 +45,7 @@ pub view SlabTools() {
 
 view Loupe() {
   <div class="loupe">
-    if game.chosen is some(slab) {
+    if moves.chosen is some(slab) {
       <canvas
         id="loupe"
         key={slab}
@@ -59,9 +61,9 @@ view Loupe() {
 
 view SlabGauge() {
   <p class="reading" aria-live="polite">
-    if game.chosen is some(slab) {
+    if moves.chosen is some(slab) {
       <small>"Slab {slab + 1} of {game.fossil.slabs.size} "</small>
-      match game.verdict.shells[slab] {
+      match shown.verdict.shells[slab] {
         none => <strong>"No shell"</strong>
         some(roundness) if game.has_guides => <strong class.success={roundness >= round_enough}>
           "{roundness}% round"
@@ -80,8 +82,8 @@ view NudgeButton(step: Nudge, children: view()) {
     aria-label={step.label}
     data-tip={step.label}
     data-tip-keys={step.keys.upper_ascii()}
-    disabled={game.chosen is none}
-    on.click={game.nudge(step)}
+    disabled={moves.chosen is none}
+    on.click={moves.nudge(step)}
   >
     children()
   </button>
@@ -90,8 +92,8 @@ view NudgeButton(step: Nudge, children: view()) {
 fn keep_painted(canvas: HTMLCanvasElement) {
   pen = canvas.get_context("2d") else return
   var painted: Pose? = none
-  while game.chosen is some(slab) {
-    pose = game.bench.pose(slab)
+  while moves.chosen is some(slab) {
+    pose = shown.bench.pose(slab)
     if painted != pose { loupe.paint(pen, game.fossil, studio.artwork(), slab, pose) }
     painted = pose
     _ = await Window.next_frame()

@@ -8,10 +8,12 @@ import ./commands
 import ./game
 import ./gauges
 import ./hands
+import ./moves
 import ./paint/ink
 import ./paint/workbench { Scene }
 import ./rules/advice
 import ./rules/plane { point }
+import ./shown
 import ./studio
 import ./takeoff { Flight }
 import ./viewport
@@ -28,14 +30,14 @@ fn keep_painted(canvas: HTMLCanvasElement) {
     if size != viewport.size { viewport.resize(size) }
 
     scene = Scene {
-      bench: game.bench,
+      bench: shown.bench,
       camera: viewport.camera,
       size,
-      chosen: game.chosen,
-      drag: game.drag,
-      meeting: game.meeting,
+      chosen: moves.chosen,
+      drag: moves.drag,
+      meeting: shown.meeting,
       marked: gauges.marked,
-      clue_readings: game.clue_readings,
+      clue_readings: shown.clue_readings,
       shows_numbers: not game.is_flying,
     }
 
@@ -48,7 +50,7 @@ fn keep_painted(canvas: HTMLCanvasElement) {
 }
 
 pub view Stage() {
-  live next_step = advice.advise(game.fossil, game.verdict, game.chosen, game.meeting)
+  live next_step = advice.advise(game.fossil, shown.verdict, moves.chosen, shown.meeting)
 
   <div class="stage">
     <p class="advice" class.done={@next_step == :fly} role="status">
@@ -88,7 +90,7 @@ view Tools() {
       aria-label="Undo"
       data-tip="Undo"
       disabled={not game.can_undo}
-      on.click={game.undo()}
+      on.click={moves.undo()}
     >
       <Icon name={icons.undo_2}/>
     </button>
@@ -97,7 +99,7 @@ view Tools() {
       aria-label="Redo"
       data-tip="Redo"
       disabled={not game.can_redo}
-      on.click={game.redo()}
+      on.click={moves.redo()}
     >
       <Icon name={icons.redo_2}/>
     </button>

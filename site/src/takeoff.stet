@@ -7,6 +7,7 @@ import ./paint/sky
 import ./rules/flight { Attitude, ease }
 import ./rules/heading
 import ./rules/plane { Point, point }
+import ./shown
 import ./viewport
 
 // Someone who prefers less motion sees just this moment.
@@ -38,7 +39,7 @@ fn paint(pen: ink.Pen, size: Point, seconds: F64) {
   pen.global_alpha = ease(seconds, 1.3, 3.0)
   sky.paint(pen, game.fossil.find.quarry, size, seconds)
   pen.global_alpha = ease(seconds, 0.0, 0.9)
-  flyer.paint(pen, game.creature, flight.attitude(game.creature, resting(size), size, seconds))
+  flyer.paint(pen, shown.creature, flight.attitude(shown.creature, resting(size), size, seconds))
 }
 
 // The animal wakes on top of its own bones. The bench's canvas is at the bottom of this one.
@@ -46,10 +47,10 @@ fn resting(size: Point) -> Attitude {
   shoulders = point(0.0, 0.0)
   slab = game.fossil.slab_at(shoulders)
   Attitude {
-    at: viewport.camera.to_screen(game.bench.place(game.fossil, slab, shoulders))
+    at: viewport.camera.to_screen(shown.bench.place(game.fossil, slab, shoulders))
       + size
       - viewport.size,
     scale: viewport.camera.scale,
-    yaw: heading.radians(game.bench.pose(slab).heading),
+    yaw: heading.radians(shown.bench.pose(slab).heading),
   }
 }

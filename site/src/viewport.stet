@@ -2,8 +2,10 @@
 import browser
 import extra/gestures { Motion, Placement }
 import ./game
+import ./moves
 import ./rules/camera { Camera, least_scale, most_scale }
 import ./rules/plane { Point, point }
+import ./shown
 
 pub var size = point(1.0, 1.0)
 pub var camera = whole_bench()
@@ -23,7 +25,7 @@ pub fn show_all() {
 }
 
 pub fn resize(new_size: Point) {
-  game.cancel_drag()
+  moves.cancel_drag()
   @size = new_size
   show_all()
   @camera = @goal
@@ -49,13 +51,13 @@ task keep_slabs_in_view {
 
 // The bench holds still under a drag.
 pub fn glide(milliseconds: F64) {
-  if game.drag is none and @camera != @goal {
+  if moves.drag is none and @camera != @goal {
     @camera = @camera.toward(@goal, 1.0 - (-milliseconds / 90.0).exp())
   }
 }
 
 pub fn follow(motion: Motion) {
-  if game.drag is not none { return }
+  if moves.drag is not none { return }
   aim(@camera, motion)
   @camera = @goal
 }
@@ -69,8 +71,8 @@ pub fn zoom(factor: F64) {
 
 // Keys can't pan, so this slides to the chosen slab's pivot if that would be out of sight.
 pub fn show_chosen() {
-  slab = game.chosen else return
-  pivot = game.bench.pose(slab).at
+  slab = moves.chosen else return
+  pivot = shown.bench.pose(slab).at
   if is_in_sight(@goal.to_screen(pivot)) { return }
 
   @goal = @goal.centered_on(pivot, @size)

@@ -9,19 +9,23 @@ import ./verdict { Verdict }
 
 const most_digs = 12
 
+// Tells one entry for a fossil from a later one. The time of the move that began it will do for
+// that, since it's only ever compared for being the same.
+pub type AdoptionId = Moment
+
 // `replaced` is none until there's something in it, so that other entries are saved without it.
-// `borrowed_at` is when the entry was begun, if that was by a move on a friend's animal.
+// Only an entry that was begun by a move on a friend's animal has an `adoption_id`.
 pub data Dig {
   find: Find,
   bench: Bench,
   was_moved: Bool = false,
   replaced: List<Bench>? = none,
-  borrowed_at: Moment? = none,
+  adoption_id: AdoptionId? = none,
 }
   where bench.pieces.size == find.quarry.slab_count
     and (replaced else []).all(it => it.pieces.size == find.quarry.slab_count)
 
-pub Dig is Json
+pub Dig is Json { adoption_id as "borrowed_at" }
 
 // Older saves have no `was_moved`, and also hold fossils that were only looked at.
 pub fn Dig.is_worked_on(self) -> Bool {
@@ -35,6 +39,12 @@ pub fn Dig.replaced_work(self) -> List<Bench> { @replaced else [] }
 pub fn Dig.is_at_stake(self, friends_animal: Restoration) -> Bool {
   is_whole = @bench.pieces.all(it => it.group == @bench.pieces[0].group)
   @is_worked_on() and not (is_whole and Restoration.on(@bench) == friends_animal)
+}
+
+// Whether this is a friend's animal that was saved where `earlier` had been, after the notebook had
+// forgotten that work. The tab that saved it knew of no work to keep, so the one that did has to.
+pub fn Dig.has_displaced(self, earlier: Dig) -> Bool {
+  @adoption_id is not none and @adoption_id != earlier.adoption_id and earlier.is_worked_on()
 }
 
 // The best that a player has done with a fossil that was accepted.

@@ -196,3 +196,13 @@ test "saved text is refused if replaced work has the wrong number of slabs" {
   expect json.try_decode<Dig>(text) is not none
   expect json.try_decode<Dig>(text.replace(json.encode(dig(1, facing: 50).bench), one_slab)) is none
 }
+
+test "work is displaced only by an entry that another move on a friend's animal began" {
+  first = Dig { ..dig(1), adoption_id: Moment.checked_from_ms(1) }
+  second = Dig { ..dig(1), adoption_id: Moment.checked_from_ms(2) }
+  expect first.has_displaced(dig(1)) and second.has_displaced(first)
+  expect not first.has_displaced(Dig { ..first, bench: dig(1, facing: 50).bench })
+  expect not dig(1).has_displaced(first)
+  expect not first.has_displaced(as_it_arrives(1, unpacking.wide_aspect))
+  expect json.encode(first).contains(`"borrowed_at":`)
+}
