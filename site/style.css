@@ -1,4 +1,5 @@
 @import "stet/look";
+@import "./layouts.css";
 
 @palette { color: #e9a23b; gray: warm }
 
@@ -60,23 +61,19 @@ h1 {
 .game aside > section { padding: 16px 18px; }
 .game aside > section + section { border-top: 1px solid var(--border); }
 
-/* On a phone, or in any window too narrow for both, the bench stays put and the panel scrolls
-   beneath it. */
-@media (max-width: 760px) and (orientation: portrait), (width < 560px) {
+@container stacked (width > 0) {
   .game > main { grid-template: 62% minmax(0, 1fr) / minmax(0, 1fr); }
   .game .panel { border-inline-start: 0; }
   .game aside > section { padding: 12px 16px; }
 }
 
-/* If that window is short too, the header and the buttons give up what room they can. */
-@media (width < 560px) and (height < 480px) {
+@container cramped (width > 0) {
   .game > header { height: 44px; padding: 0 8px; }
   .game > header hgroup { display: block; min-width: 0; white-space: nowrap; }
   .game > header hgroup > * { overflow: hidden; text-overflow: ellipsis; }
   .game > header p { font-size: 0.6875rem; }
   h1 { font-size: 0.95rem; }
-  .game > header button, .game .launch button, .game .choices button { height: 36px; min-height: 0; }
-  .game > header button { width: 36px; min-width: 0; padding: 0; }
+  .game > header button { width: 36px; min-width: 0; height: 36px; min-height: 0; padding: 0; }
   .game aside > section { padding-block: 6px; }
 }
 
@@ -117,11 +114,7 @@ h1 {
   }
 }
 
-/* The latest comes first, and only its link is still on the clipboard. */
-.toast[data-kind="success"] ~ .toast[data-kind="success"] { display: none; }
-
-/* In a small window they're smaller, and cover the advice rather than the slabs. */
-@media (width < 660px), (height < 560px) {
+@container small-notices (width > 0) {
   .notice-board { top: 4px; right: 4px; width: min(26rem, 100% - 8px); }
   .toast[data-kind="warning"] [aria-label="Dismiss"] { display: none; }
 

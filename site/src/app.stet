@@ -7,7 +7,7 @@ import ./entry
 import ./game
 import ./gauges { Calipers, Checklist }
 import ./help { HelpDialog }
-import ./launch { Launch, Sketch }
+import ./launch { JoinFirst, Launch, Sketch }
 import ./opening
 import ./other_tabs
 import ./quarries { QuarryDialog }
@@ -38,10 +38,20 @@ view Page() {
   </div>
 }
 
+type Phase = in_pieces | whole | flying
+
 view Panel() {
+  live phase: Phase = if game.is_flying {
+    :flying
+  } else if shown.verdict.is_whole() {
+    :whole
+  } else {
+    :in_pieces
+  }
+
   <div class="panel">
-    <aside tabindex="-1" key={game.is_flying}>
-      if game.is_flying {
+    <aside tabindex="-1" key={@phase == :flying}>
+      if @phase == :flying {
         <Report/>
       } else {
         <SlabTools/>
@@ -49,11 +59,11 @@ view Panel() {
         <Checklist/>
         <Calipers/>
         <Sketch/>
-        if not shown.verdict.is_whole() { <Launch/> }
+        if @phase == :in_pieces { <JoinFirst/> }
       }
     </aside>
-    // Once it can be pressed, it stays in view however small the panel is.
-    if shown.verdict.is_whole() and not game.is_flying { <Launch/> }
+    // This is outside the part that scrolls, so it stays in view however small the panel is.
+    if @phase == :whole { <Launch/> }
   </div>
 }
 

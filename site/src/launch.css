@@ -14,6 +14,7 @@ canvas {
 .launch button { height: 42px; font-size: 1rem; }
 .launch.ready { padding-top: 8px; }
 
-@media (width < 560px) and (height < 480px) {
+@container cramped (width > 0) {
+  .launch button { height: 36px; min-height: 0; }
   .launch.ready { padding-block: 4px; }
 }

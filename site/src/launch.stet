@@ -25,12 +25,20 @@ pub view Sketch() {
 }
 
 pub view Launch() {
-  live is_whole = shown.verdict.is_whole()
-
-  <div class="launch" class.ready={@is_whole}>
-    <button id="fly" class.primary={@is_whole} disabled={not @is_whole} on.click={moves.take_off()}>
+  <div class="launch ready">
+    <button id="fly" class="primary" on.click={moves.take_off()}>
       <Icon name={icons.feather}/>
-      if @is_whole { "Let it fly" } else { "Join every slab to fly" }
+      "Let it fly"
+    </button>
+  </div>
+}
+
+// What the panel has in its stead while the skeleton is in pieces.
+pub view JoinFirst() {
+  <div class="launch">
+    <button disabled>
+      <Icon name={icons.feather}/>
+      "Join every slab to fly"
     </button>
   </div>
 }

@@ -42,7 +42,7 @@ ul { padding-inline-start: 18px; }
   background: var(--background);
 }
 
-@media (max-width: 760px) and (orientation: portrait), (width < 560px) {
+@container stacked (width > 0) {
   .report { gap: 10px; }
   h2 { font-size: 1.4rem; }
   dl { grid-template-columns: repeat(4, auto); gap: 8px; padding-block: 8px; }
@@ -53,7 +53,7 @@ ul { padding-inline-start: 18px; }
 }
 
 /* A second row of these would fill the panel. */
-@media (width < 560px) and (height < 480px) {
+@container cramped (width > 0) {
   .choices { flex-wrap: nowrap; padding-block: 4px; }
-  .choices button { padding-inline: 4px; font-size: 0.8125rem; }
+  .choices button { height: 36px; min-height: 0; padding-inline: 4px; font-size: 0.8125rem; }
 }

@@ -27,6 +27,7 @@ pub view Links() {
   fn copy_link(query: Str, promise: Str) {
     link = page_address() + query
     if await Copier.write(link) is :copied {
+      // sharing.css hides any earlier toast of this kind.
       toasts.show("Copied. {promise}", kind: :success)
     } else {
       @refused = link

@@ -36,7 +36,7 @@
 .bare .nudges { grid-template-columns: repeat(6, 1fr); }
 .bare .nudges :global(button:nth-child(n + 5)) { grid-column: auto; }
 
-@media (max-width: 760px) and (orientation: portrait), (width < 560px) {
+@container stacked (width > 0) {
   .slab-tools { --loupe-size: 88px; }
   .nudges { grid-template-columns: repeat(6, 1fr); }
   .nudges :global(button:nth-child(n + 5)) { grid-column: auto; }

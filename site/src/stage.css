@@ -40,8 +40,7 @@ canvas {
 .over-turn { cursor: grab; }
 .over-stretch { cursor: crosshair; }
 
-/* On a small bench the tools make a square, which leaves room for the zoom buttons and the slabs. */
-@media (width < 560px) and (height < 480px), (560px <= width < 660px) and (orientation: landscape) {
+@container small-bench (width > 0) {
   .advice { padding: 0 6px; font-size: 0.8125rem; }
   .tools { display: grid; grid-template-columns: auto auto; }
   .tools button { width: 36px; min-width: 0; height: 36px; min-height: 0; }

@@ -127,6 +127,38 @@ test "on any screen, either verdict and the button that has the focus both show 
   }
 }
 
+// Which of those in layouts.css the page has, going by where things are.
+fn layouts(tab: BrowserTab) -> List<Text> {
+  (stage, notices) = (tab.bounding_box(css(".stage")), tab.bounding_box(css(".toast")))
+  signs = [
+    ("stacked", tab.bounding_box(css("aside")).x == 0.0),
+    ("cramped", stage.y == 44.0),
+    ("small-bench", tab.bounding_box("Start over").y > tab.bounding_box("Undo").y),
+    ("small-notices", notices.y < stage.y + 20.0),
+  ]
+
+  signs.filter(it => it.1).map(it => "{it.0}")
+}
+
+test "a window gets its layouts on either side of each limit" {
+  set_time_limit(120s)
+  tab = open_link("/?quarry=moon")
+  for (size, expected) in [
+    ((559, 479), "stacked cramped small-bench small-notices"),
+    ((559, 480), "stacked small-notices"),
+    ((560, 479), "small-bench small-notices"),
+    ((659, 658), "small-bench small-notices"),
+    ((659, 659), "stacked small-notices"),
+    ((660, 559), "small-notices"),
+    ((660, 560), ""),
+    ((760, 760), "stacked"),
+    ((761, 1000), ""),
+  ] {
+    tab.resize(size.0, size.1)
+    expect layouts(tab).join(" ") == expected
+  }
+}
+
 // The extremes, the phones, and others that are drawn at random.
 fn windows() -> List<(Int, Int)> {
   var rng = random.new(1)
