@@ -1,6 +1,7 @@
 import math { pi }
 import test_tabs { css }
 import ./player { Player }
+import ./rules/badges
 import ./rules/bone { Side }
 import ./rules/camera { Camera }
 import ./rules/clues { PairedBone }
@@ -92,7 +93,7 @@ test "each fragment of a wing is drawn on its own slab, through that slab's stre
 
 // Which pixels are inked, in two rows through the dab of white that a slab's number is on.
 fn number_on(me: Player, slab: Int) -> List<Bool>? {
-  badge = try Label(me.fossil, slab).badge(me.fossil, me.bench(), me.camera(), none)
+  badge = try badges.badge_for(Label(me.fossil, slab), me.fossil, me.bench(), me.camera(), none)
   if me.color_at(badge.center + plane.point(8.0, 0.0)).b < 240 { return none }
 
   [-3.0, 2.0].flat_map(
@@ -133,7 +134,8 @@ test "where joined slabs overlap, every number shows, and a click on it picks it
   for slab in 0..5 {
     me.tab.press("escape")
     next_frame()
-    badge = Label(me.fossil, slab).badge(me.fossil, bench, camera, none) else panic("it's hidden")
+    badge = badges.badge_for(Label(me.fossil, slab), me.fossil, bench, camera, none)
+      else panic("it's hidden")
     expect me.color_at(badge.center + plane.point(0.7 * badge.radius, 0.0)).b >= 240
     me.hold(badge.center, badge.center)
     me.tab.pointer_up()

@@ -1,6 +1,6 @@
 // The slabs' numbers, painted as a museum would: in ink, on a dab of white.
 import browser
-import ../rules/labels { Badge }
+import ../rules/badges { Badge }
 import ./ink { Pen, circle, fill, stroke }
 
 pub fn paint(pen: Pen, badge: Badge) {

@@ -1,5 +1,6 @@
 // The bench, with the slabs on it.
 import browser
+import ../rules/badges
 import ../rules/bench { Bench }
 import ../rules/camera { Camera }
 import ../rules/drag { Drag, Handles }
@@ -46,7 +47,14 @@ pub fn paint(pen: Pen, fossil: Fossil, artwork: Artwork, scene: Scene) {
 
   if scene.shows_numbers {
     for label in artwork.labels {
-      badge = label.badge(fossil, scene.bench, scene.camera, scene.chosen, dragging: scene.drag)
+      badge = badges.badge_for(
+        label,
+        fossil,
+        scene.bench,
+        scene.camera,
+        scene.chosen,
+        dragging: scene.drag,
+      )
       if badge is some(it) { numbers.paint(pen, it) }
     }
   }

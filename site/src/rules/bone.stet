@@ -55,6 +55,17 @@ pub fn Bone.mirrored(self) -> Bone {
   Bone { ..self, side: :left, sections }
 }
 
+// Enough points along the bones to tell how near anything is to them.
+pub fn landmarks(bones: [Bone]) -> List<Point> {
+  var points = List<Point>()
+  for bone in bones {
+    for i in 0..bone.step_count() by 4 { points.push(bone.sections[i].center) }
+    points.push(bone.sections[bone.step_count()].center)
+  }
+
+  points
+}
+
 // A bone that follows `path` and is as thick as `radius` says, as they both run from 0 to 1.
 pub fn traced(part: Part, side: Side, path: fn(F64) -> Point, radius: fn(F64) -> F64) -> Bone {
   length = distance(path(0.0), path(0.5)) + distance(path(0.5), path(1.0))

@@ -1,4 +1,5 @@
 import random
+import ./outlines
 
 type Coordinate = Int where -280 <= it <= 280
 
@@ -21,7 +22,7 @@ test "a point is inside just one outline, that of its own slab" (
   y: Coordinate,
 ) {
   (cracks, spot) = (three_slabs(seed), point(F64(x), F64(y)))
-  around = [0, 1, 2].filter(slab => polygon.encloses(cracks.outline(slab), spot))
+  around = [0, 1, 2].filter(slab => outlines.encloses(cracks.outline(slab), spot))
   expect around.size == 1
 
   // An outline cuts the finest corners of its cracks.

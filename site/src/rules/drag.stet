@@ -3,8 +3,8 @@ import ./bench { Bench }
 import ./camera { Camera }
 import ./fossil { Fossil }
 import ./heading
+import ./outlines
 import ./plane { Point, angle_of, distance, point }
-import ./polygon
 import ./shells { full_shell_radius }
 import ./strain { Strain }
 
@@ -58,7 +58,7 @@ pub fn target(
 }
 
 pub fn slab_on_top(fossil: Fossil, bench: Bench, chosen: Int?, spot: Point) -> Int? {
-  stacking(bench, chosen).last_where(it => polygon.encloses(bench.outline(fossil, it), spot))
+  stacking(bench, chosen).last_where(it => outlines.encloses(bench.outline(fossil, it), spot))
 }
 
 // `from` and `to` are pixels, under the camera as it was when the drag began.

@@ -78,7 +78,7 @@ pub fn Fossil.new(find: Find) -> Fossil {
   var rng = find.rng(0)
   species = Species.draw(edit rng)
   bones = skeleton.bones(species)
-  landmarks = shells.landmarks(bones)
+  landmarks = bone.landmarks(bones)
   (cracks, found) = break_rock(edit rng, bones, landmarks, find.quarry)
 
   var slabs = List<Slab>()

@@ -1,11 +1,12 @@
 // Checks a fossil against its outlines. The tests use it on some finds, and slow/every_find.stet on
 // them all.
 import math
+import ./badges
 import ./camera { Camera }
 import ./fossil { Fossil }
 import ./labels { Label }
+import ./outlines { encloses, gap_to_edge }
 import ./plane { distance }
-import ./polygon { encloses, gap_to_edge }
 import ./unpacking
 
 // An outline cuts the finest corners of its cracks, by less than this.
@@ -84,6 +85,9 @@ pub fn are_numbers_readable(fossil: Fossil) -> Bool {
   bench = unpacking.unpack(fossil, unpacking.tall_aspect)
   camera = Camera.showing(bench.bounds(fossil), plane.point(360.0, 350.0))
   List
-    .filled_by(fossil.slabs.size, slab => Label(fossil, slab).badge(fossil, bench, camera, none))
+    .filled_by(
+      fossil.slabs.size,
+      slab => badges.badge_for(Label(fossil, slab), fossil, bench, camera, none),
+    )
     .all(badge => badge is some(it) and 1.5 * it.radius >= 7.0)
 }

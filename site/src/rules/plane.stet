@@ -12,6 +12,14 @@ pub fn angle_of(vector: Point) -> F64 { vector.y.atan2(vector.x) }
 
 pub fn distance(a: Point, b: Point) -> F64 { (a - b).length() }
 
+// The distance to the nearest of these points.
+pub fn gap_to(points: [Point], spot: Point) -> F64 {
+  var least = F64.infinity()
+  for it in points { least = min(least, (it - spot).length_squared()) }
+
+  least.sqrt()
+}
+
 // A linear map, given by where it sends the two axes.
 pub data Matrix { x: Point, y: Point }
 

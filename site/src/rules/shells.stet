@@ -1,9 +1,9 @@
 // Shells were round when they were buried, so each one shows how its slab was squeezed.
 import math { tau }
 import random { Rng }
-import ./bone { Bone }
 import ./cracks { Cracks, Roughness }
-import ./plane { Point, direction, distance, point }
+import ./outlines { encloses }
+import ./plane { Point, direction, distance, gap_to, point }
 import ./polygon { Polygon }
 import ./species { within }
 
@@ -25,24 +25,6 @@ pub fn Shell.lies_on(self, slab: Int, cracks: Cracks) -> Bool {
   @rim().all(spot => cracks.slab_at(spot) == slab)
 }
 
-// Enough points along the bones to tell how near anything is to them.
-pub fn landmarks(bones: [Bone]) -> List<Point> {
-  var points = List<Point>()
-  for bone in bones {
-    for i in 0..bone.step_count() by 4 { points.push(bone.sections[i].center) }
-    points.push(bone.sections[bone.step_count()].center)
-  }
-
-  points
-}
-
-pub fn gap_to(points: [Point], spot: Point) -> F64 {
-  var least = F64.infinity()
-  for it in points { least = min(least, (it - spot).length_squared()) }
-
-  least.sqrt()
-}
-
 // Places for a full-sized shell: beside the bones but clear of them, and well inside the rock.
 pub fn clearings(
   edit rng: Rng,
@@ -58,7 +40,7 @@ pub fn clearings(
     if gap_to(landmarks, center) < bone_clearance { continue }
 
     rim = Shell { center, radius: full_shell_radius + 10.0, twist: 0.0 }.rim()
-    if rim.all(it => polygon.encloses(outline, roughness.smooth(it))) { found.push(center) }
+    if rim.all(it => encloses(outline, roughness.smooth(it))) { found.push(center) }
   }
 
   found
@@ -87,7 +69,7 @@ pub fn strew(
     center =
       full_sized.center + point(within(edit rng, -240.0, 240.0), within(edit rng, -240.0, 240.0))
     shell = Shell { center, radius: within(edit rng, 10.0, 21.0), twist: tau * rng.float() }
-    has_room = polygon.encloses(outline, center)
+    has_room = encloses(outline, center)
       and min(gap_to(outline, center), gap_to(landmarks, center)) > shell.radius + 14.0
       and shells.all(it => distance(it.center, center) > it.radius + shell.radius + 22.0)
     if has_room and shells.size < 4 { shells.push(shell) }

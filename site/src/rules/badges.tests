@@ -3,22 +3,23 @@ import random
 import ./fossil { Find }
 import ./heading { Heading }
 import ./helpers { five_slabs, laid_out }
+import ./outlines { encloses }
 import ./pose { Pose }
 import ./strain { Strain }
 import ./unpacking
 
 const life_size = Camera { origin: point(0.0, 0.0), scale: 1.0 }
 
-fn badges(fossil: Fossil, bench: Bench, camera: Camera) -> List<Badge> {
+fn all_badges(fossil: Fossil, bench: Bench, camera: Camera) -> List<Badge> {
   List
     .filled_by(fossil.slabs.size, slab => slab)
-    .filter_map(slab => Label(fossil, slab).badge(fossil, bench, camera, none))
+    .filter_map(slab => badge_for(Label(fossil, slab), fossil, bench, camera, none))
 }
 
 test "on a phone, every slab arrives with its number showing, large enough to read" (find: Find) {
   fossil = Fossil(find)
   bench = unpacking.unpack(fossil, unpacking.tall_aspect)
-  shown = badges(fossil, bench, Camera.showing(bench.bounds(fossil), point(360.0, 350.0)))
+  shown = all_badges(fossil, bench, Camera.showing(bench.bounds(fossil), point(360.0, 350.0)))
   expect shown.map(it => it.number) == List.filled_by(find.quarry.slab_count, i => i + 1)
   expect shown.all(it => it.radius >= 4.5)
 }
@@ -38,7 +39,7 @@ test "a number is on its slab and off its clues, at any stretch, heading and zoo
   }))
 
   camera = Camera { origin: point(0.3, 0.7), scale: 0.08 * F64(1.0143).pow(F64(zoom)) }
-  for i, badge in badges(fossil, bench, camera) {
+  for i, badge in all_badges(fossil, bench, camera) {
     slab = fossil.slabs[i]
     sections = slab.clue_bones().flat_map(it => fossil.bone(it).bone.sections)
     expect encloses(bench.outline(fossil, i), camera.to_bench(badge.center))
@@ -55,7 +56,7 @@ test "a number doesn't show through a slab that lies on it" {
   fossil = five_slabs()
   var bench = laid_out(fossil)
   bench.slide(4, Label(fossil, 0).spot - bench.pose(4).at)
-  shown = badges(fossil, bench, life_size)
+  shown = all_badges(fossil, bench, life_size)
   expect shown.size == 5
     and shown.filter(it => encloses(bench.outline(fossil, 4), it.center)).map(it => it.number)
       == [5]
@@ -65,7 +66,7 @@ test "a slab that's buried has no number" {
   fossil = Fossil(Find { quarry: :fold, number: 1 })
   var bench = laid_out(fossil)
   for slab in 0..9 { bench.slide(slab, -bench.pose(slab).at) }
-  numbers = badges(fossil, bench, life_size).map(it => it.number)
+  numbers = all_badges(fossil, bench, life_size).map(it => it.number)
   expect numbers.has(9) and not numbers.has(1)
 }
 
@@ -73,7 +74,7 @@ test "a number makes way for the knob wherever that's dragged" {
   fossil = five_slabs()
   (bench, label) = (laid_out(fossil), Label(fossil, 0))
   turning = Drag { slab: 1, grip: :turn, camera: life_size, from: point(0.0, 0.0), to: label.spot }
-  badge = label.badge(fossil, bench, life_size, 1, dragging: turning) else panic("it's hidden")
+  badge = badge_for(label, fossil, bench, life_size, 1, dragging: turning) else panic("it's hidden")
   expect distance(badge.center, label.spot) >= badge.radius + 15.5
 }
 
@@ -83,7 +84,7 @@ test "Lagoon 6's third slab, turned a little, doesn't have its number on the kno
   camera = Camera.showing(bench.bounds(fossil), point(940.0, 699.0))
   bench.turn(2, 400)
   bench.slide(2, point(-140.0, -900.0))
-  badge = Label(fossil, 2).badge(fossil, bench, camera, 2) else panic("it's hidden")
+  badge = badge_for(Label(fossil, 2), fossil, bench, camera, 2) else panic("it's hidden")
   expect distance(badge.center, drag.Handles.round(bench, 2, camera).knob) >= badge.radius + 15.5
 }
 
@@ -136,14 +137,14 @@ test "however slabs overlap, a number is on what shows of its own, unless there'
   chosen: Int? = if seed % 2 == 0 { none } else { rng.below(count) }
   sight = Sight { fossil, bench, camera, chosen }
   for slab in 0..count {
-    if Label(fossil, slab).badge(fossil, bench, camera, chosen) is some(badge) {
+    if badge_for(Label(fossil, slab), fossil, bench, camera, chosen) is some(badge) {
       expect badge.radius > 0.0 and sight.has_room(slab, badge.center, 0.999 * badge.radius)
       continue
     }
 
     // This has room for the smallest number, and for the margin that's left round a clue.
     ample = min(6.0, 16.0 * camera.scale) + 12.0 * camera.scale
-    for spot in grid_over(Bounds.round(bench.outline(fossil, slab))) {
+    for spot in labels.grid_over(Bounds.round(bench.outline(fossil, slab))) {
       is_covered = drag.slab_on_top(fossil, bench, chosen, spot) != slab
       expect is_covered or not sight.has_room(slab, camera.to_screen(spot), ample)
     }
