@@ -3,10 +3,10 @@ import browser
 import math { tau }
 import random { Rng }
 import ../rules/bone { Side }
+import ../rules/chance { within }
 import ../rules/fossil { Fossil }
 import ../rules/plane { Bounds, Point, direction, point }
 import ../rules/quarry { Quarry }
-import ../rules/species { within }
 import ./ink { Pen, add_line, fill, line, stroke }
 
 const pixels_per_mm = 1.5
@@ -32,7 +32,7 @@ pub fn Rock.new(fossil: Fossil) -> Rock {
     pen.scale(pixels_per_mm, pixels_per_mm)
     pen.translate(-bounds.low.x, -bounds.low.y)
 
-    var rng = fossil.find.rng(2)
+    var rng = fossil.find.rng(:rock_surface)
     stains(pen, edit rng, bounds)
     layers(pen, edit rng, bounds)
     for side in [Side.left, Side.right] { membrane(pen, fossil, side) }

@@ -5,7 +5,8 @@ import ./cracks { Cracks }
 import ./pairs { Pair }
 import ./pinning { pin_down }
 import ./plane { Point, point }
-import ./shells { Shell, full_shell_radius }
+import ./quarry { Quarry }
+import ./shells { Shell }
 
 // One of the two bones of a pair.
 pub data PairedBone { pair: Pair, side: Side }
@@ -35,13 +36,38 @@ fn lines_of(paired: [PairedBone], bones: [Bone]) -> List<Point> {
   paired.filter_map(clue => bones.first_where(it => clue.names(it))?.line())
 }
 
-// Takes the shells off two slabs whose bones can stand in for them, if there are two.
-pub fn with_bare_slabs(
+// Whether this is the slab's shell as it was laid, or else bones that are clue enough.
+spec fn Clue.stands_for(self, shell: Shell, bones: [Bone]) -> Bool {
+  match self {
+    :shell(it) => identical(it, shell)
+    :bones(_, paired) => are_enough(paired, bones)
+  }
+}
+
+// Each slab's clue, given the shell that was laid on it. It's none if these cracks won't do.
+pub fn choose(
   edit rng: Rng,
+  quarry: Quarry,
   shells: [Shell],
   bones: [Bone],
   cracks: Cracks,
 ) -> List<Clue>? {
+  claim if result is some(found) {
+    found.size == shells.size and every i, it in found {
+      it.stands_for(shells[i], bones) and (quarry == :bed or it is :shell(_))
+    }
+  }
+
+  if quarry.has_bare_slabs() { return with_bare_slabs(edit rng, shells, bones, cracks) }
+  shells.map(it => Clue.shell(it))
+}
+
+// Takes the shells off two slabs whose bones can stand in for them, if there are two.
+fn with_bare_slabs(edit rng: Rng, shells: [Shell], bones: [Bone], cracks: Cracks) -> List<Clue>? {
+  claim if result is some(found) {
+    found.size == shells.size and every i, it in found { it.stands_for(shells[i], bones) }
+  }
+
   lying = pairs.compared_in(:bed).flat_map(pair => [Side.left, Side.right].map(side => {
     paired = PairedBone { pair, side }
     bone = bones.first_where(it => paired.names(it)) else panic("a bone is missing")
@@ -51,8 +77,8 @@ pub fn with_bare_slabs(
   var choices = List<List<Clue>>()
   for second in 0..shells.size {
     for first in 0..second {
-      first_bones = clue_bones(lying, first, second) else continue
-      second_bones = clue_bones(lying, second, first) else continue
+      first_bones = clue_bones(lying, bones, first, second) else continue
+      second_bones = clue_bones(lying, bones, second, first) else continue
       var clues = shells.map(it => Clue.shell(it))
       clues[first] = :bones(shells[first].center, first_bones)
       clues[second] = :bones(shells[second].center, second_bones)
@@ -71,7 +97,9 @@ fn slabs_under(bone: Bone, cracks: Cracks) -> Set<Int> {
 }
 
 // Three bones of this slab that pin its stretch down, or two if it has only two that can be used.
-fn clue_bones(lying: [Lying], slab: Int, other_bare: Int) -> List<PairedBone>? {
+fn clue_bones(lying: [Lying], bones: [Bone], slab: Int, other_bare: Int) -> List<PairedBone>? {
+  claim if result is some(paired) { are_enough(paired, bones) }
+
   usable = lying.filter(
     it => it.slabs.size == 1
       and it.slabs.has(slab)
@@ -88,8 +116,7 @@ fn clue_bones(lying: [Lying], slab: Int, other_bare: Int) -> List<PairedBone>? {
     triples(usable).filter(is_fair).sorted_by(it => -variety(it))
   }
 
-  found = try tried.first_where(bones => pin_down(bones.map(it => it.line)))
-  found.map(it => it.paired)
+  tried.map(some_bones => some_bones.map(it => it.paired)).first_where(it => are_enough(it, bones))
 }
 
 fn triples(bones: [Lying]) -> List<List<Lying>> {

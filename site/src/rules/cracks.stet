@@ -2,9 +2,9 @@
 // its edges are straight. A roughening that can be undone then makes them jagged.
 import math { tau }
 import random { Rng }
+import ./chance { within }
 import ./plane { Point, direction, distance, point }
 import ./polygon { Polygon }
-import ./species { within }
 
 pub type Roughness { heights: List<F64> } where heights.size == 64
 

@@ -32,7 +32,7 @@ const beginnings = [
 const endings = ["dactylus", "pteryx", "draco", "gnathus", "rhynchus", "venator", "nauta"]
 
 pub fn genus(find: Find) -> Text {
-  var rng = find.rng(3)
+  var rng = find.rng(:genus)
   beginning = beginnings[rng.below(beginnings.size)]
   "{beginning}{endings[rng.below(endings.size)]}"
 }

@@ -1,11 +1,11 @@
 // Shells were round when they were buried, so each one shows how its slab was squeezed.
 import math { tau }
 import random { Rng }
+import ./chance { within }
 import ./cracks { Cracks, Roughness }
 import ./outlines { encloses }
 import ./plane { Point, direction, distance, gap_to, point }
 import ./polygon { Polygon }
-import ./species { within }
 
 // Each slab has one shell of this size, unless it's bare.
 pub const full_shell_radius = 38.0

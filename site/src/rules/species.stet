@@ -1,5 +1,6 @@
 // What makes one pterosaur different from the next.
 import random { Rng }
+import ./chance { within }
 
 pub type Crest = bare | spike | sail
 
@@ -18,8 +19,6 @@ pub data Species {
   gaze: F64,
   hue: F64,
 }
-
-pub fn within(edit rng: Rng, low: F64, high: F64) -> F64 { low + (high - low) * rng.float() }
 
 pub fn Species.draw(edit rng: Rng) -> Species {
   is_early = rng.chance(0.5)

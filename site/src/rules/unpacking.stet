@@ -1,11 +1,11 @@
 // How a fossil arrives: squeezed, jumbled, and laid out so that no slab covers another.
 import math { pi }
 import ./bench { Bench }
+import ./chance { within }
 import ./fossil { Fossil }
 import ./heading { full_turn }
 import ./plane { Bounds, Point, point }
 import ./pose { Pose }
-import ./species { within }
 import ./strain { Strain }
 
 const spacing = 46.0
@@ -16,7 +16,7 @@ pub const tall_aspect = 0.85
 
 // `aspect` is the width of the room that there is, over its height.
 pub fn unpack(fossil: Fossil, aspect: F64) -> Bench {
-  var rng = fossil.find.rng(1)
+  var rng = fossil.find.rng(:arrival)
   count = fossil.slabs.size
 
   // The directions are evenly spaced, so no two slabs are squeezed alike.
