@@ -3,13 +3,13 @@
 //
 //     stet build slow/every_find.stet && tmp/every_find
 import parallel
-import /site/src/rules/fingerprint { combined, fingerprint }
+import /site/src/checks/fingerprint { combined, fingerprint }
 import /site/src/rules/fossil { Find, Fossil }
-import /site/src/rules/inspection
+import /site/src/checks/inspection
 import /site/src/rules/quarry { Quarry }
 import /site/src/rules/unpacking
 import /site/src/rules/verdict { judge }
-import /site/src/rules/walkthrough { Walkthrough }
+import /site/src/checks/walkthrough { Walkthrough }
 
 const finds_per_quarry = 99_999
 

@@ -3,7 +3,7 @@ import ./player { Player }
 import ./rules/heading
 import ./rules/plane { distance, point }
 import ./rules/strain { Strain }
-import ./rules/walkthrough { Walkthrough }
+import ./checks/walkthrough { Walkthrough }
 import ./tabs { cliffs, dig_in, joins, lagoon, progress, settle, tallies }
 
 with test_tabs

@@ -15,7 +15,7 @@ test "a link opens its fossil, with a shell drawn on every slab" {
   for slab in 0..5 { expect me.sees_shell_at(me.shell(slab)) }
 }
 
-// The figures in this test came from the first release. See rules/fingerprint.tests.
+// The figures in this test came from the first release. See checks/fingerprint.tests.
 test "a link that was shared long ago opens the same bones, squeezed the same way" {
   expect Player(find: Find { quarry: :fold, number: 35_457 }).tab.texts(css(".pair")) == [
     "59 mm Upper arm 61% 96 mm",

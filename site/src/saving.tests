@@ -372,7 +372,7 @@ test "two tabs on one fossil don't lose each other's moves" {
   expect first.tab.is_disabled("Undo")
 }
 
-// The first release wrote this save, and showed these figures. See fingerprint.tests.
+// The first release wrote this save, and showed these figures. See checks/fingerprint.tests.
 const first_release_notebook: [u8] = embed "first_release_notebook.json"
 
 test "a bench that was saved long ago opens as it was left" {

@@ -3,7 +3,7 @@
 // Links and saves hold only a find's number, so what it gives must never change. That fixes the
 // numbers below, and each quarry's seed. It also fixes how many random numbers each user of a
 // stream draws, and in what order, since one more or less shifts all that follow.
-// fingerprint.tests fails if a fossil changes.
+// checks/fingerprint.tests fails if a fossil changes.
 import random { Rng }
 
 // Each use has its own stream, so that they don't disturb each other. A new use needs a new one.

@@ -116,7 +116,7 @@ fn clue_bones(lying: [Lying], bones: [Bone], slab: Int, other_bare: Int) -> List
     triples(usable).filter(is_fair).sorted_by(it => -variety(it))
   }
 
-  tried.map(some_bones => some_bones.map(it => it.paired)).first_where(it => are_enough(it, bones))
+  tried.map(group => group.map(it => it.paired)).first_where(it => are_enough(it, bones))
 }
 
 fn triples(bones: [Lying]) -> List<List<Lying>> {

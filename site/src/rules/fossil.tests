@@ -1,4 +1,4 @@
-import ./inspection {
+import ../checks/inspection {
   are_bare_slabs_bare, are_bones_on_slabs, are_clue_bones_placed, are_shells_clear,
   are_shells_on_slabs, has_bone_on_every_slab,
 }

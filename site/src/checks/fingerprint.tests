@@ -1,8 +1,8 @@
 // Links and saves hold only a find's number, so what a number gives must never change. These
 // figures came from each quarry's first release. If one fails, mend the generator: new
 // figures would mean that every shared link and saved bench now opens a different fossil.
-import ./fossil { Find, Number }
-import ./quarry { Quarry }
+import ../rules/fossil { Find, Number }
+import ../rules/quarry { Quarry }
 
 fn of_find(quarry: Quarry, number: Number) -> u32 { fingerprint(Fossil(Find { quarry, number })) }
 

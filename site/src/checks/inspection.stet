@@ -1,13 +1,13 @@
 // Checks a fossil against its outlines. The tests use it on some finds, and slow/every_find.stet on
 // them all.
 import math
-import ./badges
-import ./camera { Camera }
-import ./fossil { Fossil }
-import ./labels { Label }
-import ./outlines { encloses, gap_to_edge }
-import ./plane { distance }
-import ./unpacking
+import ../rules/badges
+import ../rules/camera { Camera }
+import ../rules/fossil { Fossil }
+import ../rules/labels { Label }
+import ../rules/outlines { encloses, gap_to_edge }
+import ../rules/plane { distance }
+import ../rules/unpacking
 
 // An outline cuts the finest corners of its cracks, by less than this.
 const corner_cut = 2.0

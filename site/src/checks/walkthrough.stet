@@ -1,15 +1,15 @@
 // A patient player who has only the keys. The tests and slow/every_find.stet use it to show that
 // fossils can be finished, and the page never does.
 import math
-import ./advice { Advice, advise }
-import ./bench { Bench }
-import ./cracks { Seam }
-import ./fossil { Fossil }
-import ./heading { degree }
-import ./joining
-import ./nudge { Nudge }
-import ./plane
-import ./verdict { Verdict, judge }
+import ../rules/advice { Advice, advise }
+import ../rules/bench { Bench }
+import ../rules/cracks { Seam }
+import ../rules/fossil { Fossil }
+import ../rules/heading { degree }
+import ../rules/joining
+import ../rules/nudge { Nudge }
+import ../rules/plane
+import ../rules/verdict { Verdict, judge }
 
 // It gives up on a seam or a bare slab after this many presses.
 const patience = 1000

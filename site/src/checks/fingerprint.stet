@@ -1,10 +1,10 @@
 // A number that stands for all that a find gives. Only the tests and slow/every_find.stet use it.
 import fnv
-import ./fossil { Fossil }
-import ./naming
-import ./plane { Point }
-import ./shells { Shell }
-import ./unpacking
+import ../rules/fossil { Fossil }
+import ../rules/naming
+import ../rules/plane { Point }
+import ../rules/shells { Shell }
+import ../rules/unpacking
 
 type Digest { bytes: List<u8> = [] }
 

@@ -1,8 +1,8 @@
-import ./fossil { Find, Number }
-import ./pose { Pose }
-import ./strain { Strain }
-import ./unpacking
-import ./verdict { judge }
+import ../rules/fossil { Find, Number }
+import ../rules/pose { Pose }
+import ../rules/strain { Strain }
+import ../rules/unpacking
+import ../rules/verdict { judge }
 
 fn can_finish(fossil: Fossil, bench: Bench) -> Bool {
   judge(fossil, Walkthrough(fossil, bench).bench.shape()).is_accepted()
