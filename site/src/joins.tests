@@ -4,7 +4,7 @@ import ./player { Player, canvas }
 import ./rules/drag { Grip }
 import ./rules/heading
 import ./rules/plane { point }
-import ./tabs { gauge, joins, lagoon }
+import ./tabs { gauge, joins, lagoon, press_each }
 
 with test_tabs
 
@@ -59,10 +59,7 @@ test "letting go joins a slab just when the advice said so, by any grip and any 
 // Opens Lagoon 6, picks its third slab, and then turns and slides it.
 fn bring_up_slab_3(turns: Int, lefts: Int, ups: Int) -> Player {
   me = Player(find: lagoon(6))
-  for (key, count) in [("n", 3), ("e", turns), ("left", lefts), ("up", ups)] {
-    for _ in 0..count { me.tab.press(key) }
-  }
-
+  press_each(me.tab, [("n", 3), ("e", turns), ("left", lefts), ("up", ups)])
   me
 }
 

@@ -54,6 +54,13 @@ pub fn open_link(
   tab
 }
 
+// Presses each key that many times.
+pub fn press_each(tab: BrowserTab, presses: [(Str, Int)]) {
+  for (key, count) in presses {
+    for _ in 0..count { tab.press(key) }
+  }
+}
+
 pub fn look_at(tab: BrowserTab, find: Find) { tab.visit(link_to(find)) }
 
 pub fn dig_in(tab: BrowserTab, quarry: Quarry) {
