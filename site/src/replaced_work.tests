@@ -62,7 +62,7 @@ test "your own animal's link puts nothing at stake" {
   expect me.tab.is_disabled("Undo")
 }
 
-test "another tab's moves leave a borrowed animal alone, until it's moved and the tabs share a bench" {
+test "another tab's moves leave a friend's animal alone, until it's moved and the tabs share a bench" {
   set_time_limit(120s)
   watching = open_link(squashed_link())
   working = make_my_work()
